@@ -1,0 +1,39 @@
+// An artifact store that traces what a leaked token read and wrote. NOTES.md has the rules that
+// must always hold, and README.md says what checks each of them.
+import cores
+import settings
+import system
+import server/config
+import server/http
+import server/saved_state
+import ./state { database, responder_role }
+import ./tokens
+
+fn add_routes(edit router: http.Router<Text>) {
+  tokens.add_routes(edit router)
+  router.health("/healthz", () => true)
+}
+
+fn main() {
+  system.private_file_modes()
+  host = settings.host("HOST") else "127.0.0.1"
+  port = settings.port("PORT") else 8080
+  responders = config.tokens_from_env("RESPONDERS")
+  http_config = http.Config { max_body: 65_536, staff_role: responder_role, logged_params: ["id"] }
+
+  // Check the settings first, since opening the data may upgrade it, and that can't be undone.
+  http_config.validate(host)
+  with saved_state.Store = database.open() {
+    cores.each(config.core_count(port), _ => {
+      http.serve(
+        host,
+        port,
+        http_config,
+        request => tokens.sign_in(responders, request),
+        http.coded_errors,
+        add_routes,
+        store: database.upkeep(),
+      )
+    })
+  }
+}

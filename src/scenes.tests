@@ -1,0 +1,26 @@
+// Helpers for the tests that run the real server on a simulated network, disk and clock.
+import json
+import server/scenarios { TestClient, as_user }
+import ./main
+
+const responder_secret = "a-responder's-long-secret"
+
+pub fn with_server(scene: fn()) {
+  scenarios.run(main.main, settings: ["RESPONDERS=rita:{responder_secret}"], scene)
+}
+
+fn client_with(name: Str, secret: Str) -> TestClient {
+  as_user(name).with_header("authorization", "Bearer {secret}")
+}
+
+pub fn responder() -> TestClient { client_with("rita", responder_secret) }
+
+// A token, and a client that signs in with it.
+pub data Holder { id: Text, secret: Text, client: TestClient }
+
+pub fn new_token(machine: Str) -> Holder {
+  reply = responder().post("/tokens", json.object().put("machine", machine).finish())
+  expect reply.status() == 201
+  secret = reply.text_at("secret")
+  Holder { id: reply.text_at("id"), secret, client: client_with(machine, secret) }
+}
