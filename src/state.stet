@@ -14,7 +14,9 @@ pub type Machine = Text
     "must be 1 to 253 lower-case letters, digits, dots, hyphens or underscores"
 
 // `hash` is the SHA-256 of the token's secret, in hex. The secret itself isn't stored.
-pub data Token { machine: Machine, hash: Text, issued: Moment }
+pub data Token { machine: Machine, hash: Text, issued: Moment, revoked: Moment? = none }
+
+pub fn Token.is_live(self) -> Bool { @revoked is none }
 
 pub data TokenIndexes { hash: store.Index<Text> }
 
@@ -30,9 +32,16 @@ pub State is store.Tables
 
 pub const database = saved_state.Database<State>.new()
 
+// Fails with 404 if there's no such token. One that's already revoked keeps its time.
+pub fn State.revoke(edit self, token_id: Str, now: Moment) {
+  token = error.found(@tokens.get(token_id))
+  if token.is_live() { @tokens.put(token_id, Token { ..token, revoked: now }) }
+}
+
 pub State is saved_state.Stored {
+  // This stops a request that was already under way when its token was revoked.
   fn check_caller(self, user: saved_state.AppUser, _now: Moment) {
-    if user.key_hash is not none and not @tokens.has(user.id) {
+    if user.key_hash is not none and not (@tokens.get(user.id) is some(token) and token.is_live()) {
       fail error.new(401, code: "token_revoked")
     }
   }
@@ -43,5 +52,14 @@ pub State is saved_state.Stored {
 
     only_responders = tokens.all_changes(before.tokens, (_, _, _) => is_responder)
     tx.guard_rule("only a responder can change a token", only_responders)
+
+    stays_revoked = tokens.all_changes(before.tokens, (_, was, now) => {
+      old_token = was else return true
+      old_token.is_live()
+        and now is some(token)
+        and token == Token { ..old_token, revoked: token.revoked }
+    })
+
+    tx.guard_rule("the only change to a token is that it's revoked, once", stays_revoked)
   }
 }

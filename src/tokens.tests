@@ -27,3 +27,20 @@ test "a machine's name has one spelling" with scenarios {
     }
   })
 }
+
+test "a revoked token no longer signs in, and stays listed" with scenarios {
+  with_server(() => {
+    (first, second) = (new_token("builder"), new_token("builder"))
+    expect responder().delete("/tokens/{first.id}").status() == 204
+    expect first.client.get("/tokens").status() == 401
+    expect second.client.get("/tokens").status() == 403
+
+    page = responder().get("/tokens?limit=1")
+    expect page.text_at("tokens.0.id") == first.id and page.contains("revoked")
+    rest = responder().get("/tokens?from={page.text_at("next")}")
+    expect rest.text_at("tokens.0.id") == second.id and not rest.contains("revoked")
+
+    expect responder().delete("/tokens/{first.id}").status() == 204
+    expect responder().delete("/tokens/unknown").status() == 404
+  })
+}

@@ -1,0 +1,43 @@
+// These break each rule in `State.rules` on purpose. The routes never do, so nothing else would
+// notice if a rule were weakened.
+
+const time = Moment.from_seconds(1000)
+
+fn sample_state() -> State {
+  var state = State {}
+  state.tokens.insert("live", Token { machine: "builder", hash: "1", issued: time })
+  state.tokens.insert("dead", Token { machine: "builder", hash: "2", issued: time, revoked: time })
+  state
+}
+
+fn is_allowed(user_id: Str, role: Int, make_edit: fn(edit State) fails error.Error) -> Bool {
+  before = sample_state()
+  var after = copy before, tx = saved_state.fake_tx(user_id, time, role: role)
+  make_edit(edit after)
+  saved_state.run_rules(before, after, edit tx)
+  tx.broken_rule is none
+}
+
+fn responder_may(make_edit: fn(edit State) fails error.Error) -> Bool {
+  is_allowed("rita", responder_role, make_edit)
+}
+
+fn machine_may(make_edit: fn(edit State) fails error.Error) -> Bool {
+  is_allowed("live", machine_role, make_edit)
+}
+
+test "only a responder can change a token" {
+  expect responder_may(state => state.revoke("live", time))
+  expect not machine_may(state => state.revoke("live", time))
+}
+
+test "a token can't be removed, moved to another machine or brought back" {
+  expect not responder_may(state => state.tokens.remove("live"))
+  expect not responder_may(state => {
+    _ = state.tokens.update("live", token => { token.machine = "other" })
+  })
+
+  expect not responder_may(state => {
+    _ = state.tokens.update("dead", token => { token.revoked = none })
+  })
+}
