@@ -6,11 +6,13 @@ import system
 import server/config
 import server/http
 import server/saved_state
+import ./files
 import ./state { database, responder_role }
 import ./tokens
 
 fn add_routes(edit router: http.Router<Text>) {
   tokens.add_routes(edit router)
+  files.add_routes(edit router)
   router.health("/healthz", () => true)
 }
 
@@ -23,7 +25,7 @@ fn main() {
 
   // Check the settings first, since opening the data may upgrade it, and that can't be undone.
   http_config.validate(host)
-  with saved_state.Store = database.open() {
+  with saved_state.Store = database.open(saved_state.Options { files: files.quotas }) {
     cores.each(config.core_count(port), _ => {
       http.serve(
         host,

@@ -24,3 +24,10 @@ pub fn new_token(machine: Str) -> Holder {
   secret = reply.text_at("secret")
   Holder { id: reply.text_at("id"), secret, client: client_with(machine, secret) }
 }
+
+// Returns the new file's id.
+pub fn Holder.upload(self, name: Str, contents: Str = "0123456789") -> Int {
+  reply = @client.call_with_bytes("POST", "/files?name={name}", contents)
+  expect reply.status() == 201
+  reply.int_at("id")
+}

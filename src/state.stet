@@ -1,7 +1,9 @@
 // The stored data, and the rules that every change has to pass.
 import error
+import server/attachments
 import server/saved_state { Tx }
 import server/store
+import ./history { History, Upload }
 
 pub const machine_role = 0
 pub const responder_role = 1
@@ -24,8 +26,22 @@ pub TokenIndexes is store.Indexes<Text, Token> {
   fn add_keys(edit self, _id: Text, token: Token) { @hash.add_unique(token.hash) }
 }
 
+pub type FileName = Text
+  where 1 <= it.size <= 1024 and it.chars.all(char => not char.is_unsafe_to_print()),
+    "must be 1 to 1,024 bytes, with no control characters"
+
+pub data StoredFile { name: FileName, contents: attachments.File }
+
+pub data FileIndexes { name: store.Index<Text> }
+
+pub FileIndexes is store.Indexes<Int, StoredFile> {
+  fn add_keys(edit self, _id: Int, file: StoredFile) { @name.add(file.name) }
+}
+
 pub type State {
   pub tokens: store.Table<Text, Token, store.InMemory, TokenIndexes> = store.Table(),
+  pub history: History = store.Table(),
+  pub files: store.Table<Int, StoredFile, store.InMemory, FileIndexes> = store.Table(),
 }
 
 pub State is store.Tables
@@ -38,7 +54,16 @@ pub fn State.revoke(edit self, token_id: Str, now: Moment) {
   if token.is_live() { @tokens.put(token_id, Token { ..token, revoked: now }) }
 }
 
+// Returns the file's id.
+pub fn State.add_file(edit self, take upload: Upload, take file: StoredFile, now: Moment) -> Int {
+  id = history.record(edit @history, now, :upload(upload))
+  @files.insert(id, file)
+  id
+}
+
 pub State is saved_state.Stored {
+  keeps_files = true
+
   // This stops a request that was already under way when its token was revoked.
   fn check_caller(self, user: saved_state.AppUser, _now: Moment) {
     if user.key_hash is not none and not (@tokens.get(user.id) is some(token) and token.is_live()) {
@@ -47,7 +72,8 @@ pub State is saved_state.Stored {
   }
 
   fn rules(before: State, after: State, edit tx: Tx) {
-    State { tokens } = after  // A new table won't compile until it's listed here.
+    // A new table won't compile until it's listed here.
+    State { tokens, history: events, files } = after
     is_responder = tx.role == responder_role
 
     only_responders = tokens.all_changes(before.tokens, (_, _, _) => is_responder)
@@ -61,5 +87,17 @@ pub State is saved_state.Stored {
     })
 
     tx.guard_rule("the only change to a token is that it's revoked, once", stays_revoked)
+
+    only_appended = events.all_changes(before.history, (number, was, _) => {
+      was is none and before.history.size() <= number < events.size()
+    })
+
+    tx.guard_rule("the history is only added to, at its end", only_appended)
+
+    has_upload = files.all_changes(before.files, (id, was, _) => {
+      was is none and not before.history.has(id) and events.get(id)?.action is some(:upload(_))
+    })
+
+    tx.guard_rule("a file is added along with its upload's event, and never changes", has_upload)
   }
 }

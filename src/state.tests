@@ -7,7 +7,14 @@ fn sample_state() -> State {
   var state = State {}
   state.tokens.insert("live", Token { machine: "builder", hash: "1", issued: time })
   state.tokens.insert("dead", Token { machine: "builder", hash: "2", issued: time, revoked: time })
+  _ = state.add_file(sample_upload(), sample_file(), time)
   state
+}
+
+fn sample_upload() -> Upload { Upload { token: "live", machine: "builder", started: time } }
+
+fn sample_file() -> StoredFile {
+  StoredFile { name: "app", contents: attachments.fake_file("x") }
 }
 
 fn is_allowed(user_id: Str, role: Int, make_edit: fn(edit State) fails error.Error) -> Bool {
@@ -40,4 +47,19 @@ test "a token can't be removed, moved to another machine or brought back" {
   expect not responder_may(state => {
     _ = state.tokens.update("dead", token => { token.revoked = none })
   })
+}
+
+test "the history is only added to, at its end" {
+  event = history.Event { at: time + 1s, action: :upload(sample_upload()) }
+  expect machine_may(state => state.history.put(1, event))
+  expect not machine_may(state => state.history.put(2, event))
+  expect not responder_may(state => state.history.put(0, event))
+  expect not responder_may(state => state.history.remove(0))
+}
+
+test "a file is added along with its upload's event, and never changes" {
+  expect machine_may(state => { _ = state.add_file(sample_upload(), sample_file(), time) })
+  expect not machine_may(state => state.files.put(1, sample_file()))
+  expect not responder_may(state => state.files.put(0, StoredFile { ..sample_file(), name: "new" }))
+  expect not responder_may(state => state.files.remove(0))
 }

@@ -1,0 +1,65 @@
+import codec
+import sha256
+import tasks
+import server/scenarios { anonymous, power_loss, start, wait }
+import ./scenes { new_token, responder, with_server }
+
+test "an upload is listed with its size, hash and machine, even after a power failure"
+    with scenarios {
+  with_server(() => {
+    builder = new_token("builder")
+    id = builder.upload("libs/zlib.a", "0123456789")
+    power_loss()
+    start([])
+
+    listed = builder.client.get("/files")
+    expect listed.int_at("files.size") == 1 and listed.int_at("files.0.id") == id
+    expect listed.text_at("files.0.name") == "libs/zlib.a" and listed.int_at("files.0.size") == 10
+    expect listed.text_at("files.0.sha256") == codec.hex(sha256.sha256("0123456789"))
+    expect listed.text_at("files.0.machine") == "builder"
+  })
+}
+
+test "a name that's used again gets a new version, and the newest is listed first" with scenarios {
+  with_server(() => {
+    builder = new_token("builder")
+    first = builder.upload("app", "one")
+    _ = builder.upload("app2", "other")
+    second = builder.upload("app", "two")
+
+    page = builder.client.get("/files?name=app&limit=1")
+    expect page.int_at("files.0.id") == second
+    rest = builder.client.get("/files?name=app&from={page.text_at("next")}")
+    expect rest.int_at("files.size") == 1 and rest.int_at("files.0.id") == first
+  })
+}
+
+test "an upload needs a name and a machine's token" with scenarios {
+  with_server(() => {
+    builder = new_token("builder")
+    expect anonymous().call_with_bytes("POST", "/files?name=app", "x").status() == 401
+    expect responder().call_with_bytes("POST", "/files?name=app", "x").status() == 403
+    for query in ["", "name=", "name=a%0Ab", "name={"a".repeat(1025)}"] {
+      expect builder.client.call_with_bytes("POST", "/files?{query}", "x").status() == 400
+    }
+
+    expect responder().get("/files").int_at("files.size") == 0
+  })
+}
+
+test "an upload that's under way when its token is revoked isn't stored" with scenarios {
+  with_server(() => {
+    builder = new_token("builder")
+    (reply, _) = tasks.all(
+      () => builder.client.with_slow_body(10s)
+        .call_with_bytes("POST", "/files?name=app", "0123456789"),
+      () => {
+        wait(5s)
+        responder().delete("/tokens/{builder.id}")
+      },
+    )
+
+    expect reply.status() == 401
+    expect responder().get("/files").int_at("files.size") == 0
+  })
+}

@@ -1,0 +1,26 @@
+// The record of every upload and download, in the order that they happened.
+import server/store
+
+// Events are numbered from 0 with no gaps. A file's id is the number of the event that uploaded it.
+pub type History = store.Table<Int, Event>
+
+pub data Event { at: Moment, action: Action }
+pub type Action = upload(Upload)
+
+// An upload takes its place in the history when its last byte has arrived, since the machine could
+// have put anything that it knew by then into the file. `started` is when its request came in.
+pub data Upload { token: Text, machine: Text, started: Moment }
+
+// Times are kept in whole milliseconds, as the store's are. Any other time has to be rounded by
+// this before it's compared with one, or an event could seem to come before a time that it
+// followed.
+pub fn to_recorded_time(time: Moment) -> Moment { time.round_down(1ms) }
+
+// Adds an event, and returns its number. If the clock has been set back, the event gets the time of
+// the one before it, so that it can't slip in ahead of a leak's starting time.
+pub fn record(edit history: History, now: Moment, take action: Action) -> Int {
+  number = history.size()
+  at = if history.get(number - 1) is some(previous) { max(previous.at, now) } else { now }
+  history.insert(number, Event { at, action })
+  number
+}
