@@ -1,5 +1,4 @@
-// Uploading, listing and downloading files.
-import error
+// Uploading and listing files.
 import json { Json }
 import server/attachments
 import server/http { Request, SignedIn }
@@ -35,7 +34,7 @@ data FileView is Json {
 
 fn view_of(state: State, id: Int, file: StoredFile) -> FileView {
   event = state.history.get(id) else panic("every file has an event")
-  :upload(uploaded) = event.action
+  :upload(uploaded) = event.action else panic("a file's event is its upload")
   FileView {
     id,
     name: file.name,
@@ -44,12 +43,6 @@ fn view_of(state: State, id: Int, file: StoredFile) -> FileView {
     machine: uploaded.machine,
     uploaded: event.at,
   }
-}
-
-// A responder has no machine, so there would be nothing to trace their upload to.
-fn machine_of(state: State, token_id: Str) -> Text {
-  token = state.tokens.get(token_id) else fail error.forbidden("only a machine can upload")
-  token.machine
 }
 
 data NewFile is http.Query { name: FileName }
@@ -63,9 +56,9 @@ fn upload(caller: SignedIn<Text>, edit out: http.Stream, request: Request, new: 
     max_file_bytes,
     edit out,
     database,
-    (state, tx) => machine_of(state, tx.user_id),
+    (state, tx) => state.machine_of(tx.user_id),
     (state, tx, contents) => {
-      machine = machine_of(state, tx.user_id)
+      machine = state.machine_of(tx.user_id)
       file = StoredFile { name: new.name, contents }
       id = state.add_file(history.Upload { token: tx.user_id, machine, started }, file, tx.now)
       http.json_of(201, view_of(state, id, file))

@@ -1,15 +1,21 @@
 // The record of every upload and download, in the order that they happened.
 import server/store
+import ./spans { Span }
 
 // Events are numbered from 0 with no gaps. A file's id is the number of the event that uploaded it.
 pub type History = store.Table<Int, Event>
 
 pub data Event { at: Moment, action: Action }
-pub type Action = upload(Upload)
+pub type Action = upload(Upload) | download(Download) | inspection(Inspection)
 
 // An upload takes its place in the history when its last byte has arrived, since the machine could
 // have put anything that it knew by then into the file. `started` is when its request came in.
 pub data Upload { token: Text, machine: Text, started: Moment }
+
+pub data Download { token: Text, machine: Text, file: Int, span: Span }
+
+// A responder's download. Responders can't upload, so it passes no suspicion on.
+pub data Inspection { responder: Text, file: Int, span: Span }
 
 // Times are kept in whole milliseconds, as the store's are. Any other time has to be rounded by
 // this before it's compared with one, or an event could seem to come before a time that it

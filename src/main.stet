@@ -6,6 +6,8 @@ import system
 import server/config
 import server/http
 import server/saved_state
+import ./downloads
+import ./events
 import ./files
 import ./state { database, responder_role }
 import ./tokens
@@ -13,6 +15,8 @@ import ./tokens
 fn add_routes(edit router: http.Router<Text>) {
   tokens.add_routes(edit router)
   files.add_routes(edit router)
+  downloads.add_routes(edit router)
+  events.add_routes(edit router)
   router.health("/healthz", () => true)
 }
 

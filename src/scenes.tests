@@ -31,3 +31,6 @@ pub fn Holder.upload(self, name: Str, contents: Str = "0123456789") -> Int {
   expect reply.status() == 201
   reply.int_at("id")
 }
+
+// Downloads a whole file, and returns the status.
+pub fn Holder.fetch(self, file: Int) -> Int { @client.get("/files/{file}").status() }

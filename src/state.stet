@@ -48,6 +48,12 @@ pub State is store.Tables
 
 pub const database = saved_state.Database<State>.new()
 
+// Fails with 403 for a responder, who has no machine that an upload could be traced to.
+pub fn State.machine_of(self, token_id: Str) -> Text {
+  token = @tokens.get(token_id) else fail error.forbidden("only a machine can do this")
+  token.machine
+}
+
 // Fails with 404 if there's no such token. One that's already revoked keeps its time.
 pub fn State.revoke(edit self, token_id: Str, now: Moment) {
   token = error.found(@tokens.get(token_id))

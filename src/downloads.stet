@@ -1,0 +1,63 @@
+// Downloading a file, or a range of it.
+import error
+import streams
+import server/blobs
+import server/http { MaybeStaff, Request }
+import server/rules
+import server/verbs { Verbs }
+import ./history
+import ./spans { Span }
+import ./state { database, StoredFile }
+
+// It's a route that writes, since every download is recorded.
+pub fn add_routes(edit router: http.Router<Text>) {
+  router.write_stream("GET /files/:id", download)
+}
+
+fn download(by: MaybeStaff<Text>, edit out: http.Stream, request: Request, id: Int) {
+  file = database.read(request, state => error.found(state.files.get(id)))
+  size = file.contents.blob.size
+  version = http.Version { tag: file.contents.sha256, size }
+  wanted = request.check_preconditions(version)
+  span = match wanted {
+    :full => Span { start: 0, end: size }
+    :partial(start, end) => Span { start, end }
+    // This has no bytes but is still a download, since the machine goes on to use its own copy.
+    :not_modified => Span { start: 0, end: 0 }
+    :precondition_failed => fail error.new(412, "the file doesn't match the request's condition")
+    :unsatisfiable => fail http.range_error(size)
+  }
+
+  // The record is saved before any byte is sent, so a download that's cut short counts in full.
+  record(by, id, span)
+  if wanted is :not_modified { return out.send(wanted.empty_response(version)) }
+
+  has_started = if wanted is :full {
+    out.start_download(file.name, size, version.etag())
+  } else {
+    out.start_download_range(file.name, span.start, span.end, size, version.etag())
+  }
+
+  if has_started { send_bytes(file, span, edit out) }
+}
+
+// This isn't a `database.write`, since a repeated idempotency key would get bytes with no record.
+fn record(by: MaybeStaff<Text>, file: Int, span: Span) {
+  database.change(rules.caller(by.caller), (state, tx) => {
+    action: history.Action = if by.staff is not none {
+      :inspection(history.Inspection { responder: tx.user_id, file, span })
+    } else {
+      machine = state.machine_of(tx.user_id)
+      :download(history.Download { token: tx.user_id, machine, file, span })
+    }
+
+    _ = history.record(edit state.history, tx.now, action)
+  })
+}
+
+// The library's own senders would choose a range again, and it has to be the one that was recorded.
+fn send_bytes(file: StoredFile, span: Span, edit out: http.Stream) {
+  blobs.read(database.upload_folder(), file.contents.blob, span.start, span.end, chunk => {
+    if not out.write(chunk) { fail streams.StopEarly.stop_early }
+  })
+}

@@ -1,0 +1,112 @@
+import codec
+import sha256
+import tasks
+import server/scenarios { Reply, anonymous, power_loss, set_disk_fault, start }
+import ./scenes { new_token, responder, with_server }
+
+const contents = "0123456789"
+
+fn last_event() -> Text {
+  listed = responder().get("/events?limit=1000")
+  listed.json_at("events.{listed.int_at("events.size") - 1}")
+}
+
+fn event_count() -> Int { responder().get("/events?limit=1000").int_at("events.size") }
+
+fn range_json(from: Int, to: Int) -> Text { "\"range\":\{\"start\":{from},\"end\":{to}}" }
+
+test "the range that's recorded is the one that's sent" with scenarios {
+  with_server(() => {
+    builder = new_token("builder")
+    tag = "\"{codec.hex(sha256.sha256(contents))}\""
+    cases: List<(List<(Text, Text)>, Int, Int, Int)> = [
+      ([], 200, 0, 10),
+      ([("range", "bytes=2-4")], 206, 2, 5),
+      ([("range", "bytes=7-")], 206, 7, 10),
+      ([("range", "bytes=-4")], 206, 6, 10),
+      ([("range", "bytes=8-99")], 206, 8, 10),
+      ([("range", "bytes=0-1,5-6")], 200, 0, 10),
+      ([("range", "lines=1-2")], 200, 0, 10),
+      ([("range", "bytes=2-4"), ("if-range", tag)], 206, 2, 5),
+      ([("range", "bytes=2-4"), ("if-range", "\"other\"")], 200, 0, 10),
+      ([("range", "bytes=2-4"), ("if-range", "Mon, 01 Mar 2027 09:00:00 GMT")], 200, 0, 10),
+      ([("if-none-match", tag)], 304, 0, 0),
+      ([("if-none-match", "\"other\"")], 200, 0, 10),
+      ([("if-match", tag)], 200, 0, 10),
+      ([("if-modified-since", "Fri, 01 Jan 2100 00:00:00 GMT")], 200, 0, 10),
+      ([("if-unmodified-since", "Sat, 01 Jan 2000 00:00:00 GMT")], 200, 0, 10),
+      ([("idempotency-key", "again")], 200, 0, 10),
+      ([("idempotency-key", "again")], 200, 0, 10),
+    ]
+
+    id = builder.upload("app", contents)
+    for (headers, status, from, to) in cases {
+      var client = copy builder.client
+      for (header, value) in headers { client = client.with_header(header, value) }
+      before = event_count()
+      reply = client.get("/files/{id}")
+      expect reply.status() == status and reply.body == contents[from..to]
+      expect reply.header("etag") == tag
+      expect event_count() == before + 1 and last_event().contains(range_json(from, to))
+    }
+  })
+}
+
+test "a request that gets no part of a file isn't recorded" with scenarios {
+  with_server(() => {
+    builder = new_token("builder")
+    path = "/files/{builder.upload("app", contents)}"
+    expect builder.client.with_header("range", "bytes=10-").get(path).status() == 416
+    expect builder.client.with_header("if-match", "\"other\"").get(path).status() == 412
+    expect builder.client.get("/files/77").status() == 404
+    expect anonymous().get(path).status() == 401
+    expect builder.client.call("HEAD", path, "").status() == 405
+    expect event_count() == 1
+  })
+}
+
+test "an empty file's download is recorded" with scenarios {
+  with_server(() => {
+    builder = new_token("builder")
+    expect builder.fetch(builder.upload("empty", "")) == 200
+    expect last_event().contains(range_json(0, 0))
+  })
+}
+
+test "a responder's download is recorded under their name" with scenarios {
+  with_server(() => {
+    id = new_token("builder").upload("app", contents)
+    expect responder().get("/files/{id}").body == contents
+    expect last_event().contains(`"kind":"inspection"`) and last_event().contains("rita")
+  })
+}
+
+test "nothing is sent if the download can't be recorded" with scenarios {
+  with_server(() => {
+    builder = new_token("builder")
+    id = builder.upload("app", contents)
+    set_disk_fault(:full)
+    reply = builder.client.get("/files/{id}")
+    expect reply.status() == 507 and not reply.contains(contents)
+  })
+}
+
+test "whatever fails, bytes that were sent have a record" with scenarios {
+  with_server(() => {
+    builder = new_token("builder")
+    id = builder.upload("app", contents)
+
+    // `:disk_full` expects a GET to work on a full disk. A download mustn't, as the test above
+    // shows.
+    replies = simulate(except: [:disk_full], () => tasks.map_index(3, i => {
+      builder.client.with_header("range", "bytes={i}-{i}").get("/files/{id}")
+    }))
+
+    power_loss()
+    start([])
+    recorded = responder().get("/events").body
+    for i, reply in replies {
+      if reply.end is :status(206) { expect recorded.contains(range_json(i, i + 1)) }
+    }
+  })
+}

@@ -1,0 +1,66 @@
+// The history, as responders read it.
+import json { Json }
+import server/http { Request, Staff }
+import server/verbs { Verbs }
+import ./history { Event }
+import ./paging
+import ./spans { Span }
+import ./state { database }
+
+pub fn add_routes(edit router: http.Router<Text>) { router.read("GET /events", list) }
+
+type Kind = upload | download | inspection
+
+pub data EventView {
+  number: Int,
+  at: Moment,
+  kind: Kind,
+  file: Int,
+  token: Text? = none,
+  machine: Text? = none,
+  responder: Text? = none,
+  range: Span? = none,
+}
+
+pub EventView is Json
+
+pub fn view_of(number: Int, event: Event) -> EventView {
+  at = event.at
+  match event.action {
+    :upload(upload) => EventView {
+      number,
+      at,
+      kind: :upload,
+      file: number,
+      token: upload.token,
+      machine: upload.machine,
+    }
+    :download(download) => EventView {
+      number,
+      at,
+      kind: :download,
+      file: download.file,
+      token: download.token,
+      machine: download.machine,
+      range: download.span,
+    }
+    :inspection(inspection) => EventView {
+      number,
+      at,
+      kind: :inspection,
+      file: inspection.file,
+      responder: inspection.responder,
+      range: inspection.span,
+    }
+  }
+}
+
+data EventPage is Json { events: List<EventView>, next: Text? }
+
+fn list(_: Staff<Text>, request: Request, wanted: paging.Wanted) -> EventPage {
+  database.read(request, state => {
+    page =
+      state.history.all().page(wanted.from, wanted.limit, (number, event) => view_of(number, event))
+    EventPage { events: page.items, next: page.next }
+  })
+}
