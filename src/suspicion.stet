@@ -63,14 +63,19 @@ pub spec fn is_suspect(history: History, findings: Findings, file: Int) -> Bool 
   }
 }
 
+pub spec fn is_link(history: History, findings: Findings, link: Link) -> Bool {
+  not findings.cleared.has(link.file) and match link.download {
+    none => is_from_leak(history, findings, link.file)
+    some(number) => feeds(history, findings, number, link.file)
+  }
+}
+
 // Do these links lead from a file back to the leak, through no file that's been cleared?
 pub spec fn is_chain(history: History, findings: Findings, links: [Link]) -> Bool {
   links.size > 0 and every i, link in links {
-    not findings.cleared.has(link.file) and match link.download {
-      none => i == links.size - 1 and is_from_leak(history, findings, link.file)
-      some(number) => i < links.size - 1
-        and feeds(history, findings, number, link.file)
-        and file_fetched(history, number) == links[i + 1].file
+    is_link(history, findings, link) and match link.download {
+      none => i == links.size - 1
+      some(number) => i < links.size - 1 and file_fetched(history, number) == links[i + 1].file
     }
   }
 }

@@ -1,0 +1,168 @@
+// Follows a leak through the history. A Trace doesn't list the suspect files. It keeps just the
+// downloads that made each machine suspect, from which one lookup decides about any file.
+import ./history { History }
+import ./suspicion { Findings, Link, file_fetched, is_chain, is_link, is_suspect }
+
+// A download of a suspect file.
+pub data Fetch { number: Int, at: Moment }
+
+// `fetches` has each machine's first suspect download, and its first after each rebuild. The others
+// add nothing. `events_seen` is how much of the history it was worked out from.
+pub data Trace {
+  findings: Findings,
+  fetches: Map<Text, List<Fetch>> = Map(),
+  events_seen: Size = 0,
+}
+
+// Is this a recorded download of a suspect file, by this machine?
+spec fn is_suspect_fetch(history: History, findings: Findings, machine: Str, fetch: Fetch) -> Bool {
+  history.row(fetch.number) is some(event)
+    and event.action is :download(download)
+    and event.at == fetch.at
+    and download.machine == machine
+    and 0 <= download.file < fetch.number
+    and is_suspect(history, findings, download.file)
+}
+
+// Does the trace have this download, or an earlier one that keeps the machine suspect as long?
+spec fn accounts_for(trace: Trace, machine: Str, number: Int, at: Moment) -> Bool {
+  trace.fetches.get(machine) is some(fetches) and any fetch in fetches {
+    fetch.number <= number and not is_wiped_by(trace.findings, machine, fetch.at, at)
+  }
+}
+
+spec fn is_wiped_by(findings: Findings, machine: Str, after: Moment, until: Moment) -> Bool {
+  findings.rebuilds.get(machine) is some(times) and any time in times { after < time <= until }
+}
+
+// Does the trace account for every suspect download among the first `count` events, and hold no
+// other?
+pub spec fn is_exact(history: History, trace: Trace, count: Int) -> Bool {
+  (every machine, fetches in trace.fetches {
+    every fetch in fetches { is_suspect_fetch(history, trace.findings, machine, fetch) }
+  })
+    and every number in 0..count {
+      if history.row(number) is some(event)
+          and event.action is :download(download)
+          and 0 <= download.file < number
+          and is_suspect(history, trace.findings, download.file) {
+        accounts_for(trace, download.machine, number, event.at)
+      }
+    }
+}
+
+fn has_rebuild(findings: Findings, machine: Str, test: fn(Moment) -> Bool) -> Bool {
+  findings.rebuilds.get(machine) is some(times) and times.any(test)
+}
+
+// Returns the download that makes an upload suspect, if that machine starts it at `started` and it
+// becomes event `number`.
+pub fn Trace.fetch_behind(self, machine: Str, started: Moment, number: Int) -> Fetch? {
+  fetches = try @fetches.get(machine)
+  fetches.first_where(fetch => {
+    fetch.number < number and not has_rebuild(@findings, machine, time => fetch.at < time < started)
+  })
+}
+
+// Returns why the file is suspect, or none if it isn't.
+pub fn Trace.link_of(self, history: History, file: Int) -> Link? {
+  claim if is_exact(history, self, file) {
+    (result is not none) == is_suspect(history, @findings, file)
+  }
+
+  claim if is_exact(history, self, file) and result is some(link) {
+    link.file == file
+      and is_link(history, @findings, link)
+      and if link.download is some(number) {
+        is_suspect(history, @findings, file_fetched(history, number))
+      }
+  }
+
+  if @findings.cleared.has(file) { return none }
+  event = try history.get(file)
+  :upload(upload) = event.action else return none
+  if upload.token == @findings.token and event.at >= @findings.since {
+    return Link { file, download: none }
+  }
+
+  fetch = try @fetch_behind(upload.machine, upload.started, file)
+  Link { file, download: fetch.number }
+}
+
+fn Trace.add_fetch(edit self, machine: Str, fetch: Fetch) {
+  claim identical(@findings, old @findings) and @events_seen == old @events_seen
+
+  if @fetches.get(machine)?.last() is some(last)
+      and last.number <= fetch.number
+      and not has_rebuild(@findings, machine, time => last.at < time <= fetch.at) {
+    return
+  }
+
+  @fetches.get_or_insert(machine, []).push(fetch)
+}
+
+// Follows the leak through the events that this trace hasn't seen yet.
+pub fn Trace.catch_up(edit self, history: History) {
+  claim identical(@findings, old @findings)
+  claim if is_exact(history, old self, old @events_seen) { is_exact(history, self, history.size()) }
+
+  spec was_exact = is_exact(history, self, @events_seen)
+  for number in @events_seen..history.size() {
+    invariant identical(@findings, old @findings)
+    invariant if was_exact { is_exact(history, self, number) }
+
+    event = history.get(number) else panic("events are numbered with no gaps")
+    :download(download) = event.action else continue
+    if not (0 <= download.file < number) { panic("a file is uploaded before it's downloaded") }
+    if @link_of(history, download.file) is not none {
+      @add_fetch(download.machine, Fetch { number, at: event.at })
+    }
+  }
+
+  @events_seen = history.size()
+}
+
+pub fn follow(history: History, take findings: Findings) -> Trace {
+  claim identical(result.findings, findings) and is_exact(history, result, history.size())
+
+  var found = Trace { findings }
+  found.catch_up(history)
+  found
+}
+
+// Returns the links from a file back to the leak, or none if the file isn't suspect.
+pub fn Trace.chain_of(self, history: History, file: Int) -> List<Link>? {
+  claim if is_exact(history, self, file) {
+    (result is not none) == is_suspect(history, @findings, file)
+  }
+
+  claim if is_exact(history, self, file) and result is some(links) {
+    is_chain(history, @findings, links) and links[0].file == file
+  }
+
+  var link = try @link_of(history, file)
+  var links = List<Link>()
+  while link.download is some(number) {
+    invariant if is_exact(history, self, file) {
+      link.file <= file
+        and (links.first()?.file else link.file) == file
+        and is_link(history, @findings, link)
+        and every i, done in links {
+          is_link(history, @findings, done)
+            and done.download is some(earlier)
+            and file_fetched(history, earlier) == (links.get(i + 1)?.file else link.file)
+        }
+    }
+
+    links.push(link)
+    link = @link_of(history, downloaded_file(history, number)) else panic("a chain has no gaps")
+  }
+
+  links.push(link)
+  links
+}
+
+fn downloaded_file(history: History, number: Int) -> Int {
+  some(:download(download)) = history.get(number)?.action else panic("a fetch is a download")
+  download.file
+}

@@ -1,0 +1,96 @@
+import server/store
+import ./history { Download, Event, Upload }
+import ./spans { Span }
+
+fn at(seconds: Int) -> Moment { Moment.from_seconds(seconds) }
+
+// Each machine's token has the machine's name, and it's "thief" that leaked.
+fn upload(edit events: History, machine: Str, seconds: Int, took: Int = 0) -> Int {
+  action = Upload { token: machine, machine, started: at(seconds - took) }
+  history.record(edit events, at(seconds), :upload(action))
+}
+
+fn download(edit events: History, machine: Str, seconds: Int, file: Int) {
+  action = Download { token: machine, machine, file, span: Span { start: 0, end: 1 } }
+  _ = history.record(edit events, at(seconds), :download(action))
+}
+
+fn leak(cleared: [Int] = [], rebuilds: [(Text, Int)] = []) -> Findings {
+  var findings = Findings { token: "thief", since: at(10), cleared: Set.of(cleared) }
+  for (machine, seconds) in rebuilds {
+    findings.rebuilds.get_or_insert(machine, []).push(at(seconds))
+  }
+
+  findings
+}
+
+fn suspects(events: History, findings: Findings) -> List<Int> {
+  found = follow(events, findings)
+  events.all().keys().filter(file => found.link_of(events, file) is not none)
+}
+
+expect suspects(store.Table(), leak()) == []
+
+test "the leak begins at its starting time, and suspicion only travels forward" {
+  var events: History = store.Table()
+  _ = upload(edit events, "thief", 9)
+  planted = upload(edit events, "thief", 10)
+
+  // These three are in the same millisecond, so only their order tells them apart.
+  _ = upload(edit events, "a", 20)
+  download(edit events, "a", 20, planted)
+  built = upload(edit events, "a", 20)
+  expect suspects(events, leak()) == [planted, built]
+}
+
+test "a file that's reached by two chains is held until both are cleared" {
+  var events: History = store.Table()
+  (left, right) = (upload(edit events, "thief", 10), upload(edit events, "thief", 11))
+  download(edit events, "a", 20, left)
+  download(edit events, "a", 21, right)
+  built = upload(edit events, "a", 30)
+
+  expect suspects(events, leak(cleared: [left])) == [right, built]
+  expect suspects(events, leak(cleared: [right])) == [left, built]
+  expect suspects(events, leak(cleared: [left, right])) == []
+  expect follow(events, leak(cleared: [left])).chain_of(events, built)
+    == [Link { file: built, download: 3 }, Link { file: right, download: none }]
+}
+
+test "a rebuild only counts if it's strictly between the download and the upload's start" {
+  var events: History = store.Table()
+  planted = upload(edit events, "thief", 10)
+  download(edit events, "a", 20, planted)
+  built = upload(edit events, "a", 30, took: 5)
+
+  seconds = each(19..=31)
+  expected: List<Int> = if 21 <= seconds <= 24 { [planted] } else { [planted, built] }
+  expect suspects(events, leak(rebuilds: [("a", seconds), ("b", 22)])) == expected
+}
+
+test "a rebuilt machine is suspect again once it downloads a suspect file again" {
+  var events: History = store.Table()
+  planted = upload(edit events, "thief", 10)
+  download(edit events, "a", 20, planted)
+  _ = upload(edit events, "a", 30)
+  download(edit events, "a", 40, planted)
+  built = upload(edit events, "a", 50)
+  expect suspects(events, leak(rebuilds: [("a", 99), ("a", 25)])) == [planted, built]
+}
+
+test "rebuilding the leaked token's machine frees nothing that the token uploaded" {
+  var events: History = store.Table()
+  planted = upload(edit events, "thief", 30)
+  expect suspects(events, leak(rebuilds: [("thief", 20)])) == [planted]
+}
+
+test "a machine that keeps using its own output has a short chain" {
+  var events: History = store.Table()
+  var latest = upload(edit events, "thief", 10)
+  for seconds in 20..120 {
+    download(edit events, "a", seconds, latest)
+    latest = upload(edit events, "a", seconds)
+  }
+
+  expect follow(events, leak()).chain_of(events, latest)?.size == 2
+}
