@@ -51,7 +51,7 @@ fn record(by: MaybeStaff<Text>, file: Int, span: Span) {
       :download(history.Download { token: tx.user_id, machine, file, span })
     }
 
-    _ = history.record(edit state.history, tx.now, action)
+    _ = state.record(action, tx.now)
   })
 }
 

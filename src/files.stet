@@ -30,6 +30,7 @@ data FileView is Json {
   sha256: Text,
   machine: Text,
   uploaded: Moment,
+  quarantined: Bool,
 }
 
 fn view_of(state: State, id: Int, file: StoredFile) -> FileView {
@@ -42,6 +43,7 @@ fn view_of(state: State, id: Int, file: StoredFile) -> FileView {
     sha256: file.contents.sha256,
     machine: uploaded.machine,
     uploaded: event.at,
+    quarantined: state.is_quarantined(id),
   }
 }
 

@@ -9,6 +9,7 @@ import server/saved_state
 import ./downloads
 import ./events
 import ./files
+import ./leaks
 import ./state { database, responder_role }
 import ./tokens
 
@@ -17,6 +18,7 @@ fn add_routes(edit router: http.Router<Text>) {
   files.add_routes(edit router)
   downloads.add_routes(edit router)
   events.add_routes(edit router)
+  leaks.add_routes(edit router)
   router.health("/healthz", () => true)
 }
 

@@ -1,6 +1,6 @@
 // Helpers for the tests that run the real server on a simulated network, disk and clock.
 import json
-import server/scenarios { TestClient, as_user }
+import server/scenarios { TestClient, as_user, checkpoint, wait }
 import ./main
 
 const responder_secret = "a-responder's-long-secret"
@@ -34,3 +34,18 @@ pub fn Holder.upload(self, name: Str, contents: Str = "0123456789") -> Int {
 
 // Downloads a whole file, and returns the status.
 pub fn Holder.fetch(self, file: Int) -> Int { @client.get("/files/{file}").status() }
+
+// Returns a time that's after all that has happened so far, and before whatever happens next.
+pub fn moment() -> Moment {
+  wait(1s)
+  time = Moment.from_ms(checkpoint().at)
+  wait(1s)
+  time
+}
+
+// Returns the leak's path.
+pub fn report_leak(stolen: Holder, since: Moment) -> Text {
+  body = json.object().put("token", stolen.id).put("since", "{since}").finish()
+  expect responder().post("/leaks", body).status() == 201
+  "/leaks/{stolen.id}"
+}

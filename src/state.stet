@@ -4,6 +4,8 @@ import server/attachments
 import server/saved_state { Tx }
 import server/store
 import ./history { History, Upload }
+import ./quarantine { Leaks }
+import ./suspicion { Findings }
 
 pub const machine_role = 0
 pub const responder_role = 1
@@ -42,6 +44,7 @@ pub type State {
   pub tokens: store.Table<Text, Token, store.InMemory, TokenIndexes> = store.Table(),
   pub history: History = store.Table(),
   pub files: store.Table<Int, StoredFile, store.InMemory, FileIndexes> = store.Table(),
+  pub leaks: Leaks = store.Table(),
 }
 
 pub State is store.Tables
@@ -60,9 +63,20 @@ pub fn State.revoke(edit self, token_id: Str, now: Moment) {
   if token.is_live() { @tokens.put(token_id, Token { ..token, revoked: now }) }
 }
 
+pub fn State.findings_of(self, leak: Str) -> Findings? { @leaks.get(leak)?.findings }
+
+pub fn State.is_quarantined(self, file: Int) -> Bool { quarantine.holds(@history, @leaks, file) }
+
+// Adds an event to the history, and returns its number. Fails with 423 if it's a machine's download
+// of a quarantined file.
+pub fn State.record(edit self, take action: history.Action, now: Moment) -> Int {
+  quarantine.admit(edit @history, @leaks, now, action)
+    else fail error.new(423, "this file is in quarantine", code: "quarantined")
+}
+
 // Returns the file's id.
 pub fn State.add_file(edit self, take upload: Upload, take file: StoredFile, now: Moment) -> Int {
-  id = history.record(edit @history, now, :upload(upload))
+  id = @record(:upload(upload), now)
   @files.insert(id, file)
   id
 }
@@ -79,7 +93,7 @@ pub State is saved_state.Stored {
 
   fn rules(before: State, after: State, edit tx: Tx) {
     // A new table won't compile until it's listed here.
-    State { tokens, history: events, files } = after
+    State { tokens, history: events, files, leaks } = after
     is_responder = tx.role == responder_role
 
     only_responders = tokens.all_changes(before.tokens, (_, _, _) => is_responder)
@@ -105,5 +119,17 @@ pub State is saved_state.Stored {
     })
 
     tx.guard_rule("a file is added along with its upload's event, and never changes", has_upload)
+
+    responders_decide = leaks.all_changes(before.leaks, (_, _, _) => is_responder)
+    tx.guard_rule("only a responder can change a leak", responders_decide)
+
+    is_revoked = leaks.all_changes(before.leaks, (id, _, _) => tokens.get(id)?.is_live() == false)
+    tx.guard_rule("a leaked token is revoked", is_revoked)
+
+    stays_in = events.all_changes(before.history, (_, _, event) => {
+      not (event?.action is some(:download(download)) and after.is_quarantined(download.file))
+    })
+
+    tx.guard_rule("no machine downloads a quarantined file", stays_in)
   }
 }

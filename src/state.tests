@@ -1,5 +1,7 @@
 // These break each rule in `State.rules` on purpose. The routes never do, so nothing else would
 // notice if a rule were weakened.
+import ./spans
+import ./tracing
 
 const time = Moment.from_seconds(1000)
 
@@ -62,4 +64,26 @@ test "a file is added along with its upload's event, and never changes" {
   expect not machine_may(state => state.files.put(1, sample_file()))
   expect not responder_may(state => state.files.put(0, StoredFile { ..sample_file(), name: "new" }))
   expect not responder_may(state => state.files.remove(0))
+}
+
+test "only a responder can change a leak, and its token has to be revoked" {
+  expect responder_may(state => state.leaks.put("dead", sample_leak("dead")))
+  expect not machine_may(state => state.leaks.put("dead", sample_leak("dead")))
+  expect not responder_may(state => state.leaks.put("live", sample_leak("live")))
+}
+
+test "no machine downloads a quarantined file" {
+  span = spans.Span { start: 0, end: 1 }
+  action: history.Action =
+    :download(history.Download { token: "live", machine: "builder", file: 0, span })
+  expect responder_may(state => { _ = history.record(edit state.history, time, action) })
+  expect not responder_may(state => {
+    state.revoke("live", time)
+    state.leaks.put("live", sample_leak("live"))
+    _ = history.record(edit state.history, time, action)
+  })
+}
+
+fn sample_leak(token: Str) -> tracing.Trace {
+  tracing.Trace { findings: Findings { token, since: time } }
 }

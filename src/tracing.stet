@@ -20,7 +20,7 @@ spec fn is_suspect_fetch(history: History, findings: Findings, machine: Str, fet
     and event.action is :download(download)
     and event.at == fetch.at
     and download.machine == machine
-    and 0 <= download.file < fetch.number
+    and 0 <= download.file < fetch.number < history.size()
     and is_suspect(history, findings, download.file)
 }
 
@@ -165,4 +165,20 @@ pub fn Trace.chain_of(self, history: History, file: Int) -> List<Link>? {
 fn downloaded_file(history: History, number: Int) -> Int {
   some(:download(download)) = history.get(number)?.action else panic("a fetch is a download")
   download.file
+}
+
+// A trace is still right about the events that it covered, once more have been added.
+pub proof fn stays_exact(before: History, after: History, trace: Trace) {
+  require is_exact(before, trace, before.size()), before.size() <= after.size()
+  require every number: Int {
+    if number < before.size() { before.row(number) == after.row(number) }
+  }
+
+  claim is_exact(after, trace, before.size())
+
+  prove every file in 0..before.size() {
+    is_suspect(before, trace.findings, file) == is_suspect(after, trace.findings, file)
+  } by {
+    suspicion.later_events_dont_matter(before, after, trace.findings, file)
+  }
 }
