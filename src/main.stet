@@ -10,6 +10,7 @@ import ./downloads
 import ./events
 import ./files
 import ./leaks
+import ./reports
 import ./state { database, responder_role }
 import ./tokens
 
@@ -19,6 +20,7 @@ fn add_routes(edit router: http.Router<Text>) {
   downloads.add_routes(edit router)
   events.add_routes(edit router)
   leaks.add_routes(edit router)
+  reports.add_routes(edit router)
   router.health("/healthz", () => true)
 }
 

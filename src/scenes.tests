@@ -49,3 +49,9 @@ pub fn report_leak(stolen: Holder, since: Moment) -> Text {
   expect responder().post("/leaks", body).status() == 201
   "/leaks/{stolen.id}"
 }
+
+// Returns the ids of the files that a leak holds.
+pub fn quarantined(leak: Str) -> List<Int> {
+  reply = responder().get("{leak}/quarantine?limit=1000")
+  List.filled_by(reply.int_at("files.size"), i => reply.int_at("files.{i}.file"))
+}

@@ -1,0 +1,54 @@
+import server/scenarios
+import ./scenes { moment, new_token, quarantined, report_leak, responder, with_server }
+
+test "each quarantined file has a chain of recorded events that leads to the leak" with scenarios {
+  with_server(() => {
+    (stolen, linker, packer) = (new_token("laptop"), new_token("linker"), new_token("packer"))
+    honest = stolen.upload("honest")
+    since = moment()
+    planted = stolen.upload("planted")
+    expect linker.fetch(planted) == 200
+    linked = linker.upload("linked")
+    expect packer.fetch(linked) == 200
+    packed = packer.upload("packed")
+    leak = report_leak(stolen, since)
+    expect quarantined(leak) == [planted, linked, packed]
+
+    reply = responder().get("{leak}/quarantine/{packed}")
+    expect reply.int_at("chain.size") == 3
+    expect [0, 1, 2].map(i => reply.text_at("chain.{i}.name")) == ["packed", "linked", "planted"]
+    expect reply.text_at("chain.2.upload.token") == stolen.id
+
+    recorded = responder().get("/events")
+    for step, number in [packed, packed - 1, linked, linked - 1, planted] {
+      field = if step % 2 == 0 { "upload" } else { "after_download" }
+      expect reply.json_at("chain.{step / 2}.{field}") == recorded.json_at("events.{number}")
+    }
+
+    machines = responder().get("{leak}/machines")
+    expect machines.int_at("machines.size") == 2
+    expect machines.text_at("machines.1.machine") == "packer"
+    expect machines.int_at("machines.1.since_download.file") == linked
+
+    for other in [honest, packed - 1, -1, 99] {
+      expect responder().get("{leak}/quarantine/{other}").status() == 404
+    }
+
+    expect responder().get("/leaks/{linker.id}/quarantine").status() == 404
+  })
+}
+
+test "a long quarantine comes in pages" with scenarios {
+  with_server(() => {
+    (stolen, builder) = (new_token("laptop"), new_token("builder"))
+    since = moment()
+    ids = [stolen, builder, stolen, builder, stolen].map(holder => holder.upload("app"))
+    leak = report_leak(stolen, since)
+
+    page = responder().get("{leak}/quarantine?limit=2")
+    expect page.int_at("files.size") == 2 and page.int_at("files.1.file") == ids[2]
+    rest = responder().get("{leak}/quarantine?limit=2&from={page.text_at("next")}")
+    expect rest.int_at("files.size") == 1 and rest.int_at("files.0.file") == ids[4]
+    expect not rest.contains(`"next"`)
+  })
+}
