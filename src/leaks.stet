@@ -8,12 +8,10 @@ import server/rules
 import server/verbs { Verbs }
 import ./history
 import ./quarantine
+import ./reports { Summary, long_reads }
 import ./state { database, State }
 import ./suspicion { Findings }
 import ./tracing
-
-// These routes may read the whole history.
-pub const long_reads = http.Options { time_limit: 10m }
 
 pub fn add_routes(edit router: http.Router<Text>) {
   // Its body may have a token's secret.
@@ -72,9 +70,7 @@ fn find_token(state: State, id_or_secret: Str) -> Text {
   id
 }
 
-data Reported is Json { id: Text, since: Moment }
-
-fn report(responder: Staff<Text>, request: Request, new: NewLeak) -> Created<Reported> {
+fn report(responder: Staff<Text>, request: Request, new: NewLeak) -> Created<Summary> {
   since = past_time("since", new.since)
   id = find_token(database.state(), new.token)
   revise_findings(responder, request, id, current => {
@@ -86,5 +82,5 @@ fn report(responder: Staff<Text>, request: Request, new: NewLeak) -> Created<Rep
     findings
   })
 
-  Created(Reported { id, since })
+  Created(database.read(request, state => reports.summary_of(state, id)))
 }

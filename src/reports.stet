@@ -4,14 +4,21 @@ import json { Json }
 import server/http { Request, Staff }
 import server/verbs { Verbs }
 import ./events { EventView }
-import ./leaks
+import ./exposure
 import ./paging
+import ./spans { Span }
 import ./state { database, State }
 import ./suspicion { Link }
 import ./tracing { Trace }
 
+// For the routes that may read the whole history.
+pub const long_reads = http.Options { time_limit: 10m }
+
 pub fn add_routes(edit router: http.Router<Text>) {
-  router.with(leaks.long_reads, group => {
+  router.read("GET /leaks", list_leaks)
+  router.with(long_reads, group => {
+    group.read("GET /leaks/:id", show_summary)
+    group.read("GET /leaks/:id/exposure", list_exposure)
     group.read("GET /leaks/:id/quarantine", list_quarantine)
     group.read("GET /leaks/:id/quarantine/:file", show_chain)
     group.read("GET /leaks/:id/machines", list_machines)
@@ -19,6 +26,78 @@ pub fn add_routes(edit router: http.Router<Text>) {
 }
 
 fn leak_of(state: State, id: Str) -> Trace { error.found(state.leaks.get(id)) }
+
+data LeakView is Json { id: Text, machine: Text, since: Moment }
+data LeakPage is Json { leaks: List<LeakView>, next: Text? }
+
+fn list_leaks(_: Staff<Text>, request: Request, wanted: paging.Wanted) -> LeakPage {
+  database.read(request, state => {
+    page = state.leaks.all().page(wanted.from, wanted.limit, (id, leak) => {
+      LeakView { id, machine: state.machine_of(id), since: leak.findings.since }
+    })
+
+    LeakPage { leaks: page.items, next: page.next }
+  })
+}
+
+pub data Summary {
+  id: Text,
+  machine: Text,
+  since: Moment,
+  exposed_files: Int,
+  exposed_bytes: Int,
+  quarantined_files: Int,
+}
+
+pub Summary is Json
+
+pub fn summary_of(state: State, id: Str) -> Summary {
+  leak = leak_of(state, id)
+  read = exposure.spans_read(state.history, leak.findings)
+  Summary {
+    id,
+    machine: state.machine_of(id),
+    since: leak.findings.since,
+    exposed_files: read.size,
+    exposed_bytes: read.map((_, ranges) => spans.coverage_of(ranges).bytes).sum(),
+    quarantined_files: state.files.all()
+      .keys()
+      .count(file => leak.link_of(state.history, file) is not none),
+  }
+}
+
+fn show_summary(_: Staff<Text>, request: Request, id: Str) -> Summary {
+  database.read(request, state => summary_of(state, id))
+}
+
+data ExposedFile is Json {
+  file: Int,
+  name: Text,
+  size: Int,
+  exposed_bytes: Int,
+  ranges: List<Span>,
+}
+
+data ExposurePage is Json { files: List<ExposedFile>, next: Text? }
+
+fn list_exposure(_: Staff<Text>, request: Request, id: Str, wanted: paging.Wanted) -> ExposurePage {
+  database.read(request, state => {
+    read = exposure.spans_read(state.history, leak_of(state, id).findings)
+    page = state.files.all().page(wanted.from, wanted.limit, (file, stored) => {
+      coverage = spans.coverage_of(try read.get(file))
+      size = stored.contents.blob.size
+      ExposedFile {
+        file,
+        name: stored.name,
+        size,
+        exposed_bytes: coverage.bytes,
+        ranges: coverage.ranges,
+      }
+    })
+
+    ExposurePage { files: page.items, next: page.next }
+  })
+}
 
 fn event_view(state: State, number: Int) -> EventView {
   events.view_of(number, state.history.get(number) else panic("a trace only has recorded events"))

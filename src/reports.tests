@@ -1,5 +1,5 @@
 import server/scenarios
-import ./scenes { moment, new_token, quarantined, report_leak, responder, with_server }
+import ./scenes { Holder, moment, new_token, quarantined, report_leak, responder, with_server }
 
 test "each quarantined file has a chain of recorded events that leads to the leak" with scenarios {
   with_server(() => {
@@ -50,5 +50,39 @@ test "a long quarantine comes in pages" with scenarios {
     rest = responder().get("{leak}/quarantine?limit=2&from={page.text_at("next")}")
     expect rest.int_at("files.size") == 1 and rest.int_at("files.0.file") == ids[4]
     expect not rest.contains(`"next"`)
+  })
+}
+
+fn fetch_range(holder: Holder, file: Int, range: Str) {
+  expect holder.client.with_header("range", "bytes={range}").get("/files/{file}").status() == 206
+}
+
+test "the exposure is what the token read since the leak began, with each byte once"
+    with scenarios {
+  with_server(() => {
+    (stolen, sibling, builder) = (new_token("laptop"), new_token("laptop"), new_token("builder"))
+    (keys, config, unread) =
+      (builder.upload("keys"), builder.upload("config"), builder.upload("old"))
+    expect stolen.fetch(unread) == 200
+    since = moment()
+    for range in ["0-3", "2-5", "2-5", "-2"] { fetch_range(stolen, keys, range) }
+    fetch_range(stolen, config, "1-1")
+    expect stolen.fetch(config) == 200
+    expect stolen.fetch(builder.upload("empty", "")) == 200
+    expect sibling.fetch(unread) == 200 and builder.fetch(keys) == 200
+    _ = stolen.upload("planted")
+
+    body = json.object().put("token", stolen.id).put("since", "{since}").finish()
+    summary = responder().post("/leaks", body)
+    expect summary.int_at("exposed_bytes") == 18 and summary.int_at("exposed_files") == 2
+    expect summary.int_at("quarantined_files") == 1 and summary.text_at("machine") == "laptop"
+    expect responder().get("/leaks/{stolen.id}").body == summary.body
+    expect responder().get("/leaks").text_at("leaks.0.id") == stolen.id
+
+    exposed = responder().get("/leaks/{stolen.id}/exposure")
+    expect exposed.int_at("files.size") == 2 and exposed.text_at("files.0.name") == "keys"
+    expect exposed.json_at("files.0.ranges") == `[{"start":0,"end":6},{"start":8,"end":10}]`
+    expect exposed.int_at("files.0.exposed_bytes") == 8
+    expect exposed.json_at("files.1.ranges") == `[{"start":0,"end":10}]`
   })
 }
