@@ -1,4 +1,4 @@
-// Reporting a leak.
+// Reporting a leak, and the decisions that responders make about it afterward.
 import codec
 import error
 import json { Json }
@@ -6,19 +6,24 @@ import sha256
 import server/http { Created, Request, Staff }
 import server/rules
 import server/verbs { Verbs }
+import ./decisions { Decision }
 import ./history
 import ./quarantine
 import ./reports { Summary, long_reads }
-import ./state { database, State }
+import ./state { database, Machine, State }
 import ./suspicion { Findings }
 import ./tracing
 
 pub fn add_routes(edit router: http.Router<Text>) {
-  // Its body may have a token's secret.
-  router.with(
-    http.Options { ..long_reads, sensitive: true },
-    group => group.write("POST /leaks", report),
-  )
+  router.with(long_reads, group => {
+    // Its body may have a token's secret.
+    group.with(http.Options { sensitive: true }, secret => secret.write("POST /leaks", report))
+    group.write("PATCH /leaks/:id", set_start)
+    group.write("PUT /leaks/:id/cleared/:file", clear)
+    group.write("DELETE /leaks/:id/cleared/:file", withdraw_clearance)
+    group.write("POST /leaks/:id/rebuilds", record_rebuild)
+    group.write("DELETE /leaks/:id/rebuilds", withdraw_rebuild)
+  })
 }
 
 // Replaces a leak's findings with what `revise` makes of them, and saves their trace in the same
@@ -27,7 +32,7 @@ pub fn add_routes(edit router: http.Router<Text>) {
 // Tracing a long history would hold up every upload and download, so it's done on a snapshot, and
 // the change only catches up with the events since then. If another responder has changed the same
 // leak in the meantime, this starts again from their findings.
-pub fn revise_findings(
+fn revise_findings(
   responder: Staff<Text>,
   request: Request,
   id: Str,
@@ -51,7 +56,7 @@ pub fn revise_findings(
 }
 
 // A time in the future would hide a leak, or vouch for a machine in advance.
-pub fn past_time(field: Str, time: Moment) -> Moment {
+fn past_time(field: Str, time: Moment) -> Moment {
   if time > Clock.now() {
     fail error.with_field(error.bad_request("that time is in the future"), field)
   }
@@ -83,4 +88,53 @@ fn report(responder: Staff<Text>, request: Request, new: NewLeak) -> Created<Sum
   })
 
   Created(database.read(request, state => reports.summary_of(state, id)))
+}
+
+fn decide(responder: Staff<Text>, request: Request, id: Str, decision: Decision) {
+  revise_findings(
+    responder,
+    request,
+    id,
+    current => decisions.apply(error.found(current), decision),
+  )
+}
+
+data NewStart is Json { since: Moment }
+
+fn set_start(responder: Staff<Text>, request: Request, id: Str, new: NewStart) {
+  decide(responder, request, id, :set_start(past_time("since", new.since)))
+}
+
+// An id that isn't a file yet can't be cleared, or a later upload would be let off unseen.
+fn clear(responder: Staff<Text>, request: Request, id: Str, file: Int) {
+  if not database.state().files.has(file) { fail error.not_found("there's no such file") }
+  decide(responder, request, id, :clear(file))
+}
+
+fn withdraw_clearance(responder: Staff<Text>, request: Request, id: Str, file: Int) {
+  decide(responder, request, id, :withdraw_clearance(file))
+}
+
+data NewRebuild is Json { machine: Machine, at: Moment }
+
+fn record_rebuild(responder: Staff<Text>, request: Request, id: Str, new: NewRebuild) {
+  at = past_time("at", new.at)
+  if database.state().tokens.count_by(it => it.machine, new.machine) == 0 {
+    fail error.not_found("there's no such machine")
+  }
+
+  decide(responder, request, id, :record_rebuild(new.machine, at))
+}
+
+data OldRebuild is http.Query { machine: Machine, at: Moment }
+
+// A mistyped time gets 404, so that the responder doesn't think that the rebuild is gone.
+fn withdraw_rebuild(responder: Staff<Text>, request: Request, id: Str, rebuild: OldRebuild) {
+  at = history.to_recorded_time(rebuild.at)
+  findings = error.found(database.state().findings_of(id))
+  if not (findings.rebuilds.get(rebuild.machine) is some(times) and times.has(at)) {
+    fail error.not_found("there's no such rebuild")
+  }
+
+  decide(responder, request, id, :withdraw_rebuild(rebuild.machine, at))
 }

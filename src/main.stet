@@ -29,7 +29,11 @@ fn main() {
   host = settings.host("HOST") else "127.0.0.1"
   port = settings.port("PORT") else 8080
   responders = config.tokens_from_env("RESPONDERS")
-  http_config = http.Config { max_body: 65_536, staff_role: responder_role, logged_params: ["id"] }
+  http_config = http.Config {
+    max_body: 65_536,
+    staff_role: responder_role,
+    logged_params: ["id", "file"],
+  }
 
   // Check the settings first, since opening the data may upgrade it, and that can't be undone.
   http_config.validate(host)

@@ -40,6 +40,8 @@ fn list_leaks(_: Staff<Text>, request: Request, wanted: paging.Wanted) -> LeakPa
   })
 }
 
+data RebuildView { machine: Text, at: Moment }
+
 pub data Summary {
   id: Text,
   machine: Text,
@@ -47,6 +49,8 @@ pub data Summary {
   exposed_files: Int,
   exposed_bytes: Int,
   quarantined_files: Int,
+  cleared: List<Int>,
+  rebuilds: List<RebuildView>,
 }
 
 pub Summary is Json
@@ -63,6 +67,10 @@ pub fn summary_of(state: State, id: Str) -> Summary {
     quarantined_files: state.files.all()
       .keys()
       .count(file => leak.link_of(state.history, file) is not none),
+    cleared: leak.findings.cleared.keys().sorted(),
+    rebuilds: leak.findings.rebuilds.entry_list().flat_map(entry => {
+      entry.value.map(at => RebuildView { machine: entry.key, at })
+    }),
   }
 }
 

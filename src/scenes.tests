@@ -55,3 +55,10 @@ pub fn quarantined(leak: Str) -> List<Int> {
   reply = responder().get("{leak}/quarantine?limit=1000")
   List.filled_by(reply.int_at("files.size"), i => reply.int_at("files.{i}.file"))
 }
+
+pub fn clear(leak: Str, file: Int) -> Int { responder().put("{leak}/cleared/{file}", "").status() }
+
+pub fn rebuild(leak: Str, machine: Str, at: Moment) -> Int {
+  body = json.object().put("machine", machine).put("at", "{at}").finish()
+  responder().post("{leak}/rebuilds", body).status()
+}

@@ -22,10 +22,13 @@ pub data Token { machine: Machine, hash: Text, issued: Moment, revoked: Moment? 
 
 pub fn Token.is_live(self) -> Bool { @revoked is none }
 
-pub data TokenIndexes { hash: store.Index<Text> }
+pub data TokenIndexes { hash: store.Index<Text>, machine: store.Index<Text> }
 
 pub TokenIndexes is store.Indexes<Text, Token> {
-  fn add_keys(edit self, _id: Text, token: Token) { @hash.add_unique(token.hash) }
+  fn add_keys(edit self, _id: Text, token: Token) {
+    @hash.add_unique(token.hash)
+    @machine.add(token.machine)
+  }
 }
 
 pub type FileName = Text

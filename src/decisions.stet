@@ -1,0 +1,54 @@
+// What a responder can decide about a leak. Each can be taken back, and none does more if it's
+// repeated.
+import ./history { History }
+import ./suspicion { Findings, is_suspect }
+
+pub type Decision =
+  | set_start(Moment)
+  | clear(Int)
+  | withdraw_clearance(Int)
+  | record_rebuild(Text, Moment)
+  | withdraw_rebuild(Text, Moment)
+
+spec fn has_rebuild(findings: Findings, machine: Str, time: Moment) -> Bool {
+  findings.rebuilds.get(machine) is some(times) and times.has(time)
+}
+
+pub fn apply(findings: Findings, decision: Decision) -> Findings {
+  claim result.token == findings.token
+  claim result.since == if decision is :set_start(time) { time } else { findings.since }
+  claim every file: Int {
+    result.cleared.has(file)
+      == (decision == :clear(file)
+        or (findings.cleared.has(file) and decision != :withdraw_clearance(file)))
+  }
+
+  claim every machine: Text, time: Moment {
+    has_rebuild(result, machine, time)
+      == (decision == :record_rebuild(machine, time)
+        or (has_rebuild(findings, machine, time) and decision != :withdraw_rebuild(machine, time)))
+  }
+
+  var revised = copy findings
+  match decision {
+    :set_start(time) => revised.since = time
+    :clear(file) => revised.cleared.add(file)
+    :withdraw_clearance(file) => { _ = revised.cleared.swap_remove(file) }
+    :record_rebuild(machine, time) => revised.rebuilds.get_or_insert(machine, []).push_unique(time)
+    :withdraw_rebuild(machine, time) => {
+      if edit revised.rebuilds.get(machine) is some(times) { times.retain(other => other != time) }
+    }
+  }
+
+  revised
+}
+
+// Clearing a file or recording a rebuild never adds a file to the quarantine.
+pub proof fn only_shrinks(events: History, findings: Findings, decision: Decision, file: Int) {
+  require decision is :clear(_) | :record_rebuild(_, _)
+  claim if is_suspect(events, apply(findings, decision), file) {
+    is_suspect(events, findings, file)
+  }
+
+  suspicion.findings_only_shrink_it(events, findings, apply(findings, decision), file)
+}
