@@ -1,14 +1,7 @@
 // What a responder can decide about a leak. Each can be taken back, and none does more if it's
 // repeated.
-import ./history { History }
+import ./history { Decision, History }
 import ./suspicion { Findings, is_suspect }
-
-pub type Decision =
-  | set_start(Moment)
-  | clear(Int)
-  | withdraw_clearance(Int)
-  | record_rebuild(Text, Moment)
-  | withdraw_rebuild(Text, Moment)
 
 spec fn has_rebuild(findings: Findings, machine: Str, time: Moment) -> Bool {
   findings.rebuilds.get(machine) is some(times) and times.has(time)

@@ -133,3 +133,27 @@ test "responders who decide at the same time don't undo each other" with scenari
     expect statuses == [204, 204, 204] and quarantined(leak) == [files[3]]
   })
 }
+
+test "each decision is recorded once, with who made it" with scenarios {
+  with_server(() => {
+    stolen = new_token("laptop")
+    since = moment()
+    planted = stolen.upload("planted")
+    leak = report_leak(stolen, since)
+    for _ in 0..2 {
+      expect clear(leak, planted) == 204 and rebuild(leak, "laptop", since) == 204
+    }
+
+    expect responder().delete("{leak}/cleared/{planted}").status() == 204
+    expect responder().delete("{leak}/rebuilds?machine=laptop&at={since}").status() == 204
+
+    recorded = responder().get("/events")
+    kinds = ["start_set", "cleared", "rebuild_recorded", "clearance_withdrawn", "rebuild_withdrawn"]
+    expect recorded.int_at("events.size") == 1 + kinds.size
+    for i, kind in kinds {
+      expect recorded.text_at("events.{i + 1}.kind") == kind
+      expect recorded.text_at("events.{i + 1}.responder") == "rita"
+      expect recorded.text_at("events.{i + 1}.leak") == stolen.id
+    }
+  })
+}

@@ -2,24 +2,35 @@
 import json { Json }
 import server/http { Request, Staff }
 import server/verbs { Verbs }
-import ./history { Event }
+import ./history { Decision, Event }
 import ./paging
 import ./spans { Span }
 import ./state { database }
 
 pub fn add_routes(edit router: http.Router<Text>) { router.read("GET /events", list) }
 
-type Kind = upload | download | inspection
+type Kind =
+  | upload
+  | download
+  | inspection
+  | start_set
+  | cleared
+  | clearance_withdrawn
+  | rebuild_recorded
+  | rebuild_withdrawn
 
 pub data EventView {
   number: Int,
   at: Moment,
   kind: Kind,
-  file: Int,
+  file: Int? = none,
   token: Text? = none,
   machine: Text? = none,
   responder: Text? = none,
   range: Span? = none,
+  leak: Text? = none,
+  since: Moment? = none,
+  rebuilt: Moment? = none,
 }
 
 pub EventView is Json
@@ -51,6 +62,33 @@ pub fn view_of(number: Int, event: Event) -> EventView {
       file: inspection.file,
       responder: inspection.responder,
       range: inspection.span,
+    }
+    :ruling(ruling) => EventView {
+      ..decision_view(number, at, ruling.decision),
+      responder: ruling.responder,
+      leak: ruling.leak,
+    }
+  }
+}
+
+fn decision_view(number: Int, at: Moment, decision: Decision) -> EventView {
+  match decision {
+    :set_start(since) => EventView { number, at, kind: :start_set, since }
+    :clear(file) => EventView { number, at, kind: :cleared, file }
+    :withdraw_clearance(file) => EventView { number, at, kind: :clearance_withdrawn, file }
+    :record_rebuild(machine, rebuilt) => EventView {
+      number,
+      at,
+      kind: :rebuild_recorded,
+      machine,
+      rebuilt,
+    }
+    :withdraw_rebuild(machine, rebuilt) => EventView {
+      number,
+      at,
+      kind: :rebuild_withdrawn,
+      machine,
+      rebuilt,
     }
   }
 }

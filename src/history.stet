@@ -1,4 +1,4 @@
-// The record of every upload and download, in the order that they happened.
+// The record of every upload, download and decision, in the order that they happened.
 import server/store
 import ./spans { Span }
 
@@ -6,7 +6,7 @@ import ./spans { Span }
 pub type History = store.Table<Int, Event>
 
 pub data Event { at: Moment, action: Action }
-pub type Action = upload(Upload) | download(Download) | inspection(Inspection)
+pub type Action = upload(Upload) | download(Download) | inspection(Inspection) | ruling(Ruling)
 
 // An upload takes its place in the history when its last byte has arrived, since the machine could
 // have put anything that it knew by then into the file. `started` is when its request came in.
@@ -16,6 +16,16 @@ pub data Download { token: Text, machine: Text, file: Int, span: Span }
 
 // A responder's download. Responders can't upload, so it passes no suspicion on.
 pub data Inspection { responder: Text, file: Int, span: Span }
+
+// A responder's decision about a leak. Reporting one is its first `:set_start`.
+pub data Ruling { responder: Text, leak: Text, decision: Decision }
+
+pub type Decision =
+  | set_start(Moment)
+  | clear(Int)
+  | withdraw_clearance(Int)
+  | record_rebuild(Text, Moment)
+  | withdraw_rebuild(Text, Moment)
 
 // Times are kept in whole milliseconds, as the store's are. Any other time has to be rounded by
 // this before it's compared with one, or an event could seem to come before a time that it

@@ -6,8 +6,8 @@ import sha256
 import server/http { Created, Request, Staff }
 import server/rules
 import server/verbs { Verbs }
-import ./decisions { Decision }
-import ./history
+import ./decisions
+import ./history { Decision }
 import ./quarantine
 import ./reports { Summary, long_reads }
 import ./state { database, Machine, State }
@@ -26,28 +26,35 @@ pub fn add_routes(edit router: http.Router<Text>) {
   })
 }
 
-// Replaces a leak's findings with what `revise` makes of them, and saves their trace in the same
-// change. `revise` is given none if the token hasn't been reported yet.
+// Records a decision, and saves the leak's new trace in the same change. `applies_to` is given the
+// leak's findings, or none if it hasn't been reported, and returns the ones to apply it to.
 //
 // Tracing a long history would hold up every upload and download, so it's done on a snapshot, and
 // the change only catches up with the events since then. If another responder has changed the same
 // leak in the meantime, this starts again from their findings.
-fn revise_findings(
+fn save_decision(
   responder: Staff<Text>,
   request: Request,
   id: Str,
-  revise: pure fn(Findings?) -> Findings fails error.Error,
+  decision: Decision,
+  applies_to: pure fn(Findings?) -> Findings fails error.Error,
 ) {
   loop {
     (basis, draft) = database.read(request, state => {
       current = state.findings_of(id)
-      (copy current, tracing.follow(state.history, revise(current)))
+      (copy current, tracing.follow(state.history, decisions.apply(applies_to(current), decision)))
     })
+
+    if basis == draft.findings { return }  // It's a repeat.
 
     is_saved = database.change(rules.staff(responder), (state, tx) => {
       if state.findings_of(id) != basis { return false }
       state.revoke(id, tx.now)
       quarantine.save_trace(state.history, edit state.leaks, draft)
+      _ = state.record(
+        :ruling(history.Ruling { responder: tx.user_id, leak: id, decision }),
+        tx.now,
+      )
       true
     })
 
@@ -78,7 +85,7 @@ fn find_token(state: State, id_or_secret: Str) -> Text {
 fn report(responder: Staff<Text>, request: Request, new: NewLeak) -> Created<Summary> {
   since = past_time("since", new.since)
   id = find_token(database.state(), new.token)
-  revise_findings(responder, request, id, current => {
+  save_decision(responder, request, id, :set_start(since), current => {
     findings = current else return Findings { token: id, since }
     if findings.since != since {
       fail error.conflict("that token was reported with another time", code: "already_reported")
@@ -91,12 +98,7 @@ fn report(responder: Staff<Text>, request: Request, new: NewLeak) -> Created<Sum
 }
 
 fn decide(responder: Staff<Text>, request: Request, id: Str, decision: Decision) {
-  revise_findings(
-    responder,
-    request,
-    id,
-    current => decisions.apply(error.found(current), decision),
-  )
+  save_decision(responder, request, id, decision, current => error.found(current))
 }
 
 data NewStart is Json { since: Moment }
