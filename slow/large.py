@@ -1,0 +1,147 @@
+#!/usr/bin/env python3
+"""Runs the largest file and a long history through the built server, and prints the times.
+
+Usage: slow/large.py PROGRAM [DOWNLOADS]. It needs about 6 GB of free disk.
+"""
+import hashlib
+import http.client
+import json
+import multiprocessing
+import os
+import socket
+import subprocess
+import sys
+import tempfile
+import time
+
+RESPONDER = "a-responders-long-secret"
+MAX_FILE = 4 << 30
+MACHINES = 64
+CHAIN = 5000
+PLANTED_SIZE = 1 << 20
+
+
+class Client:
+    def __init__(self, port, secret):
+        self.connection = http.client.HTTPConnection("127.0.0.1", port, timeout=600)
+        self.secret = secret
+
+    def open(self, method, path, body=None, **headers):
+        headers = {name.replace("_", "-"): value for name, value in headers.items()}
+        if isinstance(body, dict):
+            body, headers["content-type"] = json.dumps(body), "application/json"
+        self.connection.request(method, path, body, {"authorization": f"Bearer {self.secret}", **headers})
+        return self.connection.getresponse()
+
+    def call(self, method, path, body=None, **headers):
+        reply = self.open(method, path, body, **headers)
+        content = reply.read()
+        assert reply.status < 300, (method, path, reply.status, content)
+        return json.loads(content) if "json" in reply.getheader("content-type", "") else content
+
+
+def timed(label, work):
+    began = time.monotonic()
+    result = work()
+    print(f"{time.monotonic() - began:7.2f} s  {label}", flush=True)
+    return result
+
+
+def start(program, folder, port):
+    settings = {"RESPONDERS": f"rita:{RESPONDER}", "PORT": str(port), "DATA": folder}
+    server = subprocess.Popen([program], env=settings, stdout=subprocess.PIPE, stderr=subprocess.DEVNULL)
+    assert server.stdout.readline(), "the server didn't start"
+    return server
+
+
+def largest_file(client):
+    chunk, sent, received = os.urandom(1 << 20), hashlib.sha256(), hashlib.sha256()
+    chunks = [chunk] * (MAX_FILE // len(chunk))
+    for part in chunks:
+        sent.update(part)
+    stored = timed("upload 4 GiB", lambda: client.call(
+        "POST", "/files?name=largest", iter(chunks), content_length=str(MAX_FILE)))
+
+    def download():
+        reply = client.open("GET", f"/files/{stored['id']}")
+        while part := reply.read(1 << 20):
+            received.update(part)
+
+    timed("download it", download)
+    assert sent.hexdigest() == received.hexdigest() == stored["sha256"]
+    assert client.open("POST", "/files?name=over", content_length=str(MAX_FILE + 1)).status == 413
+    client.connection.close()
+
+
+def read_bytes(port, secret, file, offsets):
+    client = Client(port, secret)
+    for offset in offsets:
+        client.call("GET", f"/files/{file}", range=f"bytes={offset}-{offset}")
+
+
+def long_history(port, downloads):
+    responder = Client(port, RESPONDER)
+    tokens = [responder.call("POST", "/tokens", {"machine": f"m{i}"}) for i in range(CHAIN)]
+    stolen = Client(port, tokens[0]["secret"])
+    largest_file(stolen)
+    planted = stolen.call("POST", "/files?name=planted", bytes(PLANTED_SIZE))["id"]
+
+    def pass_along():
+        latest = planted
+        for token in tokens[1:]:
+            machine = Client(port, token["secret"])
+            machine.call("GET", f"/files/{latest}", range="bytes=0-0")
+            latest = machine.call("POST", "/files?name=built", b"x")["id"]
+        return latest
+
+    last = timed(f"pass a file through {CHAIN} machines", pass_along)
+
+    # The leaked token makes every one of these, and no two of its ranges touch unless they're equal.
+    offsets = [2 * i % PLANTED_SIZE for i in range(downloads)]
+    jobs = [(port, stolen.secret, planted, offsets[i::MACHINES]) for i in range(MACHINES)]
+    with multiprocessing.Pool(MACHINES) as pool:
+        timed(f"{downloads} downloads", lambda: pool.starmap(read_bytes, jobs))
+
+    responder = Client(port, RESPONDER)
+    report = {"token": tokens[0]["id"], "since": "2000-01-01T00:00:00Z"}
+    summary = timed("report the leak", lambda: responder.call("POST", "/leaks", report))
+    assert summary["exposed_bytes"] == MAX_FILE + len(set(offsets))
+    assert summary["quarantined_files"] == CHAIN + 1
+
+    leak = f"/leaks/{summary['id']}"
+    for path in ["exposure", "quarantine?limit=1000", "machines"]:
+        timed(path, lambda: responder.call("GET", f"{leak}/{path}"))
+    chain = timed("the longest chain", lambda: responder.call("GET", f"{leak}/quarantine/{last}"))
+    assert len(chain["chain"]) == CHAIN
+    timed("list files", lambda: responder.call("GET", "/files?limit=1000"))
+
+    reader = Client(port, tokens[1]["secret"])
+    timed("1000 refused downloads", lambda: [reader.open("GET", f"/files/{last}").read() for _ in range(1000)])
+    timed("clear a file", lambda: responder.call("PUT", f"{leak}/cleared/{planted}"))
+    assert responder.call("GET", leak)["quarantined_files"] == 1
+    return leak
+
+
+def main():
+    program = os.path.abspath(sys.argv[1])
+    downloads = int(sys.argv[2]) if len(sys.argv) > 2 else 1_000_000
+    with socket.create_server(("127.0.0.1", 0)) as probe:
+        port = probe.getsockname()[1]
+
+    with tempfile.TemporaryDirectory() as folder:
+        server = start(program, folder, port)
+        try:
+            leak = long_history(port, downloads)
+            with open(f"/proc/{server.pid}/status") as status:
+                print(next(line for line in status if line.startswith("VmHWM")).strip())
+            server.kill()
+            server.wait()
+            server = timed("restart", lambda: start(program, folder, port))
+            assert Client(port, RESPONDER).call("GET", leak)["quarantined_files"] == 1
+        finally:
+            server.kill()
+            server.wait()
+
+
+if __name__ == "__main__":
+    main()

@@ -1,0 +1,65 @@
+#!/bin/sh
+set -e
+# Plays an incident against the built server, with real sockets and files, and a kill in the middle.
+
+RESPONDER=a-responders-long-secret
+
+start() {
+  RESPONDERS="rita:$RESPONDER" "$PROGRAM" >>server.log 2>&1 &
+  server=$!
+  curl -fsS --retry 30 --retry-delay 1 --retry-connrefused "$URL/healthz" >/dev/null 2>&1
+}
+
+# call SECRET PATH [CURL_OPTION…]
+call() {
+  secret=$1 path=$2
+  shift 2
+  curl -sS -H "Authorization: Bearer $secret" "$URL$path" "$@"
+}
+
+field() { sed -n "s/.*\"$1\":\"\{0,1\}\([^\",}]*\).*/\1/p"; }
+new_token() { call "$RESPONDER" /tokens --json "{\"machine\":\"$1\"}" | field secret; }
+upload() { call "$1" "/files?name=$2" -X POST -T "$2" | field id; }
+status() { call "$1" "/files/$2" -o /dev/null -w '%{http_code}'; }
+
+same() {
+  if [ "$1" != "$2" ]; then
+    echo "expected $2, but got $1" >&2
+    exit 1
+  fi
+}
+
+trap 'kill -9 "$server" 2>/dev/null || true' EXIT
+start
+stolen=$(new_token laptop)
+builder=$(new_token builder)
+
+head -c 100000000 /dev/urandom >large
+large=$(upload "$builder" large)
+since=$(date -u +%Y-%m-%dT%H:%M:%SZ)
+
+# A download that's resumed, and one that overlaps both of its parts.
+call "$stolen" "/files/$large" -r 0-59999999 -o copy
+call "$stolen" "/files/$large" -C - -o copy
+cmp large copy
+call "$stolen" "/files/$large" -r 50000000-69999999 -o /dev/null
+
+echo backdoor >small
+planted=$(upload "$stolen" small)
+same "$(status "$builder" "$planted")" 200
+built=$(upload "$builder" small)
+
+report=$(call "$RESPONDER" /leaks --json "{\"token\":\"$stolen\",\"since\":\"$since\"}")
+same "$(echo "$report" | field exposed_bytes)" 100000000
+same "$(echo "$report" | field quarantined_files)" 2
+
+kill -9 "$server"
+wait "$server" 2>/dev/null || true
+start
+same "$(status "$stolen" "$large")" 401
+same "$(status "$builder" "$built")" 423
+call "$RESPONDER" "/leaks/$(echo "$report" | field id)/cleared/$planted" -f -X PUT
+same "$(status "$builder" "$built")" 200
+
+kill "$server"
+wait "$server"
