@@ -1,13 +1,12 @@
 // Downloading a file, or a range of it.
 import error
-import streams
-import server/blobs
+import io
 import server/http { MaybeStaff, Request }
 import server/rules
 import server/verbs { Verbs }
 import ./history
 import ./spans { Span }
-import ./state { database, StoredFile }
+import ./state { database }
 
 // It's a route that writes, since every download is recorded.
 pub fn add_routes(edit router: http.Router<Text>) {
@@ -16,7 +15,7 @@ pub fn add_routes(edit router: http.Router<Text>) {
 
 fn download(by: MaybeStaff<Text>, edit out: http.Stream, request: Request, id: Int) {
   file = database.read(request, state => error.found(state.files.get(id)))
-  size = file.contents.blob.size
+  size = file.contents.size
   version = http.Version { tag: file.contents.sha256, size }
   wanted = request.check_preconditions(version)
   span = match wanted {
@@ -28,6 +27,8 @@ fn download(by: MaybeStaff<Text>, edit out: http.Stream, request: Request, id: I
     :unsatisfiable => fail http.range_error(size)
   }
 
+  opened = file.contents.open()
+
   // The record is saved before any byte is sent, so a download that's cut short counts in full.
   record(by, id, span)
   if wanted is :not_modified { return out.send(wanted.empty_response(version)) }
@@ -38,7 +39,7 @@ fn download(by: MaybeStaff<Text>, edit out: http.Stream, request: Request, id: I
     out.start_download_range(file.name, span.start, span.end, size, version.etag())
   }
 
-  if has_started { send_bytes(file, span, edit out) }
+  if has_started { send_bytes(opened, span, edit out) }
 }
 
 // This isn't a `database.write`, since a repeated idempotency key would get bytes with no record.
@@ -55,9 +56,11 @@ fn record(by: MaybeStaff<Text>, file: Int, span: Span) {
   })
 }
 
-// The library's own senders would choose a range again, and it has to be the one that was recorded.
-fn send_bytes(file: StoredFile, span: Span, edit out: http.Stream) {
-  blobs.read(database.upload_folder(), file.contents.blob, span.start, span.end, chunk => {
-    if not out.write(chunk) { fail streams.StopEarly.stop_early }
-  })
+type ClientLeft {}
+
+// `out.send_file` would choose a range again, and it has to be the one that was recorded.
+fn send_bytes(opened: io.File, span: Span, edit out: http.Stream) {
+  opened.read_with(span.start, span.end - span.start, chunk => {
+    if not out.write(chunk) { fail ClientLeft {} }
+  }) catch ClientLeft(_) {}
 }

@@ -1,20 +1,13 @@
 // Uploading and listing files.
 import json { Json }
-import server/attachments
 import server/http { Request, SignedIn }
-import server/rules
 import server/verbs { Verbs }
+import ./contents
 import ./history
 import ./paging
 import ./state { database, FileName, State, StoredFile }
 
 const max_file_bytes = 4 << 30
-
-// These are for each machine. They only keep one from filling the server.
-pub const quotas = attachments.Options {
-  max_bytes_per_owner: 1 << 40,
-  max_files_per_owner: 1_000_000,
-}
 
 pub fn add_routes(edit router: http.Router<Text>) {
   router.read("GET /files", list)
@@ -35,13 +28,12 @@ data FileView is Json {
 
 fn view_of(state: State, id: Int, file: StoredFile) -> FileView {
   event = state.history.get(id) else panic("every file has an event")
-  :upload(uploaded) = event.action else panic("a file's event is its upload")
   FileView {
     id,
     name: file.name,
-    size: file.contents.blob.size,
+    size: file.contents.size,
     sha256: file.contents.sha256,
-    machine: uploaded.machine,
+    machine: file.machine,
     uploaded: event.at,
     quarantined: state.is_quarantined(id),
   }
@@ -51,21 +43,22 @@ data NewFile is http.Query { name: FileName }
 
 fn upload(caller: SignedIn<Text>, edit out: http.Stream, request: Request, new: NewFile) {
   started = history.to_recorded_time(Clock.now())
-  attachments.receive(
-    request,
-    rules.caller(caller),
-    database.upload_folder(),
-    max_file_bytes,
-    edit out,
-    database,
-    (state, tx) => state.machine_of(tx.user_id),
-    (state, tx, contents) => {
-      machine = state.machine_of(tx.user_id)
-      file = StoredFile { name: new.name, contents }
-      id = state.add_file(history.Upload { token: tx.user_id, machine, started }, file, tx.now)
-      http.json_of(201, view_of(state, id, file))
-    },
-  )
+  machine = database.state().machine_of(caller.id)
+  received = contents.receive(request, edit out)
+
+  // The hash stands for the body, so that an idempotency key can't be used again for other bytes.
+  response = database.write(request.with_body(received.sha256), caller, (state, tx) => {
+    file = StoredFile { name: new.name, machine, contents: received }
+    id = state.add_file(history.Upload { token: tx.user_id, machine, started }, file, tx.now)
+    http.json_of(201, view_of(state, id, file))
+  }) catch failure {
+    // After any other failure, the row may have been saved.
+    if failure.status < 500 or failure.had_no_effect() { received.discard() }
+    fail failure
+  }
+
+  if response.is_repeat { received.discard() }
+  out.send(response)
 }
 
 data Search is http.Query {

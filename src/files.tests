@@ -1,7 +1,7 @@
 import codec
 import sha256
 import tasks
-import server/scenarios { anonymous, power_loss, start, wait }
+import server/scenarios { anonymous, count_files_containing, kill, power_loss, start, wait }
 import ./scenes { new_token, responder, with_server }
 
 test "an upload is listed with its size, hash and machine, even after a power failure"
@@ -61,5 +61,38 @@ test "an upload that's under way when its token is revoked isn't stored" with sc
 
     expect reply.status() == 401
     expect responder().get("/files").int_at("files.size") == 0
+  })
+}
+
+test "bytes that aren't stored don't stay on the disk" with scenarios {
+  with_server(() => {
+    builder = new_token("builder")
+    once = builder.client.with_header("idempotency-key", "once")
+    for _ in 0..2 {
+      expect once.call_with_bytes("POST", "/files?name=a", "first bytes").status() == 201
+    }
+
+    expect once.call_with_bytes("POST", "/files?name=a", "other bytes").status() == 409
+    expect count_files_containing("first bytes") == 1 and count_files_containing("other bytes") == 0
+  })
+}
+
+test "a start removes what a crash left behind, and keeps the rest" with scenarios {
+  with_server(() => {
+    builder = new_token("builder")
+    id = builder.upload("app", "kept bytes")
+    _ = tasks.all(
+      () => builder.client.with_slow_body(10s)
+        .call_with_bytes("POST", "/files?name=a", "lost".repeat(100_000)),
+      () => {
+        wait(8s)
+        kill()
+      },
+    )
+
+    expect count_files_containing("lostlost") == 1
+    start([])
+    expect count_files_containing("lostlost") == 0
+    expect builder.client.get("/files/{id}").body == "kept bytes"
   })
 }

@@ -6,6 +6,7 @@ import system
 import server/config
 import server/http
 import server/saved_state
+import ./contents
 import ./downloads
 import ./events
 import ./files
@@ -37,7 +38,10 @@ fn main() {
 
   // Check the settings first, since opening the data may upgrade it, and that can't be undone.
   http_config.validate(host)
-  with saved_state.Store = database.open(saved_state.Options { files: files.quotas }) {
+  with saved_state.Store = database.open() {
+    contents.prepare_folder(
+      Set.of(database.state().files.all().map(row => row.value().contents.key))
+    )
     cores.each(config.core_count(port), _ => {
       http.serve(
         host,

@@ -93,7 +93,7 @@ fn list_exposure(_: Staff<Text>, request: Request, id: Str, wanted: paging.Wante
     read = exposure.spans_read(state.history, leak_of(state, id).findings)
     page = state.files.all().page(wanted.from, wanted.limit, (file, stored) => {
       coverage = spans.coverage_of(try read.get(file))
-      size = stored.contents.blob.size
+      size = stored.contents.size
       ExposedFile {
         file,
         name: stored.name,

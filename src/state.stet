@@ -1,14 +1,18 @@
 // The stored data, and the rules that every change has to pass.
 import error
-import server/attachments
 import server/saved_state { Tx }
 import server/store
+import ./contents { Contents }
 import ./history { History, Upload }
 import ./quarantine { Leaks }
 import ./suspicion { Findings }
 
 pub const machine_role = 0
 pub const responder_role = 1
+
+// These only keep one machine from filling the server.
+const max_bytes_per_machine = 1 << 40
+const max_files_per_machine = 1_000_000
 
 const machine_name_bytes = ascii_set("abcdefghijklmnopqrstuvwxyz0123456789.-_")
 
@@ -35,12 +39,15 @@ pub type FileName = Text
   where 1 <= it.size <= 1024 and it.chars.all(char => not char.is_unsafe_to_print()),
     "must be 1 to 1,024 bytes, with no control characters"
 
-pub data StoredFile { name: FileName, contents: attachments.File }
+pub data StoredFile { name: FileName, machine: Text, contents: Contents }
 
-pub data FileIndexes { name: store.Index<Text> }
+pub data FileIndexes { name: store.Index<Text>, machine: store.Index<Text> }
 
 pub FileIndexes is store.Indexes<Int, StoredFile> {
-  fn add_keys(edit self, _id: Int, file: StoredFile) { @name.add(file.name) }
+  fn add_keys(edit self, _id: Int, file: StoredFile) {
+    @name.add(file.name)
+    @machine.add_amount(file.machine, file.contents.size)
+  }
 }
 
 pub type State {
@@ -85,8 +92,6 @@ pub fn State.add_file(edit self, take upload: Upload, take file: StoredFile, now
 }
 
 pub State is saved_state.Stored {
-  keeps_files = true
-
   // This stops a request that was already under way when its token was revoked.
   fn check_caller(self, user: saved_state.AppUser, _now: Moment) {
     if user.key_hash is not none and not (@tokens.get(user.id) is some(token) and token.is_live()) {
@@ -122,6 +127,21 @@ pub State is saved_state.Stored {
     })
 
     tx.guard_rule("a file is added along with its upload's event, and never changes", has_upload)
+
+    within_quota = files.all_new_values(
+      before.files,
+      file => file.machine,
+      machine => {
+        files.sum_by(it => it.machine, machine) <= max_bytes_per_machine
+          and files.count_by(it => it.machine, machine) <= max_files_per_machine
+      },
+    )
+
+    tx.guard_rule(
+      "a machine keeps to its quota",
+      within_quota,
+      message: "This machine has stored too much.",
+    )
 
     responders_decide = leaks.all_changes(before.leaks, (_, _, _) => is_responder)
     tx.guard_rule("only a responder can change a leak", responders_decide)

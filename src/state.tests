@@ -15,8 +15,8 @@ fn sample_state() -> State {
 
 fn sample_upload() -> Upload { Upload { token: "live", machine: "builder", started: time } }
 
-fn sample_file() -> StoredFile {
-  StoredFile { name: "app", contents: attachments.fake_file("x") }
+fn sample_file(size: Size = 1) -> StoredFile {
+  StoredFile { name: "app", machine: "builder", contents: Contents { key: "k", size, sha256: "" } }
 }
 
 fn is_allowed(user_id: Str, role: Int, make_edit: fn(edit State) fails error.Error) -> Bool {
@@ -86,4 +86,14 @@ test "no machine downloads a quarantined file" {
 
 fn sample_leak(token: Str) -> tracing.Trace {
   tracing.Trace { findings: Findings { token, since: time } }
+}
+
+test "a machine keeps to its quota" {
+  expect machine_may(state => {
+    _ = state.add_file(sample_upload(), sample_file((1 << 40) - 1), time)
+  })
+
+  expect not machine_may(state => {
+    _ = state.add_file(sample_upload(), sample_file(1 << 40), time)
+  })
 }

@@ -1,0 +1,67 @@
+// The bytes of uploaded files, which are kept in DATA/files. They're synced to disk before the
+// change that refers to them, so a crash can leave some that no row has, but never the reverse.
+import codec
+import error
+import io
+import settings
+import sha256
+import unix
+import server/http
+
+// An upload can't take the disk's last bytes, since downloads and reports need room for records.
+const reserved_bytes = 64 << 20
+
+// `key` is its name on disk, which is random.
+pub data Contents { key: Text, size: Size, sha256: Text }
+
+fn folder() -> Path {
+  data = (settings.path("DATA") catch _ { panic("the store was opened in DATA") }) else "data"
+  "{data}/files"
+}
+
+// Makes the folder, and removes whatever an earlier run left in it without a row. Call this at
+// startup, after opening the store, which keeps a second server from using the same data.
+pub fn prepare_folder(keys_in_use: Set<Text>) {
+  io.make_folders(folder())
+  for name in io.list_names(folder()) {
+    if not keys_in_use.has(name) { io.remove("{folder()}/{name}", durable: false) }
+  }
+}
+
+// Saves a request's body. If this fails, nothing is kept.
+pub fn receive(request: http.Request, edit out: http.Stream) -> Contents {
+  key = codec.hex(Random.bytes(16))
+  var hash = sha256.Sha256.new()
+  io.save_with("{folder()}/{key}", add => {
+    out.each_chunk(request, chunk => {
+      hash.add(chunk)
+      add(chunk)
+    })
+
+    if is_disk_nearly_full() { fail error.new(507, "the disk is nearly full", code: "full") }
+  }) catch io.Error(failure) {
+    fail failure.no_effect_error()
+  }
+
+  Contents { key, size: hash.size(), sha256: codec.hex(hash.digest()) }
+}
+
+fn is_disk_nearly_full() -> Bool {
+  :ok(space) =
+    FileInfo.disk_space(folder()) else fail error.unavailable("the disk's free space is unknown")
+  space.total > 0 and space.available < reserved_bytes  // Some file systems report only zeros.
+}
+
+// Removes contents that no row was saved for. If it can't, the next start does.
+pub fn Contents.discard(self) {
+  io.remove("{folder()}/{@key}") catch failure {
+    Log.line("couldn't remove an unused upload: {failure}")
+  }
+}
+
+// A stored file that's missing from the disk is the server's fault, so it mustn't become a 404.
+pub fn Contents.open(self) -> io.File {
+  io.open("{folder()}/{@key}") catch failure {
+    fail error.other("couldn't open a stored file: {failure}")
+  }
+}
