@@ -31,8 +31,9 @@ pub fn holds(events: History, leaks: Leaks, file: Int) -> Bool {
     result == is_reached(events, leaks, file)
   }
 
-  for row in leaks.all() {
-    if row.value().link_of(events, file) is not none { return true }
+  // This runs for every download, and a walk's `value()` would copy each trace.
+  for id in leaks.all().keys() {
+    if leaks.read(id, leak => leak.link_of(events, file) is not none) == true { return true }
   }
 
   false
