@@ -1,6 +1,7 @@
 import codec
 import sha256
 import tasks
+import unix
 import server/scenarios { anonymous, count_files_containing, kill, power_loss, start, wait }
 import ./scenes { new_token, responder, with_server }
 
@@ -94,5 +95,23 @@ test "a start removes what a crash left behind, and keeps the rest" with scenari
     start([])
     expect count_files_containing("lostlost") == 0
     expect builder.client.get("/files/{id}").body == "kept bytes"
+  })
+}
+
+test "an upload can't take the room that records need" with scenarios {
+  with_server(() => {
+    builder = new_token("builder")
+    id = builder.upload("app")
+    space = unix.DiskSpace {
+      total: 1 << 30,
+      free: 10 << 20,
+      available: 10 << 20,
+      files: 9,
+      files_free: 9,
+    }
+
+    FileInfo.disk_space.answer_next(:ok(space))
+    expect builder.client.call_with_bytes("POST", "/files?name=more", "x").status() == 507
+    expect builder.fetch(id) == 200
   })
 }

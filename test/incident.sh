@@ -61,5 +61,9 @@ same "$(status "$builder" "$built")" 423
 call "$RESPONDER" "/leaks/$(echo "$report" | field id)/cleared/$planted" -f -X PUT
 same "$(status "$builder" "$built")" 200
 
+# A file that's gone from the disk is the server's fault, and not a 404.
+rm "${DATA:-data}"/files/*
+same "$(status "$builder" "$built")" 500
+
 kill "$server"
 wait "$server"
