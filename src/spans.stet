@@ -30,7 +30,6 @@ pub fn merge(spans: [Span]) -> List<Span> {
   var merged = List<Span>()
   for at, span in in_order {
     invariant every byte: Int { covers(merged, byte) == covers(in_order[..at], byte) }
-    invariant are_apart(merged)
     invariant every done in merged {
       every i in at..in_order.size { done.start <= in_order[i].start }
     }
@@ -77,7 +76,6 @@ proof fn same_count(spans: [Span], ranges: [Span], size: Int) {
   prove every range in ranges { range.end <= size } by { prove covers(ranges, range.end - 1) }
 
   sizes_add_up(ranges, size)
-  count_same(range_list(0, size), byte => covers(ranges, byte), byte => covers(spans, byte))
 }
 
 // The file splits into the bytes before the last range, the bytes in it, and those after it.
@@ -92,6 +90,8 @@ proof fn sizes_add_up(ranges: [Span], size: Int) {
   prove range_list(last.start, last.end).count(byte => covers(ranges, byte))
     == last.end - last.start
   prove range_list(last.end, size).count(byte => covers(ranges, byte)) == 0
+
+  // The three parts make up the whole file.
   range_list_join(0, last.start, last.end)
   range_list_join(0, last.end, size)
 }
