@@ -16,3 +16,30 @@
 5. Clearing one chain never frees a file that's reached by another.
 6. Overlapping downloads count each exposed byte once.
 7. A token that's been reported can do nothing more, and only responders can change a quarantine.
+
+## Other rules
+- A token belongs to one machine, and suspicion follows the machine, so a new token doesn't help it.
+- A leak alone doesn't make the token's own machine suspect. The token's downloads of suspect files
+  do, since the store can't tell the thief from the machine.
+- A rebuild frees nothing that the leaked token uploaded.
+- A rebuild separates a download from an upload only if it's after the one and before the other
+  began. If it's in the same millisecond as either, the file stays in quarantine.
+- An upload is placed in the history when it finishes, so a download during it counts.
+- Clearing a file says that its contents are safe. Under that leak, it frees the file whichever
+  chains reach it, and what was suspect only through it. The machine that uploaded it stays suspect.
+- Any download of a suspect file makes a machine suspect, even one byte or a 304.
+- A download that's cut short counts as exposing all that it asked for. A request for several ranges
+  gets the whole file, and counts as that.
+- A download that had begun isn't stopped when its file is quarantined.
+- If a download can't be recorded, as on a full disk, it's refused. HEAD isn't served.
+- Listing files isn't recorded, so names, sizes and hashes aren't part of an exposure.
+- A starting time or a rebuild can't be in the future, and a file can't be cleared before it exists.
+- A token has one leak, with the token's id. Reporting it again with another time gets 409.
+- Repeating a decision does nothing more, so those routes ignore idempotency keys.
+- If the clock is set back, events get the last event's time until it catches up.
+- Responders can't upload, and their own secrets can't be reported. To replace one, change
+  `RESPONDERS` and restart.
+- Nothing is ever deleted. A machine may store 1 TiB in a million files, and then gets 409. An
+  upload that would leave under 64 MiB of the disk free gets 507.
+- A start removes anything in DATA/files that the store has no record of, so back up and restore
+  DATA as a whole.
