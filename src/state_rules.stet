@@ -1,4 +1,5 @@
-// The rules that every change has to pass, whichever route makes it.
+// The rules that every change has to pass, whichever route makes it. All of them are checked as the
+// server runs, and those with a `proved require` are also proved of every route.
 part of state
 
 pub State is saved_state.Stored {
@@ -24,19 +25,24 @@ pub State is saved_state.Stored {
         and token == Token { ..old_token, revoked: token.revoked }
     })
 
-    tx.guard_rule("the only change to a token is that it's revoked, once", stays_revoked)
+    kept_tokens =
+      tx.keeps_rule("the only change to a token is that it's revoked, once", stays_revoked)
+    proved require kept_tokens
 
     only_appended = events.all_changes(before.history, (number, was, _) => {
       was is none and before.history.size() <= number < events.size()
     })
 
-    tx.guard_rule("the history is only added to, at its end", only_appended)
+    kept_history = tx.keeps_rule("the history is only added to, at its end", only_appended)
+    proved require kept_history
 
     has_upload = files.all_changes(before.files, (id, was, _) => {
       was is none and not before.history.has(id) and events.get(id)?.action is some(:upload(_))
     })
 
-    tx.guard_rule("a file is added along with its upload's event, and never changes", has_upload)
+    kept_files =
+      tx.keeps_rule("a file is added along with its upload's event, and never changes", has_upload)
+    proved require kept_files
 
     within_quota = files.all_new_values(
       before.files,
@@ -63,6 +69,7 @@ pub State is saved_state.Stored {
       not (event?.action is some(:download(download)) and after.is_quarantined(download.file))
     })
 
-    tx.guard_rule("no machine downloads a quarantined file", stays_in)
+    kept_quarantine = tx.keeps_rule("no machine downloads a quarantined file", stays_in)
+    proved require kept_quarantine
   }
 }
