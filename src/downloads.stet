@@ -48,7 +48,7 @@ fn record(by: MaybeStaff<Text>, file: Int, span: Span) {
     action: history.Action = if by.staff is not none {
       :inspection(history.Inspection { responder: tx.user_id, file, span })
     } else {
-      machine = state.machine_of(tx.user_id)
+      machine = state.machine_of_caller(tx.user_id)
       :download(history.Download { token: tx.user_id, machine, file, span })
     }
 

@@ -43,11 +43,12 @@ data NewFile is http.Query { name: FileName }
 
 fn upload(caller: SignedIn<Text>, edit out: http.Stream, request: Request, new: NewFile) {
   started = history.to_recorded_time(Clock.now())
-  machine = database.state().machine_of(caller.id)
+  _ = database.state().machine_of_caller(caller.id)  // This refuses a responder before the body.
   received = contents.receive(request, edit out)
 
   // The hash stands for the body, so that an idempotency key can't be used again for other bytes.
   response = database.write(request.with_body(received.sha256), caller, (state, tx) => {
+    machine = state.machine_of_caller(tx.user_id)
     file = StoredFile { name: new.name, machine, contents: received }
     id = state.add_file(history.Upload { token: tx.user_id, machine, started }, file, tx.now)
     http.json_of(201, view_of(state, id, file))

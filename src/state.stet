@@ -5,8 +5,9 @@ import error
 import server/saved_state { Tx }
 import server/store
 import ./contents { Contents }
-import ./history { History, Upload }
+import ./history { Event, History, Upload }
 import ./quarantine { Leaks }
+import ./spans { Span }
 import ./suspicion { Findings }
 
 pub const machine_role = 0
@@ -63,9 +64,17 @@ pub State is store.Tables
 
 pub const database = saved_state.Database<State>.new()
 
-// Fails with 403 for a responder, who has no machine that an upload could be traced to.
 pub fn State.machine_of(self, token_id: Str) -> Text {
-  token = @tokens.get(token_id) else fail error.forbidden("only a machine can do this")
+  @tokens.get(token_id)?.machine else panic("tokens are never removed")
+}
+
+fn token_revoked() -> error.Error { error.new(401, code: "token_revoked") }
+
+// Returns the machine that a caller's uploads and downloads are traced to. Fails with 403 for a
+// responder, who has none.
+pub fn State.machine_of_caller(self, caller: Str) -> Text {
+  token = @tokens.get(caller) else fail error.forbidden("only a machine can do this")
+  if not token.is_live() { fail token_revoked() }
   token.machine
 }
 

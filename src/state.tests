@@ -1,6 +1,5 @@
 // These break each rule in `State.rules` on purpose. The routes never do, so nothing else would
 // notice if a rule were weakened.
-import ./spans { Span }
 import ./tracing
 
 const time = Moment.from_seconds(1000)
@@ -9,6 +8,7 @@ fn sample_state() -> State {
   var state = State {}
   state.tokens.insert("live", Token { machine: "builder", hash: "1", issued: time })
   state.tokens.insert("dead", Token { machine: "builder", hash: "2", issued: time, revoked: time })
+  state.tokens.insert("spare", Token { machine: "builder", hash: "3", issued: time })
   _ = state.add_file(sample_upload(), sample_file(), time)
   state
 }
@@ -21,9 +21,14 @@ fn sample_file(size: Size = 1) -> StoredFile {
 
 // Returns the name of the first rule that an edit breaks. The tests compare it, so that one rule
 // can't stand in for another.
-fn broken_rule(user_id: Str, role: Int, make_edit: fn(edit State) fails error.Error) -> Text? {
-  before = sample_state()
-  var after = copy before, tx = saved_state.fake_tx(user_id, time, role: role)
+fn broken_rule(
+  user_id: Str,
+  role: Int,
+  make_edit: fn(edit State) fails error.Error,
+  now: Moment = time,
+  before: State = sample_state(),
+) -> Text? {
+  var after = copy before, tx = saved_state.fake_tx(user_id, now, role: role)
   make_edit(edit after)
   saved_state.run_rules(before, after, edit tx)
   tx.broken_rule.map(failure => "{failure.text()}")
@@ -60,11 +65,80 @@ fn sample_download() -> history.Download {
 
 test "the history is only added to, at its end" {
   rule = "the history is only added to, at its end"
-  event = history.Event { at: time + 1s, action: :download(sample_download()) }
+  event = history.Event { at: time, action: :download(sample_download()) }
   expect as_machine(state => state.history.put(1, event)) is none
   expect as_machine(state => state.history.put(2, event)) == rule
   expect as_responder(state => state.history.put(0, event)) == rule
   expect as_responder(state => state.history.remove(0)) == rule
+}
+
+// Adds an event without any of the routes' checks.
+fn State.append(edit self, take action: history.Action, at: Moment = time) {
+  @history.insert(@history.size(), Event { at, action })
+}
+
+test "an event has its change's time, but times never go back" {
+  rule = "an event has its change's time, but times never go back"
+  (now, at) = (time + each(-1s, 0s, 1s), time + each(-1s, 0s, 1s, 2s))
+  broken =
+    broken_rule("live", machine_role, state => state.append(:download(sample_download()), at), now)
+  expect broken == if at == max(time, now) { none } else { some(rule) }
+}
+
+fn sample_inspection() -> history.Inspection {
+  history.Inspection { responder: "rita", file: 0, span: Span { start: 0, end: 1 } }
+}
+
+test "an event names its caller, and a token's machine" {
+  rule = "an event names its caller, and a token's machine"
+  (caller, token, machine) = each(
+    ("live", "spare", "builder"),
+    ("live", "live", "other"),
+    ("dead", "dead", "builder"),
+    ("unknown", "unknown", "builder"),
+  )
+
+  action: history.Action = each(
+    history.Action.download(history.Download { ..sample_download(), token, machine }),
+    :upload(Upload { ..sample_upload(), token, machine }),
+  )
+
+  expect broken_rule(caller, machine_role, state => state.append(action)) == rule
+}
+
+test "an inspection or a decision names its responder" {
+  action: history.Action = each(
+    history.Action.inspection(sample_inspection()),
+    :ruling(history.Ruling { responder: "rita", leak: "dead", decision: :set_start(time) }),
+  )
+
+  expect broken_rule("ravi", responder_role, state => state.append(action))
+    == "an event names its caller, and a token's machine"
+}
+
+test "a machine's download can't pass for an inspection, which spreads no suspicion" {
+  rule = "only machines upload and download, and only responders inspect and decide"
+  disguised = history.Inspection { ..sample_inspection(), responder: "live" }
+  expect as_responder(state => state.append(:inspection(sample_inspection()))) is none
+  expect as_machine(state => state.append(:inspection(disguised))) == rule
+  expect broken_rule("live", responder_role, state => state.append(:download(sample_download())))
+    == rule
+}
+
+test "a download's range lies inside its file" {
+  rule = "a download's range lies inside its file"
+  (file, span) = each((0, Span { start: 0, end: 2 }), (1, Span { start: 0, end: 0 }))
+  download = history.Download { ..sample_download(), file, span }
+  inspection = history.Inspection { ..sample_inspection(), file, span }
+  expect as_machine(state => state.append(:download(download))) == rule
+  expect as_responder(state => state.append(:inspection(inspection))) == rule
+}
+
+test "an upload's event comes with its machine's file" {
+  rule = "an upload's event comes with its machine's file"
+  elsewhere = StoredFile { ..sample_file(), machine: "other" }
+  expect as_machine(state => state.append(:upload(sample_upload()))) == rule
+  expect as_machine(state => { _ = state.add_file(sample_upload(), elsewhere, time) }) == rule
 }
 
 test "a file is added along with its upload's event, and never changes" {
@@ -85,13 +159,14 @@ test "only a responder can change a leak, and its token has to be revoked" {
 }
 
 test "no machine downloads a quarantined file" {
-  action: history.Action = :download(sample_download())
-  expect as_responder(state => { _ = history.record(edit state.history, time, action) }) is none
-  expect "no machine downloads a quarantined file" == as_responder(state => {
-    state.revoke("live", time)
-    state.leaks.put("live", sample_leak("live"))
-    _ = history.record(edit state.history, time, action)
-  })
+  var leaked = sample_state()
+  leaked.revoke("live", time)
+  leaked.leaks.put("live", sample_leak("live"))
+
+  action: history.Action = :download(history.Download { ..sample_download(), token: "spare" })
+  expect broken_rule("spare", machine_role, state => state.append(action)) is none
+  expect broken_rule("spare", machine_role, state => state.append(action), before: leaked)
+    == "no machine downloads a quarantined file"
 }
 
 fn sample_leak(token: Str) -> tracing.Trace {

@@ -6,7 +6,7 @@ pub State is saved_state.Stored {
   // This stops a request that was already under way when its token was revoked.
   fn check_caller(self, user: saved_state.AppUser, _now: Moment) {
     if user.key_hash is not none and not (@tokens.get(user.id) is some(token) and token.is_live()) {
-      fail error.new(401, code: "token_revoked")
+      fail token_revoked()
     }
   }
 
@@ -35,6 +35,43 @@ pub State is saved_state.Stored {
 
     kept_history = tx.keeps_rule("the history is only added to, at its end", only_appended)
     proved require kept_history
+
+    in_order = all_new_events(before, after, (number, event) => {
+      event.at == max(events.get(number - 1)?.at else tx.now, tx.now)
+    })
+
+    kept_times = tx.keeps_rule("an event has its change's time, but times never go back", in_order)
+    proved require kept_times
+
+    names_caller = all_new_events(before, after, (_, event) => before.is_by(event, tx.user_id))
+    kept_names = tx.keeps_rule("an event names its caller, and a token's machine", names_caller)
+    proved require kept_names
+
+    has_role = all_new_events(before, after, (_, event) => match event.action {
+      :upload(_) | :download(_) => not is_responder
+      :inspection(_) | :ruling(_) => is_responder
+    })
+
+    tx.guard_rule(
+      "only machines upload and download, and only responders inspect and decide",
+      has_role,
+    )
+
+    in_range = all_new_events(before, after, (_, event) => match event.action {
+      :download(download) => before.has_bytes(download.file, download.span)
+      :inspection(inspection) => before.has_bytes(inspection.file, inspection.span)
+      :upload(_) | :ruling(_) => true
+    })
+
+    tx.guard_rule("a download's range lies inside its file", in_range)
+
+    has_file = all_new_events(before, after, (number, event) => {
+      :upload(upload) = event.action else return true
+      files.get(number)?.machine == upload.machine
+    })
+
+    kept_uploads = tx.keeps_rule("an upload's event comes with its machine's file", has_file)
+    proved require kept_uploads
 
     has_upload = files.all_changes(before.files, (id, was, _) => {
       was is none and not before.history.has(id) and events.get(id)?.action is some(:upload(_))
@@ -72,4 +109,27 @@ pub State is saved_state.Stored {
     kept_quarantine = tx.keeps_rule("no machine downloads a quarantined file", stays_in)
     proved require kept_quarantine
   }
+}
+
+// Events that are edited or removed have a rule of their own.
+inline fn all_new_events(before: State, after: State, rule: fn(Int, Event) -> Bool) -> Bool {
+  after.history.all_changes(before.history, (number, _, now) => rule(number, now else return true))
+}
+
+// Does the event name this caller? If that's a token, it has to be live and on the event's machine.
+fn State.is_by(self, event: Event, caller: Str) -> Bool {
+  match event.action {
+    :upload(upload) => upload.token == caller and @is_live_on(caller, upload.machine)
+    :download(download) => download.token == caller and @is_live_on(caller, download.machine)
+    :inspection(inspection) => inspection.responder == caller
+    :ruling(ruling) => ruling.responder == caller
+  }
+}
+
+fn State.is_live_on(self, token_id: Str, machine: Str) -> Bool {
+  @tokens.get(token_id) is some(token) and token.revoked is none and token.machine == machine
+}
+
+fn State.has_bytes(self, file: Int, span: Span) -> Bool {
+  @files.get(file) is some(stored) and span.end <= stored.contents.size
 }
