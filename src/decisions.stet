@@ -36,6 +36,14 @@ pub fn apply(findings: Findings, decision: Decision) -> Findings {
   revised
 }
 
+// Returns a leak's findings after a decision. `current` is none until the leak is reported, which
+// only a starting time can do.
+pub fn revise(current: Findings?, leak: Str, decision: Decision) -> Findings? {
+  if current is some(findings) { return apply(findings, decision) }
+  :set_start(since) = decision else return none
+  Findings { token: leak, since }
+}
+
 // Clearing a file or recording a rebuild never adds a file to the quarantine.
 pub proof fn only_shrinks(events: History, findings: Findings, decision: Decision, file: Int) {
   require decision is :clear(_) | :record_rebuild(_, _)

@@ -6,9 +6,7 @@ import sha256
 import server/http { Created, Request, Staff }
 import server/rules
 import server/verbs { Verbs }
-import ./decisions
 import ./history { Decision }
-import ./quarantine
 import ./reports { Summary, long_reads }
 import ./state { database, Machine, State }
 import ./suspicion { Findings }
@@ -26,8 +24,9 @@ pub fn add_routes(edit router: http.Router<Text>) {
   })
 }
 
-// Records a decision, and saves the leak's new trace in the same change. `applies_to` is given the
-// leak's findings, or none if it hasn't been reported, and returns the ones to apply it to.
+// Records a decision, and saves the leak's new trace in the same change. `check` is given the
+// leak's findings, or none if it hasn't been reported, and fails if the decision doesn't apply to
+// them.
 //
 // Tracing a long history would hold up every upload and download, so it's done on a snapshot, and
 // the change only catches up with the events since then. If another responder has changed the same
@@ -37,28 +36,20 @@ fn save_decision(
   request: Request,
   id: Str,
   decision: Decision,
-  applies_to: pure fn(Findings?) -> Findings fails error.Error,
+  check: pure fn(Findings?) fails error.Error,
 ) {
   loop {
-    (basis, draft) = database.read(request, state => {
-      current = state.findings_of(id)
-      (copy current, tracing.follow(state.history, decisions.apply(applies_to(current), decision)))
+    draft = database.read(request, state => {
+      check(state.findings_of(id))
+      state.findings_after(id, decision).map(findings => tracing.follow(state.history, findings))
+    }) else return  // It's a repeat.
+
+    is_done = database.change(rules.staff(responder), (state, tx) => {
+      check(state.findings_of(id))
+      state.decide(history.Ruling { responder: tx.user_id, leak: id, decision }, draft, tx.now)
     })
 
-    if basis == draft.findings { return }  // It's a repeat.
-
-    is_saved = database.change(rules.staff(responder), (state, tx) => {
-      if state.findings_of(id) != basis { return false }
-      state.revoke(id, tx.now)
-      quarantine.save_trace(state.history, edit state.leaks, draft)
-      _ = state.record(
-        :ruling(history.Ruling { responder: tx.user_id, leak: id, decision }),
-        tx.now,
-      )
-      true
-    })
-
-    if is_saved { return }
+    if is_done { return }
   }
 }
 
@@ -86,19 +77,16 @@ fn report(responder: Staff<Text>, request: Request, new: NewLeak) -> Created<Sum
   since = past_time("since", new.since)
   id = find_token(database.state(), new.token)
   save_decision(responder, request, id, :set_start(since), current => {
-    findings = current else return Findings { token: id, since }
-    if findings.since != since {
+    if current is some(findings) and findings.since != since {
       fail error.conflict("that token was reported with another time", code: "already_reported")
     }
-
-    findings
   })
 
   Created(database.read(request, state => reports.summary_of(state, id)))
 }
 
 fn decide(responder: Staff<Text>, request: Request, id: Str, decision: Decision) {
-  save_decision(responder, request, id, decision, current => error.found(current))
+  save_decision(responder, request, id, decision, current => { _ = error.found(current) })
 }
 
 data NewStart is Json { since: Moment }

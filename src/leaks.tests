@@ -80,6 +80,19 @@ test "a report needs a known token and a past time, and can be repeated" with sc
   })
 }
 
+test "of two reports that race with different times, one is refused" with scenarios {
+  with_server(() => {
+    stolen = new_token("laptop")
+    times = [moment(), moment()]
+    statuses =
+      simulate(only: [], () => tasks.map_index(2, i => report_status(stolen.id, "{times[i]}")))
+    expect statuses.sorted() == [201, 409]
+    expect responder().get("/leaks/{stolen.id}").text_at("since")
+      == "{times[if statuses[0] == 201 { 0 } else { 1 }]}"
+    expect responder().get("/events").int_at("events.size") == 1
+  })
+}
+
 test "setting the clock back doesn't hide an upload from a leak" with scenarios {
   with_server(() => {
     (stolen, builder) = (new_token("laptop"), new_token("builder"))

@@ -89,15 +89,15 @@ proof fn stays_traced(before: History, after: History, leaks: Leaks) {
 }
 
 // Saves a trace that was worked out from an earlier state of the history.
-pub fn save_trace(events: History, edit leaks: Leaks, take draft: Trace) {
+pub fn save_trace(events: History, edit leaks: Leaks, id: Str, take draft: Trace) {
   claim if are_traced(events, old leaks) and is_exact(events, draft, draft.events_seen) {
     are_traced(events, leaks)
   }
 
-  claim leaks.differs_only_at(old leaks, draft.findings.token)
-  claim leaks.row(draft.findings.token) is some(leak) and identical(leak.findings, draft.findings)
+  claim leaks.differs_only_at(old leaks, id)
+  claim leaks.row(id) is some(leak) and identical(leak.findings, draft.findings)
 
   var leak = draft
   leak.catch_up(events)
-  leaks.put(copy leak.findings.token, leak)
+  leaks.put(id, leak)
 }

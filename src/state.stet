@@ -5,10 +5,12 @@ import error
 import server/saved_state { Tx }
 import server/store
 import ./contents { Contents }
-import ./history { Event, History, Upload }
+import ./decisions
+import ./history { Decision, Event, History, Ruling, Upload }
 import ./quarantine { Leaks }
 import ./spans { Span }
 import ./suspicion { Findings }
+import ./tracing { Trace }
 
 pub const machine_role = 0
 pub const responder_role = 1
@@ -86,6 +88,13 @@ pub fn State.revoke(edit self, token_id: Str, now: Moment) {
 
 pub fn State.findings_of(self, leak: Str) -> Findings? { @leaks.get(leak)?.findings }
 
+// Returns a leak's findings after a decision, or none if it would change nothing.
+pub fn State.findings_after(self, leak: Str, decision: Decision) -> Findings? {
+  current = @findings_of(leak)
+  revised = decisions.revise(current, leak, decision)
+  if revised == current { none } else { revised }
+}
+
 pub fn State.is_quarantined(self, file: Int) -> Bool { quarantine.holds(@history, @leaks, file) }
 
 // Adds an event to the history, and returns its number. Fails with 423 if it's a machine's download
@@ -100,4 +109,16 @@ pub fn State.add_file(edit self, take upload: Upload, take file: StoredFile, now
   id = @record(:upload(upload), now)
   @files.insert(id, file)
   id
+}
+
+// Records a decision and carries it out, unless it would change nothing. `draft` is the leak's new
+// trace, from a snapshot. Returns false, and does nothing, if that's for other findings.
+pub fn State.decide(edit self, ruling: Ruling, draft: Trace, now: Moment) -> Bool {
+  findings = @findings_after(ruling.leak, ruling.decision) else return true
+  if draft.findings != findings { return false }
+
+  @revoke(ruling.leak, now)
+  quarantine.save_trace(@history, edit @leaks, ruling.leak, draft)
+  _ = @record(:ruling(ruling), now)
+  true
 }

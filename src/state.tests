@@ -1,6 +1,5 @@
 // These break each rule in `State.rules` on purpose. The routes never do, so nothing else would
 // notice if a rule were weakened.
-import ./tracing
 
 const time = Moment.from_seconds(1000)
 
@@ -150,22 +149,83 @@ test "a file is added along with its upload's event, and never changes" {
   expect as_responder(state => state.files.remove(0)) == rule
 }
 
+fn ruling_on(leak: Str, decision: Decision) -> Ruling {
+  Ruling { responder: "rita", leak, decision }
+}
+
+// Makes a decision as the routes do.
+fn State.rule_on(edit self, leak: Str, decision: Decision) {
+  findings = @findings_after(leak, decision) else panic("the decision changes something")
+  expect @decide(ruling_on(leak, decision), tracing.follow(@history, findings), time)
+}
+
+// The token "live" has leaked, so the sample file is quarantined.
+fn leaked_state() -> State {
+  var state = sample_state()
+  state.rule_on("live", :set_start(time))
+  state
+}
+
+fn after_leak(make_edit: fn(edit State) fails error.Error) -> Text? {
+  broken_rule("rita", responder_role, make_edit, before: leaked_state())
+}
+
 test "only a responder can change a leak, and its token has to be revoked" {
-  expect as_responder(state => state.leaks.put("dead", sample_leak("dead"))) is none
+  expect as_responder(state => state.rule_on("dead", :set_start(time))) is none
   expect as_machine(state => state.leaks.put("dead", sample_leak("dead")))
     == "only a responder can change a leak"
   expect as_responder(state => state.leaks.put("live", sample_leak("live")))
     == "a leaked token is revoked"
 }
 
-test "no machine downloads a quarantined file" {
-  var leaked = sample_state()
-  leaked.revoke("live", time)
-  leaked.leaks.put("live", sample_leak("live"))
+test "a leak is never removed" {
+  expect after_leak(state => state.leaks.remove("live")) == "a leak is never removed"
+}
 
+test "a change to a leak ends by recording its decision" {
+  rule = "a change to a leak ends by recording its decision"
+  expect after_leak(state => state.rule_on("live", :clear(0))) is none
+  expect after_leak(state => state.leaks.put("dead", sample_leak("dead"))) == rule
+  expect rule == after_leak(state => {
+    _ = state.leaks.update("live", leak => leak.findings.cleared.add(0))
+    if each(false, true) { state.rule_on("dead", :set_start(time)) }
+  })
+}
+
+test "a decision changes its leak's findings just as it says" {
+  rule = "a decision changes its leak's findings just as it says"
+  expect after_leak(state => state.append(:ruling(ruling_on("live", :clear(0))))) == rule
+  expect after_leak(state => state.append(:ruling(ruling_on("dead", :clear(0))))) == rule
+  expect rule == after_leak(state => {
+    state.rule_on("live", :record_rebuild("builder", time))
+    _ = state.leaks.update("live", leak => leak.findings.cleared.add(0))
+  })
+}
+
+test "a decision is about the past" {
+  expect after_leak(state => state.rule_on("live", :record_rebuild("builder", time))) is none
+  decision: Decision =
+    each(Decision.set_start(time + 1ms), :record_rebuild("builder", time + 1ms), :clear(1))
+  expect after_leak(state => state.rule_on("live", decision))
+    == "Nothing can be decided in advance."
+}
+
+test "a draft isn't saved once another decision has overtaken it, and a repeat isn't recorded" {
+  var state = leaked_state()
+  findings = state.findings_after("live", :clear(0)) else panic("the file isn't cleared yet")
+  draft = tracing.follow(state.history, findings)
+  (other, is_done) = each((Decision.set_start(time - 1s), false), (Decision.clear(0), true))
+  state.rule_on("live", other)
+
+  (size, saved) = (state.history.size(), state.findings_of("live"))
+  expect state.decide(ruling_on("live", :clear(0)), draft, time) == is_done
+  expect state.history.size() == size and state.findings_of("live") == saved
+}
+
+test "no machine downloads a quarantined file" {
   action: history.Action = :download(history.Download { ..sample_download(), token: "spare" })
   expect broken_rule("spare", machine_role, state => state.append(action)) is none
-  expect broken_rule("spare", machine_role, state => state.append(action), before: leaked)
+  expect broken_rule("spare", machine_role, state => state.append(action), before: leaked_state())
     == "no machine downloads a quarantined file"
 }
 

@@ -100,7 +100,47 @@ pub State is saved_state.Stored {
     tx.guard_rule("only a responder can change a leak", responders_decide)
 
     is_revoked = leaks.all_changes(before.leaks, (id, _, _) => tokens.get(id)?.is_live() == false)
-    tx.guard_rule("a leaked token is revoked", is_revoked)
+    kept_revoked = tx.keeps_rule("a leaked token is revoked", is_revoked)
+    proved require kept_revoked
+
+    leaks_stay = leaks.all_changes(before.leaks, (id, _, _) => leaks.has(id))
+    kept_leaks = tx.keeps_rule("a leak is never removed", leaks_stay)
+    proved require kept_leaks
+
+    has_decision = leaks.all_changes(before.leaks, (id, _, _) => {
+      events.size() > before.history.size()
+        and events.get(events.size() - 1)?.action is some(:ruling(ruling))
+        and ruling.leak == id
+    })
+
+    kept_findings = tx.keeps_rule("a change to a leak ends by recording its decision", has_decision)
+    proved require kept_findings
+
+    is_carried_out = all_new_events(before, after, (_, event) => {
+      :ruling(ruling) = event.action else return true
+      expected = decisions.revise(before.findings_of(ruling.leak), ruling.leak, ruling.decision)
+      expected is not none and after.findings_of(ruling.leak) == expected
+    })
+
+    kept_decisions =
+      tx.keeps_rule("a decision changes its leak's findings just as it says", is_carried_out)
+    proved require kept_decisions
+
+    // The routes check this first, but the clock could be set back before the change is made.
+    is_about_the_past = all_new_events(before, after, (_, event) => {
+      :ruling(ruling) = event.action else return true
+      match ruling.decision {
+        :set_start(time) | :record_rebuild(_, time) => time <= event.at
+        :clear(file) => before.files.has(file)
+        :withdraw_clearance(_) | :withdraw_rebuild(_, _) => true
+      }
+    })
+
+    tx.guard_rule(
+      "a decision is about the past",
+      is_about_the_past,
+      message: "Nothing can be decided in advance.",
+    )
 
     stays_in = events.all_changes(before.history, (_, _, event) => {
       not (event?.action is some(:download(download)) and after.is_quarantined(download.file))
