@@ -27,6 +27,13 @@ pub type Decision =
   | record_rebuild(Text, Moment)
   | withdraw_rebuild(Text, Moment)
 
+// Is `earlier` what this history was, before some events were added?
+pub spec fn begins_with(history: History, earlier: History) -> Bool {
+  earlier.size() <= history.size() and every number: Int {
+    if number < earlier.size() { earlier.row(number) == history.row(number) }
+  }
+}
+
 // Times are kept in whole milliseconds, as the store's are. Any other time has to be rounded by
 // this before it's compared with one, or an event could seem to come before a time that it
 // followed.

@@ -10,7 +10,6 @@ import ./history { Decision }
 import ./reports { Summary, long_reads }
 import ./state { database, Machine, State }
 import ./suspicion { Findings }
-import ./tracing
 
 pub fn add_routes(edit router: http.Router<Text>) {
   router.with(long_reads, group => {
@@ -41,7 +40,7 @@ fn save_decision(
   loop {
     draft = database.read(request, state => {
       check(state.findings_of(id))
-      state.findings_after(id, decision).map(findings => tracing.follow(state.history, findings))
+      state.draft(id, decision)
     }) else return  // It's a repeat.
 
     is_done = database.change(rules.staff(responder), (state, tx) => {

@@ -11,9 +11,13 @@ import ./downloads
 import ./events
 import ./files
 import ./leaks
+import ./quarantine
 import ./reports
-import ./state { database, responder_role }
+import ./state { database, responder_role, State }
 import ./tokens
+
+// The proofs about saved traces rest on there being one way to save them.
+claim never uses quarantine.save_trace except [State.decide]
 
 fn add_routes(edit router: http.Router<Text>) {
   tokens.add_routes(edit router)

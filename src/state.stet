@@ -57,10 +57,22 @@ pub FileIndexes is store.Indexes<Int, StoredFile> {
 
 pub type State {
   pub tokens: store.Table<Text, Token, store.InMemory, TokenIndexes> = store.Table(),
-  pub history: History = store.Table(),
-  pub files: store.Table<Int, StoredFile, store.InMemory, FileIndexes> = store.Table(),
-  pub leaks: Leaks = store.Table(),
+  pub readonly history: History = store.Table(),
+  pub readonly files: store.Table<Int, StoredFile, store.InMemory, FileIndexes> = store.Table(),
+  pub readonly leaks: Leaks = store.Table(),
 }
+
+// What's true of the saved data between changes. `State.rules` and `State.decide` prove that it
+// stays true.
+pub spec fn State.is_valid(self) -> Bool {
+  quarantine.are_traced(@history, @leaks) and every id: Text {
+    if @leaks.row(id) is some(leak) {
+      leak.findings.token == id and @tokens.row(id) is some(token) and token.revoked is not none
+    }
+  }
+}
+
+pub proof fn a_new_store_is_valid() { claim State {}.is_valid() }
 
 pub State is store.Tables
 
@@ -89,7 +101,7 @@ pub fn State.revoke(edit self, token_id: Str, now: Moment) {
 pub fn State.findings_of(self, leak: Str) -> Findings? { @leaks.get(leak)?.findings }
 
 // Returns a leak's findings after a decision, or none if it would change nothing.
-pub fn State.findings_after(self, leak: Str, decision: Decision) -> Findings? {
+fn State.findings_after(self, leak: Str, decision: Decision) -> Findings? {
   current = @findings_of(leak)
   revised = decisions.revise(current, leak, decision)
   if revised == current { none } else { revised }
@@ -111,14 +123,36 @@ pub fn State.add_file(edit self, take upload: Upload, take file: StoredFile, now
   id
 }
 
-// Records a decision and carries it out, unless it would change nothing. `draft` is the leak's new
-// trace, from a snapshot. Returns false, and does nothing, if that's for other findings.
-pub fn State.decide(edit self, ruling: Ruling, draft: Trace, now: Moment) -> Bool {
+// A leak's new trace, worked out on a snapshot of the store whose history was `source`.
+pub type Draft { trace: Trace, source: ProofOnly<History> }
+  claim tracing.is_exact(@source, @trace, @source.size()) and @trace.events_seen == @source.size()
+
+// Traces a leak as it would be after a decision, or returns none if that would change nothing.
+pub fn State.draft(self, leak: Str, decision: Decision) -> Draft? {
+  claim if result is some(draft) { identical(draft.source, @history) }
+
+  findings = try @findings_after(leak, decision)
+  Draft { trace: tracing.follow(@history, findings), source: proof_only(@history) }
+}
+
+// Records a decision and carries it out, unless it would change nothing. Returns false, and does
+// nothing, if the draft is for other findings.
+pub fn State.decide(edit self, ruling: Ruling, draft: Draft, now: Moment) -> Bool {
+  // The history is only added to, so it does begin with any snapshot's. But the store has no claim
+  // that ties a snapshot to a later change, so a proof of the route can't know that.
+  claim if succeeds and (old self).is_valid() and history.begins_with(old @history, draft.source) {
+    @is_valid()
+  }
+
   findings = @findings_after(ruling.leak, ruling.decision) else return true
-  if draft.findings != findings { return false }
+  if draft.trace.findings != findings { return false }
+
+  proof if history.begins_with(@history, draft.source) {
+    tracing.stays_exact(draft.source, @history, draft.trace)
+  }
 
   @revoke(ruling.leak, now)
-  quarantine.save_trace(@history, edit @leaks, ruling.leak, draft)
+  quarantine.save_trace(@history, edit @leaks, ruling.leak, draft.trace)
   _ = @record(:ruling(ruling), now)
   true
 }

@@ -155,8 +155,8 @@ fn ruling_on(leak: Str, decision: Decision) -> Ruling {
 
 // Makes a decision as the routes do.
 fn State.rule_on(edit self, leak: Str, decision: Decision) {
-  findings = @findings_after(leak, decision) else panic("the decision changes something")
-  expect @decide(ruling_on(leak, decision), tracing.follow(@history, findings), time)
+  draft = @draft(leak, decision) else panic("the decision changes something")
+  expect @decide(ruling_on(leak, decision), draft, time)
 }
 
 // The token "live" has leaked, so the sample file is quarantined.
@@ -212,14 +212,22 @@ test "a decision is about the past" {
 
 test "a draft isn't saved once another decision has overtaken it, and a repeat isn't recorded" {
   var state = leaked_state()
-  findings = state.findings_after("live", :clear(0)) else panic("the file isn't cleared yet")
-  draft = tracing.follow(state.history, findings)
+  draft = state.draft("live", :clear(0)) else panic("the file isn't cleared yet")
   (other, is_done) = each((Decision.set_start(time - 1s), false), (Decision.clear(0), true))
   state.rule_on("live", other)
 
   (size, saved) = (state.history.size(), state.findings_of("live"))
   expect state.decide(ruling_on("live", :clear(0)), draft, time) == is_done
   expect state.history.size() == size and state.findings_of("live") == saved
+}
+
+test "a decision catches up with the downloads since its draft" {
+  var state = sample_state()
+  draft = state.draft("live", :set_start(time)) else panic("the leak is new")
+  _ = state.record(:download(history.Download { ..sample_download(), token: "spare" }), time)
+  built = state.add_file(Upload { ..sample_upload(), token: "spare" }, sample_file(), time)
+  expect state.decide(ruling_on("live", :set_start(time)), draft, time)
+  expect state.is_quarantined(built)
 }
 
 test "no machine downloads a quarantined file" {

@@ -148,6 +148,26 @@ pub State is saved_state.Stored {
 
     kept_quarantine = tx.keeps_rule("no machine downloads a quarantined file", stays_in)
     proved require kept_quarantine
+
+    if not tx.skips_proof {
+      // Only `State.decide` changes a leak, and it has a claim of its own.
+      proved require if before.is_valid() and identical(leaks, before.leaks) { after.is_valid() }
+
+      // The rule above reads the saved traces. This says the same by the definition of a leak's
+      // reach.
+      proved require if before.is_valid() { before.lets_nothing_out(after) }
+    }
+  }
+}
+
+// Is every new download of a file that no leak had reached, and by a token that hadn't leaked?
+spec fn State.lets_nothing_out(self, after: State) -> Bool {
+  every number: Int {
+    if @history.row(number) is none
+        and after.history.row(number)?.action is some(:download(download)) {
+      not quarantine.is_reached(@history, @leaks, download.file)
+        and @leaks.row(download.token) is none
+    }
   }
 }
 

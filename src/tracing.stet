@@ -1,6 +1,6 @@
 // Follows a leak through the history. A Trace doesn't list the suspect files. It keeps just the
 // downloads that made each machine suspect, from which one lookup decides about any file.
-import ./history { History }
+import ./history { History, begins_with }
 import ./suspicion { Findings, Link, file_fetched, is_chain, is_link, is_suspect }
 
 // A download of a suspect file.
@@ -103,7 +103,7 @@ fn Trace.add_fetch(edit self, machine: Str, fetch: Fetch) {
 
 // Follows the leak through the events that this trace hasn't seen yet.
 pub fn Trace.catch_up(edit self, history: History) {
-  claim identical(@findings, old @findings)
+  claim identical(@findings, old @findings) and @events_seen == history.size()
   claim if is_exact(history, old self, old @events_seen) { is_exact(history, self, history.size()) }
 
   spec was_exact = is_exact(history, self, @events_seen)
@@ -124,6 +124,7 @@ pub fn Trace.catch_up(edit self, history: History) {
 
 pub fn follow(history: History, take findings: Findings) -> Trace {
   claim identical(result.findings, findings) and is_exact(history, result, history.size())
+  claim result.events_seen == history.size()
 
   var found = Trace { findings }
   found.catch_up(history)
@@ -169,11 +170,7 @@ fn downloaded_file(history: History, number: Int) -> Int {
 
 // A trace is still right about the events that it covered, once more have been added.
 pub proof fn stays_exact(before: History, after: History, trace: Trace) {
-  require is_exact(before, trace, before.size()), before.size() <= after.size()
-  require every number: Int {
-    if number < before.size() { before.row(number) == after.row(number) }
-  }
-
+  require is_exact(before, trace, before.size()), begins_with(after, before)
   claim is_exact(after, trace, before.size())
 
   prove every file in 0..before.size() {
