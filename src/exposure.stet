@@ -1,6 +1,7 @@
 // The bytes that a leaked token read.
 import ./history { History }
 import ./spans { Span, covers }
+import ./state { State }
 import ./suspicion { Findings }
 
 // Did the leaked token download this byte in event `number`, at or after the leak's starting time?
@@ -13,11 +14,20 @@ spec fn exposes(events: History, findings: Findings, number: Int, file: Int, byt
     and download.span.start <= byte < download.span.end
 }
 
+spec fn is_exposed(events: History, findings: Findings, file: Int, byte: Int) -> Bool {
+  any number in 0..events.size() { exposes(events, findings, number, file, byte) }
+}
+
 // Returns the ranges that the token downloaded of each file, which may overlap.
 pub fn spans_read(events: History, findings: Findings) -> Map<Int, List<Span>> {
   claim every file: Int, byte: Int {
     (result.get(file) is some(read) and covers(read, byte))
-      == any number in 0..events.size() { exposes(events, findings, number, file, byte) }
+      == is_exposed(events, findings, file, byte)
+  }
+
+  // So the number of entries is the number of files that were exposed.
+  claim every _, read in result {
+    read.size > 0 and every span in read { span.start < span.end }
   }
 
   var found = Map<Int, List<Span>>()
@@ -36,4 +46,31 @@ pub fn spans_read(events: History, findings: Findings) -> Map<Int, List<Span>> {
   }
 
   found
+}
+
+// The count that's reported for a stored file is how many of its bytes were exposed, however the
+// downloads overlapped.
+pub proof fn each_byte_counts_once(state: State, findings: Findings, file: Int) {
+  require state.is_valid()
+  claim if spans_read(state.history, findings).get(file) is some(read) {
+    state.files.row(file) is some(stored)
+      and spans.coverage_of(read).bytes == range_list(0, stored.contents.size)
+        .count(byte => is_exposed(state.history, findings, file, byte))
+  }
+
+  read = spans_read(state.history, findings).get(file) else return
+  prove every span in read {
+    state.files.row(file) is some(stored) and span.end <= stored.contents.size
+  } by {
+    prove covers(read, span.end - 1)
+    prove is_exposed(state.history, findings, file, span.end - 1)
+  }
+
+  prove read[0].start < read[0].end
+  stored = state.files.row(file) else return
+  count_same(
+    range_list(0, stored.contents.size),
+    byte => covers(read, byte),
+    byte => is_exposed(state.history, findings, file, byte),
+  )
 }

@@ -65,9 +65,21 @@ pub type State {
 // What's true of the saved data between changes. `State.rules` and `State.decide` prove that it
 // stays true.
 pub spec fn State.is_valid(self) -> Bool {
-  quarantine.are_traced(@history, @leaks) and every id: Text {
+  quarantine.are_traced(@history, @leaks) and @leaks_are_revoked() and @ranges_are_in_files()
+}
+
+spec fn State.leaks_are_revoked(self) -> Bool {
+  every id: Text {
     if @leaks.row(id) is some(leak) {
       leak.findings.token == id and @tokens.row(id) is some(token) and token.revoked is not none
+    }
+  }
+}
+
+spec fn State.ranges_are_in_files(self) -> Bool {
+  every number: Int {
+    if @history.row(number)?.action is some(:download(download)) {
+      @files.row(download.file) is some(file) and download.span.end <= file.contents.size
     }
   }
 }
