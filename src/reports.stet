@@ -5,6 +5,7 @@ import server/http { Request, Staff }
 import server/verbs { Verbs }
 import ./events { EventView }
 import ./exposure
+import ./history
 import ./paging
 import ./spans { Span }
 import ./state { database, State }
@@ -158,12 +159,10 @@ data Machines is Json { machines: List<MachineView> }
 
 // Lists the machines whose next upload would be quarantined, which are the ones to rebuild.
 fn list_machines(_: Staff<Text>, request: Request, id: Str) -> Machines {
-  now = Clock.now()
+  now = history.to_recorded_time(Clock.now())  // as an upload's start is
   database.read(request, state => {
-    leak = leak_of(state, id)
-    machines = leak.fetches.keys().sorted().filter_map(machine => {
-      fetch = try leak.fetch_behind(machine, now, state.history.size())
-      MachineView { machine, since_download: event_view(state, fetch.number) }
+    machines = leak_of(state, id).suspect_machines(state.history, now).map(found => {
+      MachineView { machine: found.machine, since_download: event_view(state, found.download) }
     })
 
     Machines { machines }

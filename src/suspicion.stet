@@ -1,7 +1,7 @@
 // What it means for a leak to have reached a file. Apart from Findings and Link, this is only read
 // by the prover, so it can be slow and plain. tracing.stet has the code that's proved to agree with
 // it.
-import ./history { History }
+import ./history { History, begins_with }
 
 // What responders have said about one leak. `rebuilds` has the times when each machine was wiped.
 pub data Findings {
@@ -61,6 +61,26 @@ pub spec fn is_suspect(history: History, findings: Findings, file: Int) -> Bool 
     feeds(history, findings, number, file)
       and is_suspect(history, findings, file_fetched(history, number))
   }
+}
+
+// Did the machine download a suspect file in event `number`, with no rebuild from then until `now`?
+pub spec fn taints(
+  history: History,
+  findings: Findings,
+  number: Int,
+  machine: Str,
+  now: Moment,
+) -> Bool {
+  0 <= file_fetched(history, number) < number < history.size()
+    and history.row(number) is some(fetch)
+    and fetch.action is :download(download)
+    and download.machine == machine
+    and is_suspect(history, findings, download.file)
+    and not is_rebuilt_between(findings, machine, fetch.at, now)
+}
+
+pub spec fn needs_rebuild(history: History, findings: Findings, machine: Str, now: Moment) -> Bool {
+  any number in 0..history.size() { taints(history, findings, number, machine, now) }
 }
 
 pub spec fn is_link(history: History, findings: Findings, link: Link) -> Bool {
@@ -153,5 +173,24 @@ pub proof fn nothing_before_the_leak(history: History, findings: Findings, file:
 
   prove every earlier in 0..file { not is_suspect(history, findings, earlier) } by {
     nothing_before_the_leak(history, findings, earlier)
+  }
+}
+
+// The machines that need a rebuild are just those whose next upload would be suspect. So none
+// that's passed over can spread the leak, and none is wiped for nothing.
+pub proof fn rebuilds_match_uploads(before: History, after: History, findings: Findings) {
+  spec file = before.size()
+
+  require begins_with(after, before), not findings.cleared.has(file)
+
+  claim if after.row(file)?.action is some(:upload(upload)) and upload.token != findings.token {
+    is_suspect(after, findings, file)
+      == needs_rebuild(before, findings, upload.machine, upload.started)
+  }
+
+  prove every earlier in 0..file {
+    is_suspect(before, findings, earlier) == is_suspect(after, findings, earlier)
+  } by {
+    later_events_dont_matter(before, after, findings, earlier)
   }
 }

@@ -1,7 +1,9 @@
 // Follows a leak through the history. A Trace doesn't list the suspect files. It keeps just the
 // downloads that made each machine suspect, from which one lookup decides about any file.
 import ./history { History, begins_with }
-import ./suspicion { Findings, Link, file_fetched, is_chain, is_link, is_suspect }
+import ./suspicion {
+  Findings, Link, file_fetched, is_chain, is_link, is_suspect, needs_rebuild, taints,
+}
 
 // A download of a suspect file.
 pub data Fetch { number: Int, at: Moment }
@@ -57,11 +59,64 @@ fn has_rebuild(findings: Findings, machine: Str, test: fn(Moment) -> Bool) -> Bo
 
 // Returns the download that makes an upload suspect, if that machine starts it at `started` and it
 // becomes event `number`.
-pub fn Trace.fetch_behind(self, machine: Str, started: Moment, number: Int) -> Fetch? {
+fn Trace.fetch_behind(self, machine: Str, started: Moment, number: Int) -> Fetch? {
   fetches = try @fetches.get(machine)
   fetches.first_where(fetch => {
     fetch.number < number and not has_rebuild(@findings, machine, time => fetch.at < time < started)
   })
+}
+
+// A machine that needs a rebuild, and the number of a suspect download that it made.
+pub data SuspectMachine { machine: Text, download: Int }
+
+// Returns the machines that need a rebuild at this time, in the order of their names.
+pub fn Trace.suspect_machines(self, history: History, now: Moment) -> List<SuspectMachine> {
+  claim if is_exact(history, self, history.size()) {
+    every machine: Text {
+      (any found in result { found.machine == machine })
+        == needs_rebuild(history, @findings, machine, now)
+    }
+  }
+
+  claim if is_exact(history, self, history.size()) {
+    every found in result {
+      taints(history, @findings, found.download, found.machine, now)
+    }
+  }
+
+  var listed = List<SuspectMachine>()
+  names = @fetches.keys().sorted()
+  for at, machine in names {
+    invariant if is_exact(history, self, history.size()) {
+      every found in listed {
+        taints(history, @findings, found.download, found.machine, now)
+      }
+    }
+
+    invariant if is_exact(history, self, history.size()) {
+      every i in 0..at {
+        if needs_rebuild(history, @findings, names[i], now) {
+          any found in listed { found.machine == names[i] }
+        }
+      }
+    }
+
+    download = @tainting_download(history, machine, now) else continue
+    listed.push(SuspectMachine { machine, download })
+  }
+
+  listed
+}
+
+fn Trace.tainting_download(self, history: History, machine: Str, now: Moment) -> Int? {
+  claim if is_exact(history, self, history.size()) {
+    match result {
+      some(number) => taints(history, @findings, number, machine, now)
+      none => not needs_rebuild(history, @findings, machine, now)
+    }
+  }
+
+  @fetch_behind(machine, now, history.size())?.number
 }
 
 // Returns why the file is suspect, or none if it isn't.

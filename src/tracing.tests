@@ -78,6 +78,22 @@ test "a rebuilt machine is suspect again once it downloads a suspect file again"
   expect suspects(events, leak(rebuilds: [("a", 99), ("a", 25)])) == [planted, built]
 }
 
+test "a machine needs a rebuild until one comes strictly after its last suspect download" {
+  var events: History = store.Table()
+  (planted, honest) = (upload(edit events, "thief", 10), upload(edit events, "c", 11))
+  download(edit events, "b", 15, planted)
+  download(edit events, "c", 16, honest)
+  download(edit events, "a", 20, planted)
+  download(edit events, "a", 25, planted)
+
+  seconds = each(19..=31)
+  found = follow(events, leak(rebuilds: [("a", seconds)])).suspect_machines(events, at(30))
+  b = SuspectMachine { machine: "b", download: 2 }
+  a = SuspectMachine { machine: "a", download: if 21 <= seconds <= 25 { 5 } else { 4 } }
+  expected: List<SuspectMachine> = if 26 <= seconds <= 29 { [b] } else { [a, b] }
+  expect found == expected
+}
+
 test "rebuilding the leaked token's machine frees nothing that the token uploaded" {
   var events: History = store.Table()
   planted = upload(edit events, "thief", 30)
