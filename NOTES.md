@@ -30,6 +30,8 @@
 - Any download of a suspect file makes a machine suspect, even one byte or a 304.
 - A download that's cut short counts as exposing all that it asked for. A request for several ranges
   gets the whole file, and counts as that.
+- An upload that's under way when its token is revoked isn't stored. It gets 401 when it ends, or
+  504 if the check of its token every 30 s cuts it off first.
 - A download that had begun isn't stopped when its file is quarantined.
 - If a download can't be recorded, as on a full disk, it's refused. HEAD isn't served.
 - Listing files isn't recorded, so names, sizes and hashes aren't part of an exposure.

@@ -65,6 +65,25 @@ test "an upload that's under way when its token is revoked isn't stored" with sc
   })
 }
 
+test "a long upload is cut off once its token is revoked, and nothing is kept" with scenarios {
+  with_server(() => {
+    builder = new_token("builder")
+    slow = builder.client.with_timeout(5m).with_slow_body(2m)
+    (reply, _) = tasks.all(
+      () => slow.call_with_bytes("POST", "/files?name=app", "lost".repeat(100_000)),
+      () => {
+        wait(5s)
+        responder().delete("/tokens/{builder.id}")
+      },
+    )
+
+    // The server library checks the token every 30 s, and words this reply itself.
+    expect reply.status() == 504
+    expect responder().get("/files").int_at("files.size") == 0
+    expect count_files_containing("lostlost") == 0
+  })
+}
+
 test "bytes that aren't stored don't stay on the disk" with scenarios {
   with_server(() => {
     builder = new_token("builder")

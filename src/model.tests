@@ -1,7 +1,9 @@
 // Runs random steps on the real server and on a plain model, which is written from SPEC.md and
 // NOTES.md and calls nothing of the server's.
+import json
 import random
-import server/scenarios { kill, start }
+import tasks
+import server/scenarios { Reply, kill, start }
 import ./scenes {
   Holder, clear, moment, new_token, quarantined, rebuild, report_leak, responder, with_server,
 }
@@ -16,128 +18,326 @@ const token_count = 6
 const leak_count = 2
 
 // The model's time is the number of a step.
-type Step =
-  | idle
-  | upload(token: Int, file: Int)
+data Event { step: Int, action: Action }
+
+type Action =
+  | upload(token: Int, started: Int)
   | download(token: Int, file: Int, from: Int, to: Int)
+  | decision(leaked: Int, kind: Text)
 
 // A rebuild is a machine, and the step that it came just before.
 data Leak { path: Text, since: Int, cleared: Set<Int> = Set(), rebuilds: Set<(Int, Int)> = Set() }
 
-data Model { steps: List<Step> = [], files: List<Int> = [], leaks: Map<Int, Leak> = Map() }
+// `times` has the moment just before each step. A file's id is its upload's place in `events`.
+data Model {
+  holders: List<Holder>,
+  times: List<Moment> = [],
+  events: List<Event> = [],
+  files: List<Int> = [],
+  leaks: Map<Int, Leak> = Map(),
+}
+
+// The downloads of held files, before event `until`, that were still on a machine at `step`.
+fn Model.taints(self, leak: Leak, held: [Int], machine: Int, step: Int, until: Int) -> List<Int> {
+  var found = List<Int>()
+  for number, event in @events[..until] {
+    :download(token, file, _, _) = event.action else continue
+    is_wiped =
+      leak.rebuilds.keys().any(((wiped, at)) => wiped == machine and event.step < at <= step)
+    if token % machine_count == machine and held.has(file) and not is_wiped { found.push(number) }
+  }
+
+  found
+}
 
 fn Model.held_by(self, leaked: Int, leak: Leak) -> List<Int> {
-  var held = List<Int>(), is_dirty = List.filled(machine_count, false)
-  for time, step in @steps {
-    for machine in 0..machine_count {
-      if leak.rebuilds.has((machine, time)) { is_dirty[machine] = false }
-    }
-
-    match step {
-      :idle => {}
-      :download(token, file, _, _) => if held.has(file) { is_dirty[token % machine_count] = true }
-      :upload(token, file) => {
-        is_planted = token == leaked and time >= leak.since
-        if (is_planted or is_dirty[token % machine_count]) and not leak.cleared.has(file) {
-          held.push(file)
-        }
-      }
-    }
+  var held = List<Int>()
+  for file, event in @events {
+    :upload(token, started) = event.action else continue
+    is_planted = token == leaked and event.step >= leak.since
+    is_tainted = not @taints(leak, held, token % machine_count, started, file).is_empty()
+    if (is_planted or is_tainted) and not leak.cleared.has(file) { held.push(file) }
   }
 
   held
 }
 
-fn Model.exposed_bytes(self, leaked: Int, leak: Leak) -> Int {
-  var bytes = Set<(Int, Int)>()
-  for step in @steps[leak.since..] {
-    if step is :download(token, file, from, to) and token == leaked {
-      for byte in from..=to { bytes.add((file, byte)) }
+fn Model.is_held(self, file: Int) -> Bool {
+  @leaks.any((leaked, leak) => @held_by(leaked, leak).has(file))
+}
+
+// Has a flag for each of the file's bytes.
+fn Model.exposed_bytes(self, leaked: Int, leak: Leak, file: Int) -> List<Bool> {
+  var is_exposed = List.filled(file_size, false)
+  for event in @events {
+    :download(token, fetched, from, to) = event.action else continue
+    if token == leaked and fetched == file and event.step >= leak.since {
+      for byte in from..=to { is_exposed[byte] = true }
     }
   }
 
-  bytes.size
+  is_exposed
 }
 
-fn Model.use_token(edit self, edit rng: random.Rng, holders: [Holder]) -> Step {
-  token = rng.below(token_count)
+// Returns the new step's number.
+fn Model.next_step(edit self) -> Int {
+  @times.push(moment())
+  @times.size - 1
+}
+
+fn Model.record(edit self, take action: Action) {
+  @events.push(Event { step: @times.size - 1, action })
+}
+
+fn send_file(holder: Holder, took: Duration) -> Reply {
+  holder.client.with_slow_body(took)
+    .call_with_bytes("POST", "/files?name=app", "x".repeat(file_size))
+}
+
+fn Model.finish_upload(edit self, token: Int, started: Int, reply: Reply) {
   if @leaks.has(token) {
-    expect holders[token].fetch(0) == 401
-    return :idle
-  }
-
-  if @files.is_empty() or rng.below(2) == 0 {
-    file = holders[token].upload("app", "x".repeat(file_size))
-    @files.push(file)
-    return :upload(token, file)
-  }
-
-  file = @files[rng.below(@files.size)]
-  from = rng.below(file_size)
-  to = from + rng.below(file_size - from)
-  reply = holders[token].client.with_header("range", "bytes={from}-{to}").get("/files/{file}")
-  is_held = @leaks.any((leaked, leak) => @held_by(leaked, leak).has(file))
-  expect reply.status() == if is_held { 423 } else { 206 }
-  if is_held { :idle } else { :download(token, file, from, to) }
-}
-
-// `times` has the moment just before each step.
-fn Model.respond(edit self, edit rng: random.Rng, holders: [Holder], times: [Moment]) {
-  (leaked, time) = (rng.below(leak_count), rng.below(times.size))
-  edit leak = @leaks.get(leaked) else {
-    since = time / 2
-    @leaks[leaked] = Leak { path: report_leak(holders[leaked], times[since]), since }
+    // If the token was reported meanwhile, the server's check every 30 s may have cut the upload
+    // off.
+    report = @events.first_where(event => event.action == :decision(token, "start_set"))
+    was_cut_off = report is some(event) and event.step > started and reply.status() == 504
+    expect was_cut_off or reply.status() == 401
     return
   }
 
+  expect reply.status() == 201
+  file = @events.size
+  @files.push(file)
+  @record(:upload(token, started))
+  expect reply.int_at("id") == file and reply.json_at("quarantined") == "{@is_held(file)}"
+}
+
+fn Model.upload(edit self, token: Int) {
+  started = @next_step()
+  @finish_upload(token, started, send_file(@holders[token], 0s))
+}
+
+// The upload lasts for a few steps, which are mostly about its own machine.
+fn Model.upload_slowly(edit self, edit rng: random.Rng, token: Int) {
+  (started, holder, machine) = (@next_step(), copy @holders[token], token % machine_count)
+  (_, reply) = tasks.all(
+    () => {
+      for _ in 0..=rng.below(3) {
+        match rng.below(4) {
+          0 | 1 => @download(edit rng, token)
+          2 => @record_rebuild(rng.below(leak_count), machine, @next_step())
+          else => if not @leaks.is_empty() { @respond(edit rng) }
+        }
+      }
+
+      _ = @next_step()
+    },
+    () => send_file(holder, 30s),
+  )
+
+  @finish_upload(token, started, reply)
+}
+
+fn Model.download(edit self, edit rng: random.Rng, token: Int) {
+  _ = @next_step()
   file = @files[rng.below(@files.size)]
-  machine = rng.below(machine_count)
-  match rng.below(6) {
-    0 | 1 => {
+  from = rng.below(file_size)
+  to = from + rng.below(file_size - from)
+  reply = @holders[token].client.with_header("range", "bytes={from}-{to}").get("/files/{file}")
+  expect reply.status() == if @leaks.has(token) { 401 } else if @is_held(file) { 423 } else { 206 }
+  if reply.status() == 206 { @record(:download(token, file, from, to)) }
+}
+
+fn Model.record_rebuild(edit self, leaked: Int, machine: Int, step: Int) {
+  edit leak = @leaks.get(leaked) else return
+  expect rebuild(leak.path, "m{machine}", @times[step]) == 204
+  if leak.rebuilds.has((machine, step)) { return }
+  leak.rebuilds.add((machine, step))
+  @record(:decision(leaked, "rebuild_recorded"))
+}
+
+// A decision that changes nothing isn't recorded.
+fn Model.respond(edit self, edit rng: random.Rng) {
+  (leaked, step) = (rng.below(leak_count), rng.below(@next_step() + 1))
+  var leak = copy @leaks.get(leaked) else {
+    since = step / 2
+    @leaks[leaked] = Leak { path: report_leak(@holders[leaked], @times[since]), since }
+    return @record(:decision(leaked, "start_set"))
+  }
+
+  kind = match rng.below(8) {
+    0 | 1 | 2 => return @record_rebuild(leaked, rng.below(machine_count), step)
+    3 | 4 => {
+      file = @files[rng.below(@files.size)]
       expect clear(leak.path, file) == 204
       leak.cleared.add(file)
+      "cleared"
     }
-    2 | 3 => {
-      expect rebuild(leak.path, "m{machine}", times[time]) == 204
-      leak.rebuilds.add((machine, time))
+    5 => {
+      file = rng.choice(leak.cleared.keys()) else return
+      expect responder().delete("{leak.path}/cleared/{file}").status() == 204
+      _ = leak.cleared.swap_remove(file)
+      "clearance_withdrawn"
     }
-    4 => if leak.cleared.keys().first() is some(first) {
-      expect responder().delete("{leak.path}/cleared/{first}").status() == 204
-      _ = leak.cleared.swap_remove(first)
+    6 => {
+      (machine, at) = rng.choice(leak.rebuilds.keys()) else return
+      path = "{leak.path}/rebuilds?machine=m{machine}&at={@times[at]}"
+      expect responder().delete(path).status() == 204
+      _ = leak.rebuilds.swap_remove((machine, at))
+      "rebuild_withdrawn"
     }
     else => {
-      expect responder().patch(leak.path, "\{\"since\":\"{times[time / 2]}\"}").status() == 204
-      leak.since = time / 2
+      expect responder().patch(leak.path, "\{\"since\":\"{@times[step / 2]}\"}").status() == 204
+      leak.since = step / 2
+      "start_set"
+    }
+  }
+
+  if leak != @leaks[leaked] { @record(:decision(leaked, kind)) }
+  @leaks[leaked] = leak
+}
+
+// Any valid chain will do, so this checks each link of the one that the server gives.
+fn Model.check_chain(self, leaked: Int, leak: Leak, held: [Int], first: Int) {
+  reply = responder().get("{leak.path}/quarantine/{first}")
+  expect reply.status() == if held.has(first) { 200 } else { 404 }
+  if not held.has(first) { return }
+
+  var file = first
+  size = reply.int_at("chain.size")
+  expect size > 0
+  for i in 0..size {
+    expect reply.int_at("chain.{i}.file") == file and held.has(file)
+    @check_event(reply, "chain.{i}.upload", file)
+    :upload(token, started) = @events[file].action else panic("a file's event is its upload")
+    if i == size - 1 {
+      expect token == leaked and @events[file].step >= leak.since
+      expect not reply.json_at("chain.{i}").contains("after_download")
+    } else {
+      number = reply.int_at("chain.{i}.after_download.number")
+      expect @taints(leak, held, token % machine_count, started, file).has(number)
+      @check_event(reply, "chain.{i}.after_download", number)
+      file = reply.int_at("chain.{i}.after_download.file")
     }
   }
 }
 
-fn Model.compare(self) {
+fn Model.check_event(self, reply: Reply, path: Str, number: Int) {
+  event = @events[number]
+  expect reply.int_at("{path}.number") == number
+  (token, kind, file) = match event.action {
+    :upload(token, _) => (token, "upload", number)
+    :download(token, file, from, to) => {
+      expect reply.json_at("{path}.range") == range_json(from, to + 1)
+      (token, "download", file)
+    }
+    :decision(leaked, kind) => {
+      expect reply.text_at("{path}.kind") == kind
+      expect reply.text_at("{path}.leak") == @holders[leaked].id
+      return
+    }
+  }
+
+  expect reply.text_at("{path}.kind") == kind and reply.int_at("{path}.file") == file
+  expect reply.text_at("{path}.token") == @holders[token].id
+  expect reply.text_at("{path}.machine") == "m{token % machine_count}"
+}
+
+fn range_json(from: Int, to: Int) -> Text { "\{\"start\":{from},\"end\":{to}}" }
+
+fn ranges_json(is_exposed: [Bool]) -> Text {
+  var ranges = List<Text>(), from = 0
+  for byte in 0..=file_size {
+    if is_exposed.get(byte) == true { continue }
+    if from < byte { ranges.push(range_json(from, byte)) }
+    from = byte + 1
+  }
+
+  "[{ranges.join(",")}]"
+}
+
+fn Model.compare_exposure(self, leaked: Int, leak: Leak, summary: Reply) {
+  reply = responder().get("{leak.path}/exposure")
+  var file_count = 0, total = 0
+  for file in @files {
+    is_exposed = @exposed_bytes(leaked, leak, file)
+    bytes = is_exposed.count(flag => flag)
+    if bytes == 0 { continue }
+    expect reply.int_at("files.{file_count}.file") == file
+    expect reply.int_at("files.{file_count}.exposed_bytes") == bytes
+    expect reply.json_at("files.{file_count}.ranges") == ranges_json(is_exposed)
+    file_count += 1
+    total += bytes
+  }
+
+  expect reply.int_at("files.size") == file_count
+  expect summary.int_at("exposed_files") == file_count and summary.int_at("exposed_bytes") == total
+}
+
+fn Model.compare_machines(self, leak: Leak, held: [Int]) {
+  reply = responder().get("{leak.path}/machines")
+  var listed = 0
+  for machine in 0..machine_count {
+    taints = @taints(leak, held, machine, @times.size, @events.size)
+    if taints.is_empty() { continue }
+    expect reply.text_at("machines.{listed}.machine") == "m{machine}"
+    @check_event(reply, "machines.{listed}.since_download", taints[0])
+    listed += 1
+  }
+
+  expect reply.int_at("machines.size") == listed
+}
+
+// It checks the chain of each of `files`, or that there's none.
+fn Model.compare(self, files: [Int]) {
   for leaked, leak in @leaks {
-    expect quarantined(leak.path) == @held_by(leaked, leak)
-    expect responder().get(leak.path).int_at("exposed_bytes") == @exposed_bytes(leaked, leak)
+    held = @held_by(leaked, leak)
+    summary = responder().get(leak.path)
+    expect quarantined(leak.path) == held and summary.int_at("quarantined_files") == held.size
+    expect summary.text_at("since") == "{@times[leak.since]}"
+    expect summary.json_at("cleared") == json.encode(leak.cleared.keys().sorted())
+    expect summary.int_at("rebuilds.size") == leak.rebuilds.size
+    @compare_exposure(leaked, leak, summary)
+    @compare_machines(leak, held)
+    for file in files { @check_chain(leaked, leak, held, file) }
+  }
+}
+
+fn Model.compare_history(self) {
+  recorded = responder().get("/events?limit=1000")
+  expect recorded.int_at("events.size") == @events.size
+  for number in 0..@events.size { @check_event(recorded, "events.{number}", number) }
+
+  listed = responder().get("/files?limit=1000")
+  expect listed.int_at("files.size") == @files.size
+  for i, file in @files.reversed() {
+    expect listed.json_at("files.{i}.quarantined") == "{@is_held(file)}"
   }
 }
 
 test "the server agrees with a plain model" with scenarios {
   set_time_limit(120s)
-  var rng = random.new(each(0..12))
+  var rng = random.new(each(0..24))
   with_server(() => {
     holders = List.filled_by(token_count, token => new_token("m{token % machine_count}"))
-    var model = Model {}, times = List<Moment>()
-    for step in 0..step_count {
-      times.push(moment())
-      if step >= step_count / 2 and rng.below(2) == 0 {
-        model.respond(edit rng, holders, times)
-        model.steps.push(:idle)
-        model.compare()
+    var model = Model { holders }
+    model.upload(rng.below(token_count))
+    for turn in 0..step_count {
+      token = rng.below(token_count)
+      if turn >= step_count / 2 and rng.below(2) == 0 {
+        model.respond(edit rng)
+        model.compare([model.files[rng.below(model.files.size)]])
       } else {
-        model.steps.push(model.use_token(edit rng, holders))
+        match rng.below(4) {
+          0 => model.upload(token)
+          1 => model.upload_slowly(edit rng, token)
+          else => model.download(edit rng, token)
+        }
       }
     }
 
     kill()
     start([])
-    model.compare()
+    model.compare(model.files)
+    model.compare_history()
   })
 }
