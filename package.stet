@@ -8,3 +8,5 @@ limits src/main.stet
   may edit ($DATA or data) including $MORE_DATA
   // A change that skipped the proofs could save a trace that's out of date.
   nobody may use saved_state.Tx.skip_proof
+  // Any other module could send a stored file with no record.
+  only src/main, src/contents, src/downloads may use files

@@ -3,6 +3,7 @@ import error
 import io
 import server/http { MaybeStaff, Request }
 import server/rules
+import server/saved_state
 import server/verbs { Verbs }
 import ./history
 import ./spans { Span }
@@ -14,6 +15,15 @@ pub fn add_routes(edit router: http.Router<Text>) {
 }
 
 fn download(by: MaybeStaff<Text>, edit out: http.Stream, request: Request, id: Int) {
+  // Only the range that has been recorded is read, and even a reply with no bytes has a record.
+  claim before io.File.read_with(_, from, count, _) {
+    any record(_, recorded, range) returned _ {
+      recorded == id and from == range.start and count == range.end - range.start
+    }
+  }
+
+  claim if succeeds { record(file: id) returned _ }
+
   file = database.read(request, state => error.found(state.files.get(id)))
   size = file.contents.size
   version = http.Version { tag: file.contents.sha256, size }
@@ -44,6 +54,8 @@ fn download(by: MaybeStaff<Text>, edit out: http.Stream, request: Request, id: I
 
 // This isn't a `database.write`, since a repeated idempotency key would get bytes with no record.
 fn record(by: MaybeStaff<Text>, file: Int, span: Span) {
+  claim if succeeds { saved_state.Database.change returned _ }
+
   database.change(rules.caller(by.caller), (state, tx) => {
     action: history.Action = if by.staff is not none {
       :inspection(history.Inspection { responder: tx.user_id, file, span })

@@ -19,6 +19,9 @@ import ./tokens
 // The proofs about saved traces rest on there being one way to save them.
 claim never uses quarantine.save_trace except [State.decide]
 
+// A stored file is only opened by the route that records its download.
+claim never uses contents.Contents.open except [downloads.download]
+
 fn add_routes(edit router: http.Router<Text>) {
   tokens.add_routes(edit router)
   files.add_routes(edit router)
