@@ -1,5 +1,7 @@
+import sha256
 import server/scenarios { anonymous, count_writes_containing, kill, start }
-import ./scenes { new_token, responder, with_server }
+import server/two_worlds
+import ./scenes { moment, new_token, responder, with_server }
 
 test "only a responder can issue a token, and it outlasts a crash" with scenarios {
   with_server(() => {
@@ -42,5 +44,42 @@ test "a revoked token no longer signs in, and stays listed" with scenarios {
 
     expect responder().delete("/tokens/{first.id}").status() == 204
     expect responder().delete("/tokens/unknown").status() == 404
+  })
+}
+
+test "a machine can't tell what other tokens there are" with scenarios {
+  two_worlds.run(with_server, worlds => {
+    builder = new_token("builder")
+    _ = builder.upload("app")
+    _ = worlds.secretly(
+      owner: responder(),
+      outsiders: [builder.client, anonymous()],
+      () => responder().post("/tokens", `{"machine":"builder"}`),
+    )
+  })
+}
+
+test "no reply but the first shows a token's secret or its hash" with scenarios {
+  with_server(() => {
+    stolen = new_token("laptop")
+    since = moment()
+    planted = stolen.upload("planted")
+    expect stolen.fetch(planted) == 200
+
+    // A report by secret is accepted, conflicts, is in the future and is malformed.
+    var replies = ["{since}", "{since - 1s}", "{since + 1h}", "last week"].map(time => {
+      responder()
+        .post("/leaks", json.object().put("token", stolen.secret).put("since", time).finish())
+    })
+
+    expect replies.map(reply => reply.status()) == [201, 409, 400, 400]
+    replies.push(stolen.client.get("/files"))
+    for path in ["/tokens", "/files", "/events", "/leaks"] { replies.push(responder().get(path)) }
+    for page in ["", "/exposure", "/quarantine", "/quarantine/{planted}", "/machines"] {
+      replies.push(responder().get("/leaks/{stolen.id}{page}"))
+    }
+
+    hash = codec.hex(sha256.sha256(stolen.secret))
+    expect not replies.any(reply => reply.contains(stolen.secret) or reply.contains(hash))
   })
 }
