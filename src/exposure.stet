@@ -63,14 +63,5 @@ pub proof fn each_byte_counts_once(state: State, findings: Findings, file: Int) 
     state.files.row(file) is some(stored) and span.end <= stored.contents.size
   } by {
     prove covers(read, span.end - 1)
-    prove is_exposed(state.history, findings, file, span.end - 1)
   }
-
-  prove read[0].start < read[0].end
-  stored = state.files.row(file) else return
-  count_same(
-    range_list(0, stored.contents.size),
-    byte => covers(read, byte),
-    byte => is_exposed(state.history, findings, file, byte),
-  )
 }
