@@ -16,6 +16,10 @@
 5. Clearing one chain never frees a file that's reached by another.
 6. Overlapping downloads count each exposed byte once.
 7. A token that's been reported can do nothing more, and only responders can change a quarantine.
+8. The history is only added to, and its times never go back. Each event names its caller, and a
+   token's machine. A download's range lies inside its file.
+9. A leak is never removed, and its findings change only as a decision in the history says.
+10. The machines to rebuild are just those whose next upload would be quarantined.
 
 ## Other rules
 - A token belongs to one machine, and suspicion follows the machine, so a new token doesn't help it.
@@ -34,8 +38,10 @@
   504 if the check of its token every 30 s cuts it off first.
 - A download that had begun isn't stopped when its file is quarantined.
 - If a download can't be recorded, as on a full disk, it's refused. HEAD isn't served.
+- A file's id is its event's number, so machines can tell how many events came between two uploads.
 - Listing files isn't recorded, so names, sizes and hashes aren't part of an exposure.
 - A starting time or a rebuild can't be in the future, and a file can't be cleared before it exists.
+  If the clock is set back past such a time while the request is under way, it gets 409.
 - A token has one leak, with the token's id. Reporting it again with another time gets 409.
 - Repeating a decision does nothing more, so those routes ignore idempotency keys.
 - If the clock is set back, events get the last event's time until it catches up.

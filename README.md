@@ -69,29 +69,72 @@ src/suspicion.stet defines which files a leak has reached. These hold for any hi
   token has uploaded one at or after the starting time.
 - A file is suspect as long as it has one unbroken chain to the leak, whatever else is cleared.
   Clearing a file or recording a rebuild never makes another file suspect.
+- A machine needs a rebuild exactly when its next upload would be suspect, unless the leaked token
+  makes that upload.
+- The ranges that are found for a file have exactly the bytes that the token downloaded since the
+  starting time.
+
+These hold of the saved data, whichever route changes it, and are also checked on every change
+(src/state_rules.stet):
+
+- The history is only added to. An event has the time of its change, but times never go back.
+- An event names the caller who made the request. An upload or a download also names that token's
+  machine, and the token hasn't been revoked.
+- A file is stored along with its upload's event, under the same machine, and never changes.
+- A token's only change is to be revoked, for good. A leak's token is revoked when it's reported.
+- A leak is never removed. It only changes along with a decision in the history, and each decision
+  changes its findings just as it says.
+
+Each leak's saved trace is up to date: a new store starts that way, and every route keeps it so,
+apart from the one condition below. From that it's proved that:
+
+- No route records a machine's download of a file that a leak has reached, and the quarantine
+  refuses no other download.
 - The trace finds exactly the suspect files, and the chain that it gives for each is made of
   recorded events, in order, and ends at the leaked token.
-- If every leak's trace is up to date, a machine's download is refused exactly when some leak has
-  reached the file. Recording an event keeps the traces up to date, and saving one leak's trace
-  leaves the others alone.
-- The ranges that are found for a file have exactly the bytes that the token downloaded since the
-  starting time, and their count has each byte once.
+- The list of machines to rebuild has exactly those that need it, each with a suspect download that
+  it made and no rebuild since.
+- A file's count of exposed bytes has each byte once. This also rests on the check, below, that a
+  range lies inside its file.
 
-The proofs take the store's tables on trust, and say nothing of a call that panics.
+Only the download route opens a stored file. It reads just the range that it asked to have recorded,
+and only after the store has accepted that change.
 
-## What's checked on every change
+### Where the proofs stop
 
-The history is only added to, and files never change. No machine's download of a quarantined file is
-recorded. Only responders change tokens and leaks, and a leaked token is revoked for good.
+- **A decision is traced on a snapshot,** so that it doesn't hold up other requests. The trace that
+  it saves is proved to be up to date if that snapshot's history is the start of the current one.
+  The history is only added to, but that a snapshot is an earlier state of the same store is taken
+  on trust. So this claim is on `State.decide`, the one function that changes a leak, and not on its
+  routes.
+- They take the store's tables on trust, and say nothing of a call that panics.
+- They start from an empty store. Rows that an older version saved, or that were edited outside the
+  server, aren't checked.
+
+## What's only checked on every change
+
+A change that breaks one of these is refused, and saves nothing:
+
+- A download's range lies inside its file.
+- Only responders change tokens and leaks, or are recorded as inspecting a file, and only machines
+  are recorded as uploading or downloading one.
+- A starting time or a rebuild isn't in the future, and a file exists before it's cleared.
+- A machine keeps to its quota.
 
 ## What's only tested
 
-- The routes: who may call each, that they pass the proved functions the right values and save the
-  trace that was worked out, and the totals and JSON in their replies. src/model.tests compares the
-  server with a plain model.
-- That the bytes that are sent are the ones that were recorded, and that the record comes first.
+- The routes: who may call each, that valid requests are accepted, that they pass the proved
+  functions the right values, such as when an upload began, and the totals and JSON in their replies.
+  src/model.tests compares the server with a plain model, in its history, quarantines, chains,
+  exposed ranges and machines to rebuild. Its steps include every kind of decision, and downloads
+  and rebuilds during an upload.
+- That the event that's saved for a download has its file and range, and that the bytes that are
+  sent are the ones that were uploaded.
+- That no later reply shows a token's secret or its hash, and that a machine can't tell what other
+  tokens there are.
 - That uploads, records and reports survive crashes and disk faults, and that requests that race
   don't undo each other.
+- That each rule on the saved data refuses a change that breaks it.
 
 test/incident.sh runs the built server. `slow/large.py tmp/main` runs the largest file and a million
 downloads through it, in a few minutes.
