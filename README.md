@@ -106,7 +106,8 @@ and only after the store has accepted that change.
   it saves is proved to be up to date if that snapshot's history is the start of the current one.
   The history is only added to, but that a snapshot is an earlier state of the same store is taken
   on trust. So this claim is on `State.decide`, the one function that changes a leak, and not on its
-  routes.
+  routes. Only src/state.stet and its rules' file can edit a leak, and another function there that
+  did would need such a claim too.
 - They take the store's tables on trust, and say nothing of a call that panics.
 - They start from an empty store. Rows that an older version saved, or that were edited outside the
   server, aren't checked.

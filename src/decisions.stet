@@ -39,6 +39,15 @@ pub fn apply(findings: Findings, decision: Decision) -> Findings {
 // Returns a leak's findings after a decision. `current` is none until the leak is reported, which
 // only a starting time can do.
 pub fn revise(current: Findings?, leak: Str, decision: Decision) -> Findings? {
+  claim if current is some(findings) { result == some(apply(findings, decision)) }
+  claim if current is none { (result is not none) == (decision is :set_start(_)) }
+  claim if current is none and result is some(new) {
+    new.token == leak
+      and decision == :set_start(new.since)
+      and new.cleared.is_empty()
+      and new.rebuilds.is_empty()
+  }
+
   if current is some(findings) { return apply(findings, decision) }
   :set_start(since) = decision else return none
   Findings { token: leak, since }
