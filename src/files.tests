@@ -2,8 +2,10 @@ import codec
 import sha256
 import tasks
 import unix
-import server/scenarios { anonymous, count_files_containing, kill, power_loss, start, wait }
-import ./scenes { new_token, responder, with_server }
+import server/scenarios {
+  anonymous, count_files_containing, kill, main_host, power_loss, start, wait, write,
+}
+import ./scenes { Holder, moment, new_token, report_leak, responder, with_server }
 
 test "an upload is listed with its size, hash and machine, even after a power failure"
     with scenarios {
@@ -132,5 +134,28 @@ test "an upload can't take the room that records need" with scenarios {
     FileInfo.disk_space.answer_next(:ok(space))
     expect builder.client.call_with_bytes("POST", "/files?name=more", "x").status() == 507
     expect builder.fetch(id) == 200
+  })
+}
+
+// Begins an upload of `size` bytes on a connection of its own, which the test then writes them to.
+fn open_upload(connection: Str, holder: Holder, size: Int) {
+  head = "POST /files?name=app HTTP/1.1\r\nhost: localhost\r\ncontent-length: {size}\r\n"
+  _ = write(connection, "{head}authorization: Bearer {holder.secret}\r\n\r\n", 1s)
+}
+
+fn set_free_bytes(bytes: Int) {
+  main_host().edit_disk(disk => { disk.free_bytes = bytes })
+}
+
+test "an upload that's held open can't keep its token from being reported" with scenarios {
+  with_server(() => {
+    (stolen, builder) = (new_token("laptop"), new_token("builder"))
+    id = builder.upload("app")
+    set_free_bytes(1 << 20)
+    open_upload("thief", stolen, 2 << 20)
+    _ = write("thief", "x".repeat(1 << 20), 1s)
+
+    expect builder.fetch(id) == 200
+    _ = report_leak(stolen, moment())
   })
 }
