@@ -1,9 +1,10 @@
 import codec
+import random
 import sha256
 import tasks
 import unix
 import server/scenarios {
-  anonymous, count_files_containing, kill, main_host, power_loss, start, wait, write,
+  anonymous, count_files_containing, kill, main_host, power_loss, start, wait, write, write_bytes,
 }
 import ./scenes { Holder, moment, new_token, report_leak, responder, with_server }
 
@@ -157,5 +158,35 @@ test "an upload that's held open can't keep its token from being reported" with 
 
     expect builder.fetch(id) == 200
     _ = report_leak(stolen, moment())
+  })
+}
+
+fn free_bytes() -> Int { main_host().edit_disk(disk => disk.free_bytes) }
+
+data OpenUpload { connection: Text, unsent: Int }
+
+// Several uploads take turns to send a piece, on a disk that has room for some of them.
+test "uploads, finished or not, leave 64 MiB free, and those that fit are stored" with scenarios {
+  var rng = random.new(each(0..12))
+  with_server(() => {
+    builder = new_token("builder")
+    (reserve, room) = (64 << 20, rng.below(600_000))
+    sizes = List.filled_by(4, _ => 1 + rng.below(if rng.below(2) == 0 { 40_000 } else { 400_000 }))
+    var open = List.filled_by(4, i => OpenUpload { connection: "upload {i}", unsent: sizes[i] })
+    set_free_bytes(reserve + room)
+    for upload in open { open_upload(upload.connection, builder, upload.unsent) }
+
+    while not open.is_empty() {
+      at = rng.below(open.size)
+      piece = min(open[at].unsent, 1 + rng.below(150_000))
+      reply = write_bytes(open[at].connection, "x".repeat(piece), 1s).bytes()
+      open[at].unsent -= piece
+      expect free_bytes() >= reserve
+
+      if reply.is_empty() and open[at].unsent > 0 { continue }
+      is_stored = reply.starts_with("HTTP/1.1 201")
+      expect is_stored or (reply.starts_with("HTTP/1.1 507") and sizes.sum() > room)
+      _ = open.remove(at)
+    }
   })
 }
