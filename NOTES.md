@@ -48,6 +48,6 @@
 - Responders can't upload, and their own secrets can't be reported. To replace one, change
   `RESPONDERS` and restart.
 - Nothing is ever deleted. A machine may store 1 TiB in a million files, and then gets 409. An
-  upload that would leave under 64 MiB of the disk free gets 507.
+  upload gets 507 as soon as it leaves under 64 MiB of the disk free, even partway through.
 - A start removes anything in DATA/files that the store has no record of, so back up and restore
   DATA as a whole.

@@ -32,29 +32,38 @@ pub fn prepare_folder(keys_in_use: Set<Text>) {
 pub fn receive(request: http.Request, edit out: http.Stream) -> Contents {
   key = codec.hex(Random.bytes(16))
   var hash = sha256.Sha256.new()
-  io.save_with("{folder()}/{key}", add => {
-    out.each_chunk(request, chunk => {
-      hash.add(chunk)
-      add(chunk)
-    })
-
-    if is_disk_nearly_full() { fail error.new(507, "the disk is nearly full", code: "full") }
-  }) catch io.Error(failure) {
+  io.save_with("{folder()}/{key}", add => out.each_chunk(request, chunk => {
+    hash.add(chunk)
+    add(chunk)
+    check_reserve()
+  })) catch io.Error(failure) {
     fail failure.no_effect_error()
   }
 
-  Contents { key, size: hash.size(), sha256: codec.hex(hash.digest()) }
+  // The last bytes only reach the disk as the save ends.
+  received = Contents { key, size: hash.size(), sha256: codec.hex(hash.digest()) }
+  check_reserve() catch failure {
+    received.discard()
+    fail failure
+  }
+
+  received
 }
 
-fn is_disk_nearly_full() -> Bool {
+// This follows each write, since a client can stop sending at any point and hold what it has taken.
+fn check_reserve() {
   :ok(space) =
     FileInfo.disk_space(folder()) else fail error.unavailable("the disk's free space is unknown")
-  space.total > 0 and space.available < reserved_bytes  // Some file systems report only zeros.
+
+  // Some file systems report only zeros.
+  if space.total > 0 and space.available < reserved_bytes {
+    fail error.new(507, "the disk is nearly full", code: "full")
+  }
 }
 
 // Removes contents that no row was saved for. If it can't, the next start does.
 pub fn Contents.discard(self) {
-  io.remove("{folder()}/{@key}") catch failure {
+  as_cleanup(() => io.remove("{folder()}/{@key}")) catch failure {
     Log.line("couldn't remove an unused upload: {failure}")
   }
 }
