@@ -1,8 +1,9 @@
 import codec
+import net
 import sha256
 import tasks
 import server/scenarios { Reply, anonymous, power_loss, set_disk_fault, start }
-import ./scenes { new_token, responder, with_server }
+import ./scenes { Holder, moment, new_token, report_leak, responder, with_server }
 
 const contents = "0123456789"
 
@@ -108,5 +109,40 @@ test "whatever fails, bytes that were sent have a record" with scenarios {
     for i, reply in replies {
       if reply.end is :status(206) { expect recorded.contains(range_json(i, i + 1)) }
     }
+  })
+}
+
+const large_size = 8 << 20
+
+// What the server may have sent already, when a client stops reading.
+const buffered_bytes = 1 << 20
+
+// Asks for a file. The server can only send it as fast as the test reads it.
+fn open_download(holder: Holder, file: Int, headers: Str = "") -> net.Conn {
+  connection = net.connect("127.0.0.1", scenarios.port)
+  head = "GET /files/{file} HTTP/1.1\r\nhost: localhost\r\nconnection: close\r\n{headers}"
+  connection.add("{head}authorization: Bearer {holder.secret}\r\n\r\n")
+  connection
+}
+
+// Reads until it has `enough` bytes or the connection ends, and returns how many came.
+fn receive(connection: net.Conn, enough: Int = large_size * 2) -> Int {
+  var count = 0
+  while count < enough {
+    chunk = (connection.next() catch _ { none }) else break
+    count += chunk.size
+  }
+
+  count
+}
+
+test "a reported token gets no more of a download that it had begun" with scenarios {
+  with_server(() => {
+    stolen = new_token("laptop")
+    since = moment()
+    download = open_download(stolen, new_token("builder").upload("keys", "x".repeat(large_size)))
+    expect receive(download, 1) > 0
+    _ = report_leak(stolen, since)
+    expect receive(download) <= buffered_bytes
   })
 }
