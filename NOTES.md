@@ -36,7 +36,8 @@
   gets the whole file, and counts as that.
 - An upload that's under way when its token is revoked isn't stored. It gets 401 when it ends, or
   504 if the check of its token every 30 s cuts it off first.
-- A download that had begun isn't stopped when its file is quarantined.
+- A download that had begun is cut off when its token is revoked, but not when its file is
+  quarantined.
 - If a download can't be recorded, as on a full disk, it's refused. HEAD isn't served.
 - A file's id is its event's number, so machines can tell how many events came between two uploads.
 - Listing files isn't recorded, so names, sizes and hashes aren't part of an exposure.

@@ -68,11 +68,12 @@ fn record(by: MaybeStaff<Text>, file: Int, span: Span) {
   })
 }
 
-type ClientLeft {}
+type Stopped {}
 
 // `out.send_file` would choose a range again, and it has to be the one that was recorded.
 fn send_bytes(opened: io.File, span: Span, edit out: http.Stream) {
   opened.read_with(span.start, span.end - span.start, chunk => {
-    if not out.write(chunk) { fail ClientLeft {} }
-  }) catch ClientLeft(_) {}
+    // By itself the server only checks a token every 30 s, which is time to read a whole file.
+    if out.still_signed_in() is not :yes or not out.write(chunk) { fail Stopped {} }
+  }) catch Stopped(_) {}
 }
