@@ -4,7 +4,8 @@ import sha256
 import tasks
 import unix
 import server/scenarios {
-  anonymous, count_files_containing, kill, main_host, power_loss, start, wait, write, write_bytes,
+  anonymous, count_files_containing, kill, main_host, power_loss, remove_file, start, wait, write,
+  write_bytes, write_file,
 }
 import ./scenes { Holder, moment, new_token, report_leak, responder, with_server }
 
@@ -188,5 +189,33 @@ test "uploads, finished or not, leave 64 MiB free, and those that fit are stored
       expect is_stored or (reply.starts_with("HTTP/1.1 507") and sizes.sum() > room)
       _ = open.remove(at)
     }
+  })
+}
+
+// Returns the store's own files, which are all of DATA but the uploads.
+fn store_files() -> Map<Text, List<u8>> {
+  var found = main_host().edit_disk(disk => copy disk.files)
+  found.retain((path, _) => not path.starts_with("data/files/"))
+  found
+}
+
+fn replace_store(with_files: Map<Text, List<u8>>) {
+  for path, _ in store_files() { remove_file(path) }
+  for path, bytes in with_files { write_file(path, bytes) }
+}
+
+test "a start before the store has been restored doesn't destroy the uploads" with scenarios {
+  with_server(() => {
+    builder = new_token("builder")
+    id = builder.upload("app", "the only copy")
+    kill()
+    backup = store_files()
+    replace_store(Map())
+    start([])
+
+    kill()
+    replace_store(backup)
+    start([])
+    expect builder.client.get("/files/{id}").body == "the only copy"
   })
 }
