@@ -219,3 +219,37 @@ test "a start before the store has been restored doesn't destroy the uploads" wi
     expect builder.client.get("/files/{id}").body == "the only copy"
   })
 }
+
+// `count_files_containing` would also count a removed file that a power failure could bring back.
+fn is_on_disk(text: Str) -> Bool {
+  main_host().edit_disk(disk => disk.files.any((_, bytes) => bytes.contains(text)))
+}
+
+test "whatever a start finds, it serves, and loses nothing but unfinished uploads" with scenarios {
+  (store, stray) = (
+    each("current", "older", "missing"),
+    each("notes.txt", ".hidden", "lost+found/12", "0123456789abcdef0123456789abcdef"),
+  )
+
+  with_server(() => {
+    builder = new_token("builder")
+    _ = builder.upload("app", "kept early")
+    kill()
+    older = store_files()
+    start([])
+    _ = builder.upload("app", "kept late")
+    open_upload("cut short", builder, 1 << 20)
+    _ = write("cut short", "lost".repeat(100_000), 1s)
+    kill()
+
+    if store != "current" {
+      replace_store(if store == "older" { older } else { Map() })
+    }
+
+    write_file("data/files/{stray}", "kept stray")
+    start([])
+    expect anonymous().get("/healthz").status() == 200
+    expect is_on_disk("kept early") and is_on_disk("kept late") and is_on_disk("kept stray")
+    expect count_files_containing("lostlost") == 0
+  })
+}
