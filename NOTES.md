@@ -50,5 +50,6 @@
   `RESPONDERS` and restart.
 - Nothing is ever deleted. A machine may store 1 TiB in a million files, and then gets 409. An
   upload gets 507 as soon as it leaves under 64 MiB of the disk free, even partway through.
-- A start removes anything in DATA/files that the store has no record of, so back up and restore
-  DATA as a whole.
+- A start removes unfinished uploads from DATA/files. Anything else there that the store has no
+  record of is kept, and the log names some. A crash can leave a whole upload that way.
+- A backup of the store alone has none of the files' bytes, so back up and restore DATA as a whole.

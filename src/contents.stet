@@ -2,6 +2,7 @@
 // change that refers to them, so a crash can leave some that no row has, but never the reverse.
 import codec
 import error
+import file_changes
 import io
 import settings
 import sha256
@@ -19,12 +20,17 @@ fn folder() -> Path {
   "{data}/files"
 }
 
-// Makes the folder, and removes whatever an earlier run left in it without a row. Call this at
+// Makes the folder, and removes the uploads that an earlier run didn't finish. Call this at
 // startup, after opening the store, which keeps a second server from using the same data.
 pub fn prepare_folder(keys_in_use: Set<Text>) {
   io.make_folders(folder())
-  for name in io.list_names(folder()) {
-    if not keys_in_use.has(name) { io.remove("{folder()}/{name}", durable: false) }
+  _ = file_changes.remove_temps(folder())
+
+  // These may be the only copies of files whose rows are still in a backup.
+  unknown = io.list_names(folder()).filter(name => not keys_in_use.has(name))
+  if not unknown.is_empty() {
+    examples = unknown.first_items(10).join(" ")
+    Log.line("keeping {unknown.size} files in {folder()} that have no record, such as {examples}")
   }
 }
 
@@ -61,7 +67,7 @@ fn check_reserve() {
   }
 }
 
-// Removes contents that no row was saved for. If it can't, the next start does.
+// Removes contents that no row was saved for.
 pub fn Contents.discard(self) {
   as_cleanup(() => io.remove("{folder()}/{@key}")) catch failure {
     Log.line("couldn't remove an unused upload: {failure}")
