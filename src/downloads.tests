@@ -146,3 +146,14 @@ test "a reported token gets no more of a download that it had begun" with scenar
     expect receive(download) <= buffered_bytes
   })
 }
+
+test "resuming a quarantined file that's already complete gets 423" with scenarios {
+  with_server(() => {
+    (stolen, builder) = (new_token("laptop"), new_token("builder"))
+    since = moment()
+    planted = stolen.upload("planted", contents)
+    expect builder.fetch(planted) == 200
+    _ = report_leak(stolen, since)
+    expect builder.client.with_header("range", "bytes=10-").get("/files/{planted}").status() == 423
+  })
+}
