@@ -2,7 +2,7 @@ import codec
 import net
 import sha256
 import tasks
-import server/scenarios { Reply, anonymous, power_loss, set_disk_fault, start }
+import server/scenarios { Reply, TestClient, anonymous, power_loss, set_disk_fault, start }
 import ./scenes { Holder, moment, new_token, report_leak, responder, with_server }
 
 const contents = "0123456789"
@@ -155,5 +155,32 @@ test "resuming a quarantined file that's already complete gets 423" with scenari
     expect builder.fetch(planted) == 200
     _ = report_leak(stolen, since)
     expect builder.client.with_header("range", "bytes=10-").get("/files/{planted}").status() == 423
+  })
+}
+
+// Returns the client with that header, unless the value is empty.
+fn sending(client: TestClient, name: Str, value: Str) -> TestClient {
+  if value.is_empty() { client } else { client.with_header(name, value) }
+}
+
+test "however it's asked for, a quarantined file is refused with 423, but not to a responder"
+    with scenarios {
+  tag = "\"{codec.hex(sha256.sha256(contents))}\""
+  range = each("", "bytes=2-4", "bytes=10-", "bytes=-0", "bytes=0-1,5-6")
+  with_server(() => {
+    (stolen, builder) = (new_token("laptop"), new_token("builder"))
+    since = moment()
+    (planted, honest) = (stolen.upload("app", contents), builder.upload("app", contents))
+    _ = report_leak(stolen, since)
+
+    for condition in ["if-match", "if-none-match", "if-range"] {
+      for value in ["", tag, "\"other\"", "*"] {
+        machine = sending(sending(builder.client, "range", range), condition, value)
+        inspector = sending(sending(responder(), "range", range), condition, value)
+        usual = machine.get("/files/{honest}").status()
+        expect usual != 423 and inspector.get("/files/{planted}").status() == usual
+        expect machine.get("/files/{planted}").status() == 423
+      }
+    }
   })
 }
