@@ -7,7 +7,7 @@ import server/saved_state
 import server/verbs { Verbs }
 import ./history
 import ./spans { Span }
-import ./state { database }
+import ./state { database, in_quarantine }
 
 // It's a route that writes, since every download is recorded.
 pub fn add_routes(edit router: http.Router<Text>) {
@@ -24,7 +24,13 @@ fn download(by: MaybeStaff<Text>, edit out: http.Stream, request: Request, id: I
 
   claim if succeeds { record(file: id) returned _ }
 
-  file = database.read(request, state => error.found(state.files.get(id)))
+  // `record` decides whether a download goes ahead. This keeps a 412 or a 416 from hiding a 423.
+  file = database.read(request, state => {
+    found = error.found(state.files.get(id))
+    if by.staff is none and state.is_quarantined(id) { fail in_quarantine() }
+    found
+  })
+
   size = file.contents.size
   version = http.Version { tag: file.contents.sha256, size }
   wanted = request.check_preconditions(version)

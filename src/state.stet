@@ -121,11 +121,14 @@ fn State.findings_after(self, leak: Str, decision: Decision) -> Findings? {
 
 pub fn State.is_quarantined(self, file: Int) -> Bool { quarantine.holds(@history, @leaks, file) }
 
+pub fn in_quarantine() -> error.Error {
+  error.new(423, "this file is in quarantine", code: "quarantined")
+}
+
 // Adds an event to the history, and returns its number. Fails with 423 if it's a machine's download
 // of a quarantined file.
 pub fn State.record(edit self, take action: history.Action, now: Moment) -> Int {
-  quarantine.admit(edit @history, @leaks, now, action)
-    else fail error.new(423, "this file is in quarantine", code: "quarantined")
+  quarantine.admit(edit @history, @leaks, now, action) else fail in_quarantine()
 }
 
 // Returns the file's id.
