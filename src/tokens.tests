@@ -1,5 +1,5 @@
 import sha256
-import server/scenarios { anonymous, count_writes_containing, kill, start }
+import server/scenarios { anonymous, checkpoint, count_writes_containing, kill, start }
 import server/two_worlds
 import ./scenes { moment, new_token, responder, with_server }
 
@@ -81,5 +81,14 @@ test "no reply but the first shows a token's secret or its hash" with scenarios 
 
     hash = codec.hex(sha256.sha256(stolen.secret))
     expect not replies.any(reply => reply.contains(stolen.secret) or reply.contains(hash))
+  })
+}
+
+test "a secret that's mistaken for its token's id isn't logged" with scenarios {
+  with_server(() => {
+    builder = new_token("builder")
+    logged = checkpoint()
+    expect responder().delete("/tokens/{builder.secret}").status() == 404
+    expect not logged.was_logged(builder.secret)
   })
 }
