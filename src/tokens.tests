@@ -1,7 +1,9 @@
 import sha256
-import server/scenarios { anonymous, checkpoint, count_writes_containing, kill, start }
+import server/scenarios {
+  anonymous, checkpoint, count_writes_containing, kill, served_routes, start,
+}
 import server/two_worlds
-import ./scenes { moment, new_token, responder, with_server }
+import ./scenes { clear, moment, new_token, report_leak, responder, with_server }
 
 test "only a responder can issue a token, and it outlasts a crash" with scenarios {
   with_server(() => {
@@ -90,5 +92,36 @@ test "a secret that's mistaken for its token's id isn't logged" with scenarios {
     logged = checkpoint()
     expect responder().delete("/tokens/{builder.secret}").status() == 404
     expect not logged.was_logged(builder.secret)
+  })
+}
+
+// The routes are found from the server, so a new one is tried too.
+test "no route that takes a token's id logs a secret in its place" with scenarios {
+  with_server(() => {
+    builder = new_token("builder")
+    logged = checkpoint()
+    for (method, pattern) in served_routes() {
+      if not pattern.contains(":id") or pattern.starts_with("/files/") { continue }
+      path = pattern.replace(":id", builder.secret).replace(":file", "0")
+      _ = responder().call(method, path, "")
+      expect builder.client.call(method, path, "").status() == 403
+      expect not logged.was_logged(builder.secret)
+    }
+  })
+}
+
+test "the log says which file was downloaded, and which token was revoked or reported"
+    with scenarios {
+  with_server(() => {
+    (revoked, stolen) = (new_token("builder"), new_token("laptop"))
+    file = revoked.upload("app")
+    logged = checkpoint()
+    expect revoked.fetch(file) == 200
+    expect responder().delete("/tokens/{revoked.id}").status() == 204
+    expect clear(report_leak(stolen, moment()), file) == 204
+
+    expect logged.was_logged(revoked.id) and logged.was_logged(stolen.id)
+    expect logged.log_lines()
+      .any(line => line.contains("GET /files/:id") and line.ends_with(" on {file}"))
   })
 }
