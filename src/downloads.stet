@@ -11,7 +11,8 @@ import ./state { database, in_quarantine }
 
 // It's a route that writes, since every download is recorded.
 pub fn add_routes(edit router: http.Router<Text>) {
-  router.write_stream("GET /files/:id", download)
+  logged = http.Options { logged_params: ["id"] }
+  router.with(logged, group => group.write_stream("GET /files/:id", download))
 }
 
 fn download(by: MaybeStaff<Text>, edit out: http.Stream, request: Request, id: Int) {

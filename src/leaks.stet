@@ -45,7 +45,13 @@ fn save_decision(
 
     is_done = database.change(rules.staff(responder), (state, tx) => {
       check(state.findings_of(id))
-      state.decide(history.Ruling { responder: tx.user_id, leak: id, decision }, draft, tx.now)
+      ruling = history.Ruling { responder: tx.user_id, leak: id, decision }
+      is_saved = state.decide(ruling, draft, tx.now)
+      if is_saved {
+        tx.log_after_commit("{tx.user_id} made a decision about leak {id}")
+      }
+
+      is_saved
     })
 
     if is_done { return }

@@ -40,7 +40,8 @@ fn main() {
   http_config = http.Config {
     max_body: 65_536,
     staff_role: responder_role,
-    logged_params: ["id", "file"],
+    // A token's id isn't logged as it was sent, since it could be the secret by mistake.
+    logged_params: ["file"],
   }
 
   // Check the settings first, since opening the data may upgrade it, and that can't be undone.

@@ -55,6 +55,7 @@ fn list(_: Staff<Text>, request: Request, wanted: paging.Wanted) -> TokenPage {
 fn revoke(responder: Staff<Text>, request: Request, id: Str) -> Response {
   database.write(request, responder, (state, tx) => {
     state.revoke(id, tx.now)
+    tx.log_after_commit("{tx.user_id} revoked token {id}")
     http.empty(204)
   })
 }
