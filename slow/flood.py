@@ -47,7 +47,29 @@ def flood(port):
     responder = Client(port, RESPONDER)
     report = {"token": token["id"], "since": "2000-01-01T00:00:00Z"}
     summary = timed("report the leak", lambda: responder.call("POST", "/leaks", report))
-    assert summary["exposed_bytes"] == DOWNLOADS
+    assert summary["exposed_bytes"] == DOWNLOADS and summary["quarantined_files"] == 1
+
+    # Every route that reads a leak or decides about it has to work, and give the whole answer.
+    leak = f"/leaks/{token['id']}"
+
+    def call(method, path, body=None):
+        return timed(f"{method} {path}", lambda: Client(port, RESPONDER).call(method, leak + path, body))
+
+    assert call("GET", "") == summary
+    assert [held["file"] for held in call("GET", "/quarantine")["files"]] == [file]
+    assert [link["file"] for link in call("GET", f"/quarantine/{file}")["chain"]] == [file]
+    assert [found["machine"] for found in call("GET", "/machines")["machines"]] == ["laptop"]
+    (exposed,) = call("GET", "/exposure")["files"]
+    assert exposed["exposed_bytes"] == len(exposed["ranges"]) == DOWNLOADS
+    assert all(span == {"start": at, "end": at + 1} for span, at in zip(exposed["ranges"], offsets))
+
+    rebuilt = "2001-01-01T00:00:00Z"
+    call("PATCH", "", {"since": "2002-01-01T00:00:00Z"})
+    call("POST", "/rebuilds", {"machine": "laptop", "at": rebuilt})
+    call("DELETE", f"/rebuilds?machine=laptop&at={rebuilt}")
+    for method, held in [("PUT", 0), ("DELETE", 1)]:
+        call(method, f"/cleared/{file}")
+        assert call("GET", "")["quarantined_files"] == held
 
 
 def main():
