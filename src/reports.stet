@@ -1,7 +1,8 @@
 // What responders read about a leak.
 import error
 import json { Json }
-import server/http { Request, Staff }
+import system
+import server/http { Request, Response, Staff }
 import server/verbs { Verbs }
 import ./events { EventView }
 import ./exposure
@@ -12,8 +13,9 @@ import ./state { database, State }
 import ./suspicion { Link }
 import ./tracing { Trace }
 
-// For the routes that may read the whole history.
-pub const long_reads = http.Options { time_limit: 10m }
+// For the routes that may read the whole history. A thief decides how long that is, so a limit on
+// one request's memory would let them hide their exposure. The process's limit still applies.
+pub const long_reads = http.Options { time_limit: 10m, memory: system.no_limit }
 
 pub fn add_routes(edit router: http.Router<Text>) {
   router.read("GET /leaks", list_leaks)
@@ -89,7 +91,8 @@ data ExposedFile is Json {
 
 data ExposurePage is Json { files: List<ExposedFile>, next: Text? }
 
-fn list_exposure(_: Staff<Text>, request: Request, id: Str, wanted: paging.Wanted) -> ExposurePage {
+// A file can have millions of ranges, so the JSON is written in the read, where it holds nobody up.
+fn list_exposure(_: Staff<Text>, request: Request, id: Str, wanted: paging.Wanted) -> Response {
   database.read(request, state => {
     read = exposure.spans_read(state.history, leak_of(state, id).findings)
     page = state.files.all().page(wanted.from, wanted.limit, (file, stored) => {
@@ -104,7 +107,7 @@ fn list_exposure(_: Staff<Text>, request: Request, id: Str, wanted: paging.Wante
       }
     })
 
-    ExposurePage { files: page.items, next: page.next }
+    http.json_of(200, ExposurePage { files: page.items, next: page.next })
   })
 }
 
