@@ -7,6 +7,7 @@ import hashlib
 import http.client
 import json
 import multiprocessing
+import multiprocessing.pool
 import os
 import socket
 import subprocess
@@ -79,6 +80,21 @@ def read_bytes(port, secret, file, offsets):
         client.call("GET", f"/files/{file}", range=f"bytes={offset}-{offset}")
 
 
+def decide_at_once(port, leak):
+    """Decisions that come together mustn't take much longer than they would in turn."""
+    def record_rebuild(number):
+        rebuild = {"machine": f"m{number}", "at": "2001-01-01T00:00:00Z"}
+        Client(port, RESPONDER).call("POST", f"{leak}/rebuilds", rebuild)
+
+    began = time.monotonic()
+    timed(f"{MACHINES} rebuilds in turn", lambda: [record_rebuild(i) for i in range(MACHINES)])
+    halfway = time.monotonic()
+    with multiprocessing.pool.ThreadPool(MACHINES) as pool:
+        timed(f"{MACHINES} rebuilds at once", lambda: pool.map(record_rebuild, range(MACHINES, 2 * MACHINES)))
+    assert time.monotonic() - halfway < 2 * (halfway - began)
+    assert len(Client(port, RESPONDER).call("GET", leak)["rebuilds"]) == 2 * MACHINES
+
+
 def long_history(port, downloads):
     responder = Client(port, RESPONDER)
     tokens = [responder.call("POST", "/tokens", {"machine": f"m{i}"}) for i in range(CHAIN)]
@@ -119,6 +135,7 @@ def long_history(port, downloads):
     timed("1000 refused downloads", lambda: [reader.open("GET", f"/files/{last}").read() for _ in range(1000)])
     timed("clear a file", lambda: responder.call("PUT", f"{leak}/cleared/{planted}"))
     assert responder.call("GET", leak)["quarantined_files"] == 1
+    decide_at_once(port, leak)
     return leak
 
 
