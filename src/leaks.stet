@@ -37,6 +37,9 @@ fn save_decision(
   decision: Decision,
   check: pure fn(Findings?) fails error.Error,
 ) {
+  // However many decisions come at once, each one traces the history once.
+  claim State.draft.calls.size <= 1
+
   loop {
     draft = database.read(request, state => {
       check(state.findings_of(id))
