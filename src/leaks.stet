@@ -5,6 +5,7 @@ import json { Json }
 import sha256
 import server/http { Created, Request, Staff }
 import server/rules
+import server/slots
 import server/verbs { Verbs }
 import ./history { Decision }
 import ./reports { Summary, long_reads }
@@ -28,8 +29,8 @@ pub fn add_routes(edit router: http.Router<Text>) {
 // them.
 //
 // Tracing a long history would hold up every upload and download, so it's done on a snapshot, and
-// the change only catches up with the events since then. If another responder has changed the same
-// leak in the meantime, this starts again from their findings.
+// the change only catches up with the events since then. A leak's decisions take turns, since each
+// is traced from the findings that the last one left.
 fn save_decision(
   responder: Staff<Text>,
   request: Request,
@@ -40,13 +41,13 @@ fn save_decision(
   // However many decisions come at once, each one traces the history once.
   claim State.draft.calls.size <= 1
 
-  loop {
+  is_done = slots.run_when_free("leak {id}", () => 1, forever, () => {
     draft = database.read(request, state => {
       check(state.findings_of(id))
       state.draft(id, decision)
-    }) else return  // It's a repeat.
+    }) else return true  // It's a repeat.
 
-    is_done = database.change(rules.staff(responder), (state, tx) => {
+    database.change(rules.staff(responder), (state, tx) => {
       check(state.findings_of(id))
       ruling = history.Ruling { responder: tx.user_id, leak: id, decision }
       is_saved = state.decide(ruling, draft, tx.now)
@@ -56,8 +57,11 @@ fn save_decision(
 
       is_saved
     })
+  })
 
-    if is_done { return }
+  // Either its time ran out, or an earlier decision was saved after its request had given up.
+  if is_done != true {
+    fail error.unavailable("this leak is busy with other decisions")
   }
 }
 
