@@ -5,6 +5,7 @@ import server/http { MaybeStaff, Request }
 import server/rules
 import server/saved_state
 import server/verbs { Verbs }
+import ./contents as stored
 import ./history
 import ./spans { Span }
 import ./state { database, in_quarantine }
@@ -24,6 +25,13 @@ fn download(by: MaybeStaff<Text>, edit out: http.Stream, request: Request, id: I
   }
 
   claim if succeeds { record(file: id) returned _ }
+
+  // The first claim is only about `read_with`, so there mustn't be another way to read the file.
+  claim never uses files except [
+    stored.Contents.open,
+    io.File.read_with,
+    saved_state.Database.change,
+  ]
 
   // `record` decides whether a download goes ahead. This keeps a 412 or a 416 from hiding a 423.
   file = database.read(request, state => {

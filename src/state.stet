@@ -159,6 +159,12 @@ pub fn State.decide(edit self, ruling: Ruling, draft: Draft, now: Moment) -> Boo
     @is_valid()
   }
 
+  // A responder is told that it's done only if it is.
+  claim if succeeds and result {
+    @findings_of(ruling.leak)
+      == decisions.revise((old self).findings_of(ruling.leak), ruling.leak, ruling.decision)
+  }
+
   findings = @findings_after(ruling.leak, ruling.decision) else return true
   if draft.trace.findings != findings { return false }
 
