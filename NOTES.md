@@ -7,6 +7,18 @@
   recorded under, so that work on one leak can't free what another has reached. If two leaks reached
   a machine, its rebuild has to be recorded under both.
 - **What does a quarantine do?** Machines can't download the file. Responders can, to inspect it.
+  A download that had begun runs to its end, and its machine is suspect. It could be cut off instead.
+- **Should a rebuild revoke the machine's tokens?** It doesn't. If a planted file stole one, uploads
+  with it pass as clean after the rebuild, so responders have to revoke those tokens themselves.
+- **Is a listing part of an exposure?** Listings aren't recorded, so a report doesn't show that the
+  thief saw every file's name, size and hash. A hash gives away a file that's short enough to guess.
+- **Should a machine's requests have a limit, or old records expire?** Neither does. So a thief can
+  fill the memory with downloads, or the disk with up to 1 TiB of files, and no route frees either.
+- **Can the server's clock be trusted?** It is. A file that's planted while the clock is behind can
+  be dated before a leak's starting time, and missed. One event while it's a year ahead dates every
+  later one a year ahead, and no rebuild can then follow their downloads until that year is over.
+- **Should a download check the stored bytes?** It doesn't, so a file that's changed on the disk is
+  sent as it is. Its ETag is the upload's SHA-256, which a client can check.
 
 ## Rules that must always hold
 1. No byte leaves the store, and no file enters it, without a record that survives a crash.
@@ -36,15 +48,16 @@
   gets the whole file, and counts as that.
 - An upload that's under way when its token is revoked isn't stored. It gets 401 when it ends, or
   504 if the check of its token every 30 s cuts it off first.
-- A download that had begun is cut off when its token is revoked, but not when its file is
-  quarantined.
+- A download is cut off when its token is revoked, apart from what's already on its way.
 - If a download can't be recorded, as on a full disk, it's refused. HEAD isn't served.
 - A file's id is its event's number, so machines can tell how many events came between two uploads.
-- Listing files isn't recorded, so names, sizes and hashes aren't part of an exposure.
+- A `+` in a name's query is a space, so libstdc++.a has to be sent as `libstdc%2B%2B.a`.
 - A starting time or a rebuild can't be in the future, and a file can't be cleared before it exists.
   If the clock is set back past such a time while the request is under way, it gets 409.
 - A token has one leak, with the token's id. Reporting it again with another time gets 409.
 - Repeating a decision does nothing more, so those routes ignore idempotency keys.
+- A leak's decisions take turns. One that gets 503 wasn't made, and can be sent again.
+- Clearing a file succeeds even if that leak doesn't hold it, and another leak still may.
 - If the clock is set back, events get the last event's time until it catches up.
 - Responders can't upload, and their own secrets can't be reported. To replace one, change
   `RESPONDERS` and restart.

@@ -56,10 +56,13 @@ It listens on 127.0.0.1:8080 and keeps everything in data/, which `HOST`, `PORT`
 | `DELETE /leaks/:id/rebuilds?machine=…&at=…` | responders | Takes that back |
 
 Times are RFC 3339, and a range's `end` isn't part of it. Every list but the machines comes in pages:
-pass `limit` (up to 1,000), and the last page's `next` as `from`. `GET /healthz` is open to anyone.
+pass `limit` (up to 1,000), and the last page's `next` as `from`. A chain, and one file's ranges, are
+sent whole. `GET /healthz` is open to anyone.
 
 The history is kept in memory as well as on disk, and is never trimmed. With two million downloads,
-the server used 270 MB, and took about a second to report a leak or to restart.
+the server used 270 MB, and took about a second to report a leak or to restart. With 18 million it
+used 1.3 GB, and 2.1 GB during a report. So keep it under half of the memory that the server may use.
+Past that, a leak is still recorded, but its totals and exposure may get an error.
 
 ## What's proved
 
@@ -108,7 +111,7 @@ and only after the store has accepted that change.
   on trust. So this claim is on `State.decide`, the one function that changes a leak, and not on its
   routes. Only src/state.stet and its rules' file can edit a leak, and another function there that
   did would need such a claim too.
-- They take the store's tables on trust, and say nothing of a call that panics.
+- They take the store's tables and the server's clock on trust, and say nothing of a call that panics.
 - They start from an empty store. Rows that an older version saved, or that were edited outside the
   server, aren't checked.
 
@@ -131,11 +134,15 @@ A change that breaks one of these is refused, and saves nothing:
   and rebuilds during an upload.
 - That the event that's saved for a download has its file and range, and that the bytes that are
   sent are the ones that were uploaded.
-- That no later reply shows a token's secret or its hash, and that a machine can't tell what other
-  tokens there are.
+- That a revoked token's download is cut off, and that a machine gets 423 for a quarantined file
+  whatever range or condition it sends.
+- That no later reply shows a token's secret or its hash, that the log doesn't show a secret that's
+  sent as a token's id, and that a machine can't tell what other tokens there are.
+- That uploads leave room on the disk for records, and that a start removes only unfinished ones.
 - That uploads, records and reports survive crashes and disk faults, and that requests that race
   don't undo each other.
 - That each rule on the saved data refuses a change that breaks it.
 
 test/incident.sh runs the built server. `slow/large.py tmp/main` runs the largest file and a million
-downloads through it, in a few minutes.
+downloads through it, and `slow/flood.py tmp/main` reports a leak after six million. Each takes a few
+minutes.

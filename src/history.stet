@@ -40,7 +40,7 @@ pub spec fn begins_with(history: History, earlier: History) -> Bool {
 pub fn to_recorded_time(time: Moment) -> Moment { time.round_down(1ms) }
 
 // Adds an event, and returns its number. If the clock has been set back, the event gets the time of
-// the one before it, so that it can't slip in ahead of a leak's starting time.
+// the one before it, so that times stay in the order of the events.
 pub fn record(edit history: History, now: Moment, take action: Action) -> Int {
   number = history.size()
   at = if history.get(number - 1) is some(previous) { max(previous.at, now) } else { now }
