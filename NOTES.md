@@ -56,7 +56,7 @@
   If the clock is set back past such a time while the request is under way, it gets 409.
 - A token has one leak, with the token's id. Reporting it again with another time gets 409.
 - Repeating a decision does nothing more, so those routes ignore idempotency keys.
-- A leak's decisions take turns. One that gets 503 wasn't made, and can be sent again.
+- A leak's decisions take turns. One that gets 503 can be sent again.
 - Clearing a file succeeds even if that leak doesn't hold it, and another leak still may.
 - If the clock is set back, events get the last event's time until it catches up.
 - Responders can't upload, and their own secrets can't be reported. To replace one, change

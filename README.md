@@ -56,13 +56,13 @@ It listens on 127.0.0.1:8080 and keeps everything in data/, which `HOST`, `PORT`
 | `DELETE /leaks/:id/rebuilds?machine=…&at=…` | responders | Takes that back |
 
 Times are RFC 3339, and a range's `end` isn't part of it. Every list but the machines comes in pages:
-pass `limit` (up to 1,000), and the last page's `next` as `from`. A chain, and one file's ranges, are
-sent whole. `GET /healthz` is open to anyone.
+pass `limit` (up to 1,000), and the last page's `next` as `from`. A chain, and one file's ranges,
+are sent whole. `GET /healthz` is open to anyone.
 
 The history is kept in memory as well as on disk, and is never trimmed. With two million downloads,
 the server used 270 MB, and took about a second to report a leak or to restart. With 18 million it
-used 1.3 GB, and 2.1 GB during a report. So keep it under half of the memory that the server may use.
-Past that, a leak is still recorded, but its totals and exposure may get an error.
+used 1.3 GB, and 2.1 GB during a report. So keep it under half of the memory that the server may
+use. Past that, a report still takes effect, but its reply, totals and exposure may be errors.
 
 ## What's proved
 
@@ -111,7 +111,8 @@ and only after the store has accepted that change.
   on trust. So this claim is on `State.decide`, the one function that changes a leak, and not on its
   routes. Only src/state.stet and its rules' file can edit a leak, and another function there that
   did would need such a claim too.
-- They take the store's tables and the server's clock on trust, and say nothing of a call that panics.
+- They take the store's tables and the server's clock on trust, and say nothing of a call that
+  panics.
 - They start from an empty store. Rows that an older version saved, or that were edited outside the
   server, aren't checked.
 

@@ -1,7 +1,7 @@
 #!/usr/bin/env python3
 """A thief floods the history with one-byte downloads, and responders still have to do their work.
 
-Usage: slow/flood.py PROGRAM. It takes about four minutes, and a few GB of memory.
+Usage: slow/flood.py PROGRAM. It takes four minutes on a fast disk, and a few GB of memory.
 """
 import multiprocessing
 import os
