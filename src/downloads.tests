@@ -117,33 +117,65 @@ const large_size = 8 << 20
 // What the server may have sent already, when a client stops reading.
 const buffered_bytes = 1 << 20
 
-// Asks for a file. The server can only send it as fast as the test reads it.
-fn open_download(holder: Holder, file: Int, headers: Str = "") -> net.Conn {
+// A download that has begun. The server can only send it as fast as the test reads it.
+type Transfer { connection: net.Conn, missing: Int }
+
+// Asks for a file from that byte onward, and reads just the start of the reply.
+fn begin_download(secret: Str, file: Int, from: Int = 0) -> Transfer {
   connection = net.connect("127.0.0.1", scenarios.port)
-  head = "GET /files/{file} HTTP/1.1\r\nhost: localhost\r\nconnection: close\r\n{headers}"
-  connection.add("{head}authorization: Bearer {holder.secret}\r\n\r\n")
-  connection
+  range = if from > 0 { "range: bytes={from}-\r\n" } else { "" }
+  request = "GET /files/{file} HTTP/1.1\r\nhost: localhost\r\n{range}"
+  connection.add("{request}authorization: Bearer {secret}\r\n\r\n")
+
+  first = connection.next() else panic("the server replies")
+  (head, body) = first.cut_bytes("\r\n\r\n")
+  promised = large_size - from
+  expect scenarios.header_in(head.utf8_lossy(), "content-length") == "{promised}"
+  Transfer { connection, missing: promised - (body else panic("the head comes whole")).size }
 }
 
-// Reads until it has `enough` bytes or the connection ends, and returns how many came.
-fn receive(connection: net.Conn, enough: Int = large_size * 2) -> Int {
-  var count = 0
-  while count < enough {
-    chunk = (connection.next() catch _ { none }) else break
-    count += chunk.size
+// Reads until the file is complete or the server closes the connection, and returns how much came.
+fn Transfer.read_on(edit self) -> Int {
+  (before, began) = (@missing, Clock.monotonic())
+  while @missing > 0 {
+    chunk = (@connection.next() catch _ { none }) else break
+    @missing -= chunk.size
   }
 
-  count
+  expect Clock.monotonic() - began < 1s  // It wasn't a timeout that ended it.
+  before - @missing
 }
+
+fn Transfer.is_cut_off(edit self) -> Bool { @read_on() <= buffered_bytes and @missing > 0 }
+
+fn upload_large(holder: Holder) -> Int { holder.upload("large", "x".repeat(large_size)) }
 
 test "a reported token gets no more of a download that it had begun" with scenarios {
   with_server(() => {
     stolen = new_token("laptop")
     since = moment()
-    download = open_download(stolen, new_token("builder").upload("keys", "x".repeat(large_size)))
-    expect receive(download, 1) > 0
+    var download = begin_download(stolen.secret, upload_large(new_token("builder")))
     _ = report_leak(stolen, since)
-    expect receive(download) <= buffered_bytes
+    expect download.is_cut_off()
+  })
+}
+
+test "a report cuts off a machine's download of a planted file, and the machine is suspect"
+    with scenarios {
+  with_server(() => {
+    (stolen, builder) = (new_token("laptop"), new_token("b1"))
+    since = moment()
+    planted = upload_large(stolen)
+    var download = begin_download(builder.secret, planted)
+    recorded = last_event()
+    leak = report_leak(stolen, since)
+    expect download.is_cut_off()
+
+    expect recorded.contains(`"machine":"b1"`) and recorded.contains(range_json(0, large_size))
+    expect event_count() == 3 and responder().get("/events").json_at("events.1") == recorded
+    expect responder().get("{leak}/machines").text_at("machines.0.machine") == "b1"
+    rest = builder.client.with_header("range", "bytes={large_size - download.missing}-")
+    expect rest.get("/files/{planted}").status() == 423
   })
 }
 
