@@ -1,9 +1,14 @@
 import codec
+import json
 import net
+import random
 import sha256
 import tasks
 import server/scenarios { Reply, TestClient, anonymous, power_loss, set_disk_fault, start }
-import ./scenes { Holder, moment, new_token, report_leak, responder, with_server }
+import ./scenes {
+  Holder, clear, moment, new_token, quarantined, rebuild, report_leak, responder, responder_secret,
+  with_server,
+}
 
 const contents = "0123456789"
 
@@ -134,10 +139,11 @@ fn begin_download(secret: Str, file: Int, from: Int = 0) -> Transfer {
   Transfer { connection, missing: promised - (body else panic("the head comes whole")).size }
 }
 
-// Reads until the file is complete or the server closes the connection, and returns how much came.
-fn Transfer.read_on(edit self) -> Int {
+// Reads until it has `enough`, the file is complete or the server closes the connection. Returns
+// how much came.
+fn Transfer.read_on(edit self, enough: Int = large_size) -> Int {
   (before, began) = (@missing, Clock.monotonic())
-  while @missing > 0 {
+  while @missing > max(before - enough, 0) {
     chunk = (@connection.next() catch _ { none }) else break
     @missing -= chunk.size
   }
@@ -147,6 +153,11 @@ fn Transfer.read_on(edit self) -> Int {
 }
 
 fn Transfer.is_cut_off(edit self) -> Bool { @read_on() <= buffered_bytes and @missing > 0 }
+
+fn Transfer.runs_to_its_end(edit self) -> Bool {
+  _ = @read_on()
+  @missing == 0
+}
 
 fn upload_large(holder: Holder) -> Int { holder.upload("large", "x".repeat(large_size)) }
 
@@ -176,6 +187,152 @@ test "a report cuts off a machine's download of a planted file, and the machine 
     expect responder().get("{leak}/machines").text_at("machines.0.machine") == "b1"
     rest = builder.client.with_header("range", "bytes={large_size - download.missing}-")
     expect rest.get("/files/{planted}").status() == 423
+  })
+}
+
+test "a report doesn't cut off a responder, or a download of another file" with scenarios {
+  with_server(() => {
+    stolen = new_token("laptop")
+    since = moment()
+    (planted, honest) = (upload_large(stolen), upload_large(new_token("b3")))
+    var held = begin_download(new_token("b1").secret, planted)
+    var inspection = begin_download(responder_secret, planted)
+    var other = begin_download(new_token("b2").secret, honest)
+    _ = report_leak(stolen, since)
+    expect held.is_cut_off()
+    expect inspection.runs_to_its_end() and other.runs_to_its_end()
+  })
+}
+
+test "a withdrawn clearance cuts off a range, which can be resumed once it's cleared again"
+    with scenarios {
+  with_server(() => {
+    (stolen, builder, reader) = (new_token("laptop"), new_token("b1"), new_token("b2"))
+    since = moment()
+    lib = stolen.upload("lib")
+    expect builder.fetch(lib) == 200
+    app = upload_large(builder)
+    leak = report_leak(stolen, since)
+    expect clear(leak, lib) == 204
+
+    var download = begin_download(reader.secret, app, from: 10)
+    expect responder().delete("{leak}/cleared/{lib}").status() == 204
+    expect download.is_cut_off()
+
+    expect clear(leak, lib) == 204
+    var rest = begin_download(reader.secret, app, from: large_size - download.missing)
+    expect rest.runs_to_its_end()
+  })
+}
+
+test "a withdrawn rebuild cuts off a download of what the machine built" with scenarios {
+  with_server(() => {
+    (stolen, builder) = (new_token("laptop"), new_token("b1"))
+    since = moment()
+    expect builder.fetch(stolen.upload("lib")) == 200
+    (leak, wiped) = (report_leak(stolen, since), moment())
+    expect rebuild(leak, "b1", wiped) == 204
+
+    var download = begin_download(new_token("b2").secret, upload_large(builder))
+    expect responder().delete("{leak}/rebuilds?machine=b1&at={wiped}").status() == 204
+    expect download.is_cut_off()
+  })
+}
+
+fn move_start(leak: Str, since: Moment) -> Int {
+  responder().patch(leak, json.object().put("since", "{since}").finish()).status()
+}
+
+test "an earlier starting time cuts off a download, even after a restart" with scenarios {
+  with_server(() => {
+    stolen = new_token("laptop")
+    early = moment()
+    planted = upload_large(stolen)
+    leak = report_leak(stolen, moment())
+    if each(false, true) {
+      power_loss()
+      start([])
+    }
+
+    var download = begin_download(new_token("b1").secret, planted)
+    expect move_start(leak, early) == 204
+    expect download.is_cut_off()
+  })
+}
+
+// Moves the leak's start, or makes a decision about that file or the builder, or takes it back.
+fn decide_at_random(
+  edit rng: random.Rng,
+  leak: Str,
+  file: Int,
+  since: Moment,
+  wiped: Moment,
+) -> Int {
+  summary = responder().get(leak)
+  match rng.below(3) {
+    0 => move_start(leak, since)
+    1 if summary.int_at("cleared.size") == 0 => clear(leak, file)
+    1 => responder().delete("{leak}/cleared/{file}").status()
+    _ if summary.int_at("rebuilds.size") == 0 => rebuild(leak, "builder", wiped)
+    else => responder().delete("{leak}/rebuilds?machine=builder&at={wiped}").status()
+  }
+}
+
+type Reader { file: Int, is_responder: Bool, transfer: Transfer }
+
+// Two leaks each plant a file, and a machine fetches both and builds a third. Downloads of those,
+// and of an honest file, stay open while responders make decisions and take them back.
+test "whatever is decided, just the machines' downloads of held files are cut off" with scenarios {
+  set_time_limit(120s)
+  var rng = random.new(each(0..6))
+  with_server(() => {
+    thieves = [new_token("one"), new_token("two")]
+    (builder, machine) = (new_token("builder"), new_token("reader"))
+    early = moment()
+    planted = thieves.map(thief => upload_large(thief))
+    for file in planted {
+      expect builder.client.with_header("range", "bytes=0-0").get("/files/{file}").status() == 206
+    }
+
+    late = moment()
+    files = planted + [upload_large(builder), upload_large(new_token("honest"))]
+
+    var leaks = Map<Int, Text>(), held = List<Int>(), readers = List<Reader>()
+    for _ in 0..24 {
+      for file in files {
+        is_responder = rng.below(4) == 0
+        if held.has(file) and not is_responder { continue }
+        if readers.any(open => open.file == file and open.is_responder == is_responder) { continue }
+        secret = if is_responder { responder_secret } else { machine.secret }
+        transfer = begin_download(secret, file, from: rng.below(2) * rng.below(100_000))
+        readers.push(Reader { file, is_responder, transfer })
+      }
+
+      (thief, since) = (rng.below(2), if rng.below(2) == 0 { early } else { late })
+      if leaks.get(thief) is some(leak) {
+        expect decide_at_random(edit rng, leak, planted[thief], since, wiped: late) == 204
+      } else {
+        leaks[thief] = report_leak(thieves[thief], since)
+      }
+
+      held = leaks.values().flat_map(leak => quarantined(leak))
+      for i in reverse 0..readers.size {
+        edit reader = readers[i]
+        if held.has(reader.file) and not reader.is_responder {
+          expect reader.transfer.is_cut_off()
+        } else if reader.transfer.missing < large_size / 2 {
+          expect reader.transfer.runs_to_its_end()
+        } else {
+          piece = rng.below(2) * buffered_bytes
+          expect reader.transfer.read_on(piece) >= piece
+          continue
+        }
+
+        _ = readers.remove(i)
+      }
+    }
+
+    for edit reader in readers { expect reader.transfer.runs_to_its_end() }
   })
 }
 

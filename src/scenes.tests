@@ -3,7 +3,7 @@ import json
 import server/scenarios { TestClient, as_user, checkpoint, wait }
 import ./main
 
-const responder_secret = "a-responder's-long-secret"
+pub const responder_secret = "a-responder's-long-secret"
 
 pub fn with_server(scene: fn()) {
   scenarios.run(main.main, settings: ["RESPONDERS=rita:{responder_secret}"], scene)
