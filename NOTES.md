@@ -7,7 +7,6 @@
   recorded under, so that work on one leak can't free what another has reached. If two leaks reached
   a machine, its rebuild has to be recorded under both.
 - **What does a quarantine do?** Machines can't download the file. Responders can, to inspect it.
-  A download that had begun runs to its end, and its machine is suspect. It could be cut off instead.
 - **Should a rebuild revoke the machine's tokens?** It doesn't. If a planted file stole one, uploads
   with it pass as clean after the rebuild, so responders have to revoke those tokens themselves.
 - **Is a listing part of an exposure?** Listings aren't recorded, so a report doesn't show that the
@@ -32,6 +31,8 @@
    token's machine. A download's range lies inside its file.
 9. A leak is never removed, and its findings change only as a decision in the history says.
 10. The machines to rebuild are just those whose next upload would be quarantined.
+11. Once a decision that quarantines a file has been answered, no machine gets more of that file
+    while it's held, apart from what was already on its way.
 
 ## Other rules
 - A token belongs to one machine, and suspicion follows the machine, so a new token doesn't help it.
@@ -48,7 +49,9 @@
   gets the whole file, and counts as that.
 - An upload that's under way when its token is revoked isn't stored. It gets 401 when it ends, or
   504 if the check of its token every 30 s cuts it off first.
-- A download is cut off when its token is revoked, apart from what's already on its way.
+- A download is cut off when its token is revoked, and a machine's when its file is quarantined,
+  apart from what's already on its way. The connection closes short of the promised length, and the
+  record stays as it was. One that's paused for as long as the file is held goes on afterward.
 - If a download can't be recorded, as on a full disk, it's refused. HEAD isn't served.
 - A file's id is its event's number, so machines can tell how many events came between two uploads.
 - A `+` in a name's query is a space, so libstdc++.a has to be sent as `libstdc%2B%2B.a`.

@@ -64,7 +64,7 @@ fn download(by: MaybeStaff<Text>, edit out: http.Stream, request: Request, id: I
     out.start_download_range(file.name, span.start, span.end, size, version.etag())
   }
 
-  if has_started { send_bytes(opened, span, edit out) }
+  if has_started { send_bytes(by, id, opened, span, edit out) }
 }
 
 // This isn't a `database.write`, since a repeated idempotency key would get bytes with no record.
@@ -86,9 +86,13 @@ fn record(by: MaybeStaff<Text>, file: Int, span: Span) {
 type Stopped {}
 
 // `out.send_file` would choose a range again, and it has to be the one that was recorded.
-fn send_bytes(opened: io.File, span: Span, edit out: http.Stream) {
+fn send_bytes(by: MaybeStaff<Text>, file: Int, opened: io.File, span: Span, edit out: http.Stream) {
   opened.read_with(span.start, span.end - span.start, chunk => {
     // By itself the server only checks a token every 30 s, which is time to read a whole file.
-    if out.still_signed_in() is not :yes or not out.write(chunk) { fail Stopped {} }
+    if out.still_signed_in() is not :yes { fail Stopped {} }
+
+    // This comes last, so that nothing waits between it and the write.
+    if by.staff is none and database.state().is_quarantined(file) { fail Stopped {} }
+    if not out.write(chunk) { fail Stopped {} }
   }) catch Stopped(_) {}
 }

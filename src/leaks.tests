@@ -111,10 +111,13 @@ test "a download that races with a report is either refused or followed" with sc
     (stolen, builder, reader) = (new_token("laptop"), new_token("builder"), new_token("reader"))
     since = moment()
     planted = stolen.upload("planted")
-    (_, status) = simulate(only: [], () => {
-      tasks.all(() => report_leak(stolen, since), () => builder.fetch(planted))
+    (_, reply) = simulate(only: [], () => {
+      tasks.all(() => report_leak(stolen, since), () => builder.client.get("/files/{planted}"))
     })
 
-    expect (status, reader.fetch(builder.upload("built"))) is (200, 423) | (423, 200)
+    // One that's recorded just before the report is cut off, and still followed.
+    expect (reply.end, reader.fetch(builder.upload("built"))) is (:status(200), 423)
+      | (:truncated, 423)
+      | (:status(423), 200)
   })
 }

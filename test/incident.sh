@@ -61,6 +61,19 @@ same "$(status "$builder" "$built")" 423
 call "$RESPONDER" "/leaks/$(echo "$report" | field id)/cleared/$planted" -f -X PUT
 same "$(status "$builder" "$built")" 200
 
+# A download that's paused, by a pipe that nobody reads, when its file is quarantined.
+second=$(new_token desktop)
+mkfifo pipe
+call "$builder" "/files/$(upload "$second" large)" -o pipe 2>/dev/null &
+download=$!
+exec 3<pipe
+head -c 1000000 <&3 >/dev/null
+call "$RESPONDER" /leaks -f --json "{\"token\":\"$second\",\"since\":\"$since\"}" >/dev/null
+[ "$(wc -c <&3)" -lt 50000000 ]
+code=0
+wait "$download" || code=$?
+same "$code" 18  # curl's code for a reply that's shorter than was promised
+
 # A file that's gone from the disk is the server's fault, and not a 404.
 rm "${DATA:-data}"/files/*
 same "$(status "$builder" "$built")" 500
