@@ -19,6 +19,7 @@ RESPONDER = "a-responders-long-secret"
 MAX_FILE = 4 << 30
 MACHINES = 64
 CHAIN = 5000
+LEAKS = 1000
 PLANTED_SIZE = 1 << 20
 
 
@@ -95,6 +96,28 @@ def decide_at_once(port, leak):
     assert len(Client(port, RESPONDER).call("GET", leak)["rebuilds"]) == 2 * MACHINES
 
 
+def download_among_leaks(port):
+    """A large download mustn't get slower with each leak that could hold its file."""
+    responder = Client(port, RESPONDER)
+    machine = Client(port, responder.call("POST", "/tokens", {"machine": "honest"})["secret"])
+    file = machine.call("POST", "/files?name=honest", bytes(256 << 20))["id"]
+
+    def seconds_to_download():
+        began = time.monotonic()
+        reply = machine.open("GET", f"/files/{file}")
+        while reply.read(1 << 20):
+            pass
+        return time.monotonic() - began
+
+    before = min(seconds_to_download() for _ in range(5))
+    for number in range(LEAKS):
+        token = responder.call("POST", "/tokens", {"machine": f"leaked{number}"})
+        responder.call("POST", "/leaks", {"token": token["id"], "since": "2000-01-01T00:00:00Z"})
+    after = min(seconds_to_download() for _ in range(5))
+    print(f"{after:7.2f} s  download 256 MiB among {LEAKS} more leaks, and {before:.2f} s before", flush=True)
+    assert after < 1.5 * before
+
+
 def long_history(port, downloads):
     responder = Client(port, RESPONDER)
     tokens = [responder.call("POST", "/tokens", {"machine": f"m{i}"}) for i in range(CHAIN)]
@@ -155,6 +178,7 @@ def main():
             server.wait()
             server = timed("restart", lambda: start(program, folder, port))
             assert Client(port, RESPONDER).call("GET", leak)["quarantined_files"] == 1
+            download_among_leaks(port)
         finally:
             server.kill()
             server.wait()

@@ -33,12 +33,11 @@ fn download(by: MaybeStaff<Text>, edit out: http.Stream, request: Request, id: I
     saved_state.Database.change,
   ]
 
+  file = database.read(request, state => error.found(state.files.get(id)))
+
   // `record` decides whether a download goes ahead. This keeps a 412 or a 416 from hiding a 423.
-  file = database.read(request, state => {
-    found = error.found(state.files.get(id))
-    if by.staff is none and state.is_quarantined(id) { fail in_quarantine() }
-    found
-  })
+  var lookout = Lookout { file: id, is_for_machine: by.staff is none }
+  if lookout.is_refused() { fail in_quarantine() }
 
   size = file.contents.size
   version = http.Version { tag: file.contents.sha256, size }
@@ -64,7 +63,7 @@ fn download(by: MaybeStaff<Text>, edit out: http.Stream, request: Request, id: I
     out.start_download_range(file.name, span.start, span.end, size, version.etag())
   }
 
-  if has_started { send_bytes(by, id, opened, span, edit out) }
+  if has_started { send_bytes(opened, span, edit lookout, edit out) }
 }
 
 // This isn't a `database.write`, since a repeated idempotency key would get bytes with no record.
@@ -83,16 +82,28 @@ fn record(by: MaybeStaff<Text>, file: Int, span: Span) {
   })
 }
 
+// Watches for the quarantine to refuse a download. Asking every leak before each chunk would slow
+// it down, so they're only asked again after a decision.
+type Lookout { file: Int, is_for_machine: Bool, free_at_version: Int? = none }
+
+fn Lookout.is_refused(edit self) -> Bool {
+  if not @is_for_machine { return false }
+  state = database.state()
+  version = state.quarantine_version()
+  if @free_at_version != version and state.is_quarantined(@file) { return true }
+  @free_at_version = version
+  false
+}
+
 type Stopped {}
 
 // `out.send_file` would choose a range again, and it has to be the one that was recorded.
-fn send_bytes(by: MaybeStaff<Text>, file: Int, opened: io.File, span: Span, edit out: http.Stream) {
+fn send_bytes(opened: io.File, span: Span, edit lookout: Lookout, edit out: http.Stream) {
   opened.read_with(span.start, span.end - span.start, chunk => {
     // By itself the server only checks a token every 30 s, which is time to read a whole file.
     if out.still_signed_in() is not :yes { fail Stopped {} }
 
-    // This comes last, so that nothing waits between it and the write.
-    if by.staff is none and database.state().is_quarantined(file) { fail Stopped {} }
-    if not out.write(chunk) { fail Stopped {} }
+    // Nothing may wait between this check and the write.
+    if lookout.is_refused() or not out.write(chunk) { fail Stopped {} }
   }) catch Stopped(_) {}
 }

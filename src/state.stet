@@ -59,7 +59,8 @@ pub type State {
   pub tokens: store.Table<Text, Token, store.InMemory, TokenIndexes> = store.Table(),
   pub readonly history: History = store.Table(),
   pub readonly files: store.Table<Int, StoredFile, store.InMemory, FileIndexes> = store.Table(),
-  pub readonly leaks: Leaks = store.Table(),
+  // `max_history` has the store count this table's edits, for `quarantine_version`.
+  pub readonly leaks: Leaks = store.Table(max_history: 1),
 }
 
 // What's true of the saved data between changes. `State.rules` and `State.decide` prove that it
@@ -120,6 +121,10 @@ fn State.findings_after(self, leak: Str, decision: Decision) -> Findings? {
 }
 
 pub fn State.is_quarantined(self, file: Int) -> Bool { quarantine.holds(@history, @leaks, file) }
+
+// While this stays the same, no stored file enters the quarantine, since that takes a decision, and
+// each one edits its leak.
+pub fn State.quarantine_version(self) -> Int { @leaks.watch_position() }
 
 pub fn in_quarantine() -> error.Error {
   error.new(423, "this file is in quarantine", code: "quarantined")
