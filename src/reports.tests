@@ -1,5 +1,7 @@
-import server/scenarios
-import ./scenes { Holder, moment, new_token, quarantined, report_leak, responder, with_server }
+import server/scenarios { kill, start, write }
+import ./scenes {
+  Holder, moment, new_token, quarantined, rebuild, report_leak, responder, time_at, with_server,
+}
 
 test "each quarantined file has a chain of recorded events that leads to the leak" with scenarios {
   with_server(() => {
@@ -35,6 +37,35 @@ test "each quarantined file has a chain of recorded events that leads to the lea
     }
 
     expect responder().get("/leaks/{linker.id}/quarantine").status() == 404
+  })
+}
+
+test "an upload that spans a rebuild shows that it started first" with scenarios {
+  with_server(() => {
+    (stolen, builder) = (new_token("laptop"), new_token("b1"))
+    since = moment()
+    expect builder.fetch(stolen.upload("lib")) == 200
+    leak = report_leak(stolen, since)
+
+    head = "POST /files?name=app HTTP/1.1\r\nhost: localhost\r\ncontent-length: 10\r\n"
+    _ = write("upload", "{head}authorization: Bearer {builder.secret}\r\n\r\n01234", 1s)
+    wiped = moment()
+    expect rebuild(leak, "b1", wiped) == 204
+    stored = write("upload", "56789", 1s)[0]
+    expect stored.json_at("quarantined") == "true"
+
+    app = stored.int_at("id")
+    chain = responder().get("{leak}/quarantine/{app}")
+    expect time_at(chain, "chain.0.upload.started") < wiped < time_at(chain, "chain.0.upload.at")
+    expect not chain.json_at("chain.0.after_download").contains("started")
+
+    upload = chain.json_at("chain.0.upload")
+    for _ in 0..2 {
+      expect responder().get("{leak}/quarantine").json_at("files.1.upload") == upload
+      expect responder().get("/events").json_at("events.{app}") == upload
+      kill()
+      start([])
+    }
   })
 }
 

@@ -1,6 +1,7 @@
 // Helpers for the tests that run the real server on a simulated network, disk and clock.
 import json
-import server/scenarios { TestClient, as_user, checkpoint, wait }
+import time
+import server/scenarios { Reply, TestClient, as_user, checkpoint, wait }
 import ./main
 
 pub const responder_secret = "a-responder's-long-secret"
@@ -38,9 +39,13 @@ pub fn Holder.fetch(self, file: Int) -> Int { @client.get("/files/{file}").statu
 // Returns a time that's after all that has happened so far, and before whatever happens next.
 pub fn moment() -> Moment {
   wait(1s)
-  time = Moment.from_ms(checkpoint().at)
+  now = Moment.from_ms(checkpoint().at)
   wait(1s)
-  time
+  now
+}
+
+pub fn time_at(reply: Reply, path: Str) -> Moment {
+  time.parse(reply.text_at(path)) else panic("a time is RFC 3339")
 }
 
 // Returns the leak's path.
