@@ -5,7 +5,8 @@ import random
 import tasks
 import server/scenarios { Reply, kill, start }
 import ./scenes {
-  Holder, clear, moment, new_token, quarantined, rebuild, report_leak, responder, with_server,
+  Holder, clear, moment, new_token, quarantined, rebuild, report_leak, responder, time_at,
+  with_server,
 }
 
 const file_size = 10
@@ -197,7 +198,7 @@ fn Model.respond(edit self, edit rng: random.Rng) {
 }
 
 // Any valid chain will do, so this checks each link of the one that the server gives.
-fn Model.check_chain(self, leaked: Int, leak: Leak, held: [Int], first: Int) {
+fn Model.check_chain(self, leaked: Int, leak: Leak, held: [Int], summary: Reply, first: Int) {
   reply = responder().get("{leak.path}/quarantine/{first}")
   expect reply.status() == if held.has(first) { 200 } else { 404 }
   if not held.has(first) { return }
@@ -219,11 +220,37 @@ fn Model.check_chain(self, leaked: Int, leak: Leak, held: [Int], first: Int) {
       file = reply.int_at("chain.{i}.after_download.file")
     }
   }
+
+  check_by_shown_times(reply, summary)
 }
+
+// Checks a chain as a responder would, with nothing but its times and those in the leak's summary.
+fn check_by_shown_times(reply: Reply, summary: Reply) {
+  last = reply.int_at("chain.size") - 1
+  expect time_at(summary, "since") <= time_at(reply, "chain.{last}.upload.at")
+  for i in 0..last {
+    (download, upload) = ("chain.{i}.after_download", "chain.{i}.upload")
+    (fetched, started) = (time_at(reply, "{download}.at"), time_at(reply, "{upload}.started"))
+    expect time_at(reply, "chain.{i + 1}.upload.at") <= fetched <= time_at(reply, "{upload}.at")
+    for j in 0..summary.int_at("rebuilds.size") {
+      if summary.text_at("rebuilds.{j}.machine") != reply.text_at("{upload}.machine") { continue }
+      expect not (fetched < time_at(summary, "rebuilds.{j}.at") < started)
+    }
+  }
+}
+
+fn Model.step_at(self, time: Moment) -> Int { @times.count(before => before < time) - 1 }
 
 fn Model.check_event(self, reply: Reply, path: Str, number: Int) {
   event = @events[number]
   expect reply.int_at("{path}.number") == number
+  expect @step_at(time_at(reply, "{path}.at")) == event.step
+  if event.action is :upload(_, started) {
+    expect @step_at(time_at(reply, "{path}.started")) == started
+  } else {
+    expect not reply.json_at(path).contains(`"started"`)
+  }
+
   (token, kind, file) = match event.action {
     :upload(token, _) => (token, "upload", number)
     :download(token, file, from, to) => {
@@ -298,7 +325,7 @@ fn Model.compare(self, files: [Int]) {
     expect summary.int_at("rebuilds.size") == leak.rebuilds.size
     @compare_exposure(leaked, leak, summary)
     @compare_machines(leak, held)
-    for file in files { @check_chain(leaked, leak, held, file) }
+    for file in files { @check_chain(leaked, leak, held, summary, file) }
   }
 }
 
