@@ -33,6 +33,7 @@
 10. The machines to rebuild are just those whose next upload would be quarantined.
 11. Once a decision that quarantines a file has been answered, no machine gets more of that file
     while it's held, apart from what was already on its way.
+12. A responder can check every link of a chain from the times that the store shows.
 
 ## Other rules
 - A token belongs to one machine, and suspicion follows the machine, so a new token doesn't help it.

@@ -59,6 +59,11 @@ Times are RFC 3339, and a range's `end` isn't part of it. Every list but the mac
 pass `limit` (up to 1,000), and the last page's `next` as `from`. A chain, and one file's ranges,
 are sent whole. `GET /healthz` is open to anyone.
 
+An upload's event has two times, wherever it's shown: `started`, when its request came in, and `at`,
+when it ended. A link of a chain holds unless the leak has a rebuild of that machine after the
+download's `at` and before the upload's `started`. A chain ends at an upload by the leaked token whose
+`at` is no earlier than the leak's `since`. `GET /leaks/:id` has the rebuilds and `since`.
+
 The history is kept in memory as well as on disk, and is never trimmed. With two million downloads,
 the server used 270 MB, and took about a second to report a leak or to restart. With 18 million it
 used 1.3 GB, and 2.1 GB during a report. So keep it under half of the memory that the server may

@@ -23,6 +23,7 @@ pub data EventView {
   number: Int,
   at: Moment,
   kind: Kind,
+  started: Moment? = none,
   file: Int? = none,
   token: Text? = none,
   machine: Text? = none,
@@ -42,6 +43,7 @@ pub fn view_of(number: Int, event: Event) -> EventView {
       number,
       at,
       kind: :upload,
+      started: upload.started,
       file: number,
       token: upload.token,
       machine: upload.machine,
