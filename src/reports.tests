@@ -69,6 +69,33 @@ test "an upload that spans a rebuild shows that it started first" with scenarios
   })
 }
 
+test "a machine to rebuild is listed with its live tokens, which a rebuild doesn't revoke"
+    with scenarios {
+  with_server(() => {
+    (a, b, c) = (new_token("b1"), new_token("b1"), new_token("b1"))
+    expect responder().delete("/tokens/{c.id}").status() == 204
+    stolen = new_token("laptop")
+    since = moment()
+    lib = stolen.upload("lib")
+    expect stolen.fetch(lib) == 200 and a.fetch(lib) == 200
+    leak = report_leak(stolen, since)
+
+    listed = responder().get("{leak}/machines")
+    expect listed.int_at("machines.size") == 2
+    expect [0, 1].map(i => listed.text_at("machines.{i}.machine")) == ["b1", "laptop"]
+    expect listed.json_at("machines.0.live_tokens") == json.encode([a.id, b.id].sorted())
+    expect listed.json_at("machines.1.live_tokens") == "[]"
+
+    expect responder().delete("/tokens/{a.id}").status() == 204
+    expect responder().get("{leak}/machines").json_at("machines.0.live_tokens") == "[\"{b.id}\"]"
+
+    expect rebuild(leak, "b1", moment()) == 204
+    left = responder().get("{leak}/machines")
+    expect left.int_at("machines.size") == 1 and left.text_at("machines.0.machine") == "laptop"
+    expect b.fetch(b.upload("app")) == 200
+  })
+}
+
 test "a long quarantine comes in pages" with scenarios {
   with_server(() => {
     (stolen, builder) = (new_token("laptop"), new_token("builder"))
