@@ -30,8 +30,10 @@ type Action =
 data Leak { path: Text, since: Int, cleared: Set<Int> = Set(), rebuilds: Set<(Int, Int)> = Set() }
 
 // `times` has the moment just before each step. A file's id is its upload's place in `events`.
+// `spares` has more tokens and their machines. They're only issued, and perhaps revoked.
 data Model {
   holders: List<Holder>,
+  spares: List<(Int, Holder)> = [],
   times: List<Moment> = [],
   events: List<Event> = [],
   files: List<Int> = [],
@@ -146,6 +148,16 @@ fn Model.download(edit self, edit rng: random.Rng, token: Int) {
   reply = @holders[token].client.with_header("range", "bytes={from}-{to}").get("/files/{file}")
   expect reply.status() == if @leaks.has(token) { 401 } else if @is_held(file) { 423 } else { 206 }
   if reply.status() == 206 { @record(:download(token, file, from, to)) }
+}
+
+fn Model.issue_or_revoke(edit self, edit rng: random.Rng) {
+  if @spares.is_empty() or rng.below(3) > 0 {
+    machine = rng.below(machine_count)
+    @spares.push((machine, new_token("m{machine}")))
+  } else {
+    (_, spare) = @spares[rng.below(@spares.size)]
+    expect responder().delete("/tokens/{spare.id}").status() == 204
+  }
 }
 
 fn Model.record_rebuild(edit self, leaked: Int, machine: Int, step: Int) {
@@ -300,6 +312,17 @@ fn Model.compare_exposure(self, leaked: Int, leak: Leak, summary: Reply) {
   expect summary.int_at("exposed_files") == file_count and summary.int_at("exposed_bytes") == total
 }
 
+// It tries each token that the machine was ever given.
+fn Model.working_tokens(self, machine: Int) -> List<Text> {
+  issued = List.filled_by(token_count, token => (token % machine_count, copy @holders[token]))
+  var ids = List<Text>()
+  for (owner, holder) in issued + @spares {
+    if owner == machine and holder.client.get("/files").status() == 200 { ids.push(holder.id) }
+  }
+
+  ids.sorted()
+}
+
 fn Model.compare_machines(self, leak: Leak, held: [Int]) {
   reply = responder().get("{leak.path}/machines")
   var listed = 0
@@ -308,6 +331,7 @@ fn Model.compare_machines(self, leak: Leak, held: [Int]) {
     if taints.is_empty() { continue }
     expect reply.text_at("machines.{listed}.machine") == "m{machine}"
     @check_event(reply, "machines.{listed}.since_download", taints[0])
+    expect reply.json_at("machines.{listed}.live_tokens") == json.encode(@working_tokens(machine))
     listed += 1
   }
 
@@ -352,6 +376,7 @@ test "the server agrees with a plain model" with scenarios {
       token = rng.below(token_count)
       if turn >= step_count / 2 and rng.below(2) == 0 {
         model.respond(edit rng)
+        model.issue_or_revoke(edit rng)
         model.compare([model.files[rng.below(model.files.size)]])
       } else {
         match rng.below(4) {

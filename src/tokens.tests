@@ -63,7 +63,7 @@ test "a machine can't tell what other tokens there are" with scenarios {
 
 test "no reply but the first shows a token's secret or its hash" with scenarios {
   with_server(() => {
-    stolen = new_token("laptop")
+    (stolen, live) = (new_token("laptop"), new_token("laptop"))
     since = moment()
     planted = stolen.upload("planted")
     expect stolen.fetch(planted) == 200
@@ -81,8 +81,10 @@ test "no reply but the first shows a token's secret or its hash" with scenarios 
       replies.push(responder().get("/leaks/{stolen.id}{page}"))
     }
 
-    hash = codec.hex(sha256.sha256(stolen.secret))
-    expect not replies.any(reply => reply.contains(stolen.secret) or reply.contains(hash))
+    for holder in [stolen, live] {
+      hash = codec.hex(sha256.sha256(holder.secret))
+      expect not replies.any(reply => reply.contains(holder.secret) or reply.contains(hash))
+    }
   })
 }
 
