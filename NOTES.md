@@ -7,8 +7,6 @@
   recorded under, so that work on one leak can't free what another has reached. If two leaks reached
   a machine, its rebuild has to be recorded under both.
 - **What does a quarantine do?** Machines can't download the file. Responders can, to inspect it.
-- **Should a rebuild revoke the machine's tokens?** It doesn't. If a planted file stole one, uploads
-  with it pass as clean after the rebuild, so responders have to revoke those tokens themselves.
 - **Is a listing part of an exposure?** Listings aren't recorded, so a report doesn't show that the
   thief saw every file's name, size and hash. A hash gives away a file that's short enough to guess.
 - **Should a machine's requests have a limit, or old records expire?** Neither does. So a thief can
@@ -34,11 +32,14 @@
 11. Once a decision that quarantines a file has been answered, no machine gets more of that file
     while it's held, apart from what was already on its way.
 12. A responder can check every link of a chain from the times that the store shows.
+13. A machine that's listed for a rebuild is shown with exactly its working tokens, and never a
+    secret or its hash.
 
 ## Other rules
 - A token belongs to one machine, and suspicion follows the machine, so a new token doesn't help it.
 - A leak alone doesn't make the token's own machine suspect. The token's downloads of suspect files
   do, since the store can't tell the thief from the machine.
+- A rebuild revokes no token, since a rebuild can be taken back and a revocation can't.
 - A rebuild frees nothing that the leaked token uploaded.
 - A rebuild separates a download from an upload only if it's after the one and before the other
   began. If it's in the same millisecond as either, the file stays in quarantine.

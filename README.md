@@ -49,7 +49,7 @@ It listens on 127.0.0.1:8080 and keeps everything in data/, which `HOST`, `PORT`
 | `GET /leaks/:id/exposure` | responders | Lists the files and ranges that the token read |
 | `GET /leaks/:id/quarantine` | responders | Lists the files that the leak holds, each with its cause |
 | `GET /leaks/:id/quarantine/:file` | responders | Shows a chain from that file back to the leak |
-| `GET /leaks/:id/machines` | responders | Lists the machines whose next upload would be quarantined |
+| `GET /leaks/:id/machines` | responders | Lists the machines whose next upload would be quarantined, each with its `live_tokens` |
 | `PATCH /leaks/:id` `{since}` | responders | Moves the starting time |
 | `PUT` or `DELETE /leaks/:id/cleared/:file` | responders | Clears a file, or takes that back |
 | `POST /leaks/:id/rebuilds` `{machine, at}` | responders | Records that a machine was wiped at that time |
@@ -68,6 +68,17 @@ The history is kept in memory as well as on disk, and is never trimmed. With two
 the server used 270 MB, and took about a second to report a leak or to restart. With 18 million it
 used 1.3 GB, and 2.1 GB during a report. So keep it under half of the memory that the server may
 use. Past that, a report still takes effect, but its reply, totals and exposure may be errors.
+
+## Rebuilding a machine
+
+A planted file may have stolen the tokens of any machine that fetched it. A rebuild revokes none of
+them, and what they upload after it passes as clean. So for each entry in `GET /leaks/:id/machines`:
+
+1. Revoke each token in its `live_tokens`, with `DELETE /tokens/:id`.
+2. Wipe the machine.
+3. Record the rebuild, with `POST /leaks/:id/rebuilds`, under each leak that lists the machine. That
+   takes it off the list, and its `live_tokens` with it.
+4. Issue it a new token, with `POST /tokens`.
 
 ## What's proved
 

@@ -157,7 +157,8 @@ fn show_chain(_: Staff<Text>, request: Request, id: Str, file: Int) -> Chain {
   })
 }
 
-data MachineView is Json { machine: Text, since_download: EventView }
+// A rebuild revokes nothing, so `live_tokens` has the ids of those that responders should replace.
+data MachineView is Json { machine: Text, since_download: EventView, live_tokens: List<Text> }
 data Machines is Json { machines: List<MachineView> }
 
 // Lists the machines whose next upload would be quarantined, which are the ones to rebuild.
@@ -165,7 +166,11 @@ fn list_machines(_: Staff<Text>, request: Request, id: Str) -> Machines {
   now = history.to_recorded_time(Clock.now())  // as an upload's start is
   database.read(request, state => {
     machines = leak_of(state, id).suspect_machines(state.history, now).map(found => {
-      MachineView { machine: found.machine, since_download: event_view(state, found.download) }
+      MachineView {
+        machine: found.machine,
+        since_download: event_view(state, found.download),
+        live_tokens: state.live_tokens_of(found.machine),
+      }
     })
 
     Machines { machines }

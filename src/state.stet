@@ -95,6 +95,20 @@ pub fn State.machine_of(self, token_id: Str) -> Text {
   @tokens.get(token_id)?.machine else panic("tokens are never removed")
 }
 
+// Returns the ids of a machine's tokens that aren't revoked, sorted.
+pub fn State.live_tokens_of(self, machine: Str) -> List<Text> {
+  claim result.is_sorted()
+  claim every id: Text {
+    result.has(id)
+      == (@tokens.row(id) is some(token) and token.machine == machine and token.revoked is none)
+  }
+
+  @tokens
+    .all_with_key(it => it.machine, machine)
+    .keys()
+    .filter(id => @tokens.get(id)?.is_live() == true)
+}
+
 fn token_revoked() -> error.Error { error.new(401, code: "token_revoked") }
 
 // Returns the machine that a caller's uploads and downloads are traced to. Fails with 403 for a
