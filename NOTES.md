@@ -1,21 +1,7 @@
 # Notes
 
 ## Open questions
-- **What is a "clean rebuild"?** It's taken to be a build machine that was wiped and set up again,
-  since that's what can shrink a quarantine. A file that's built again is just a new upload.
-- **Does a clearance or a rebuild count for every leak?** It counts only for the leak that it's
-  recorded under, so that work on one leak can't free what another has reached. If two leaks reached
-  a machine, its rebuild has to be recorded under both.
-- **What does a quarantine do?** Machines can't download the file. Responders can, to inspect it.
-- **Is a listing part of an exposure?** Listings aren't recorded, so a report doesn't show that the
-  thief saw every file's name, size and hash. A hash gives away a file that's short enough to guess.
-- **Should a machine's requests have a limit, or old records expire?** Neither does. So a thief can
-  fill the memory with downloads, or the disk with up to 1 TiB of files, and no route frees either.
-- **Can the server's clock be trusted?** It is. A file that's planted while the clock is behind can
-  be dated before a leak's starting time, and missed. One event while it's a year ahead dates every
-  later one a year ahead, and no rebuild can then follow their downloads until that year is over.
-- **Should a download check the stored bytes?** It doesn't, so a file that's changed on the disk is
-  sent as it is. Its ETag is the upload's SHA-256, which a client can check.
+None.
 
 ## Rules that must always hold
 1. No byte leaves the store, and no file enters it, without a record that survives a crash.
@@ -36,6 +22,14 @@
     secret or its hash.
 
 ## Other rules
+- A rebuild means that a machine was wiped. A file that's built again is just a new upload.
+- A clearance or a rebuild counts only under its own leak. If two leaks reached a machine, its rebuild
+  has to be recorded under both.
+- A quarantine refuses machines. Responders can still download the file, to inspect it.
+- Listings aren't recorded, and are no part of an exposure.
+- A machine's requests have no limit, and records never expire.
+- The server's clock is trusted.
+- A download doesn't check the stored bytes.
 - A token belongs to one machine, and suspicion follows the machine, so a new token doesn't help it.
 - A leak alone doesn't make the token's own machine suspect. The token's downloads of suspect files
   do, since the store can't tell the thief from the machine.

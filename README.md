@@ -80,6 +80,22 @@ them, and what they upload after it passes as clean. So for each entry in `GET /
    takes it off the list, and its `live_tokens` with it.
 4. Issue it a new token, with `POST /tokens`.
 
+## Limits
+
+- **Listings aren't recorded, and are no part of an exposure.** Assume that the thief saw every file's
+  name, size and hash, whatever the report says. A hash gives away a file that's short enough to
+  guess.
+- **A machine's requests have no limit, and records never expire.** Until their token is revoked, a
+  thief can fill the memory with downloads, or the disk with up to 1 TiB of files, and no route frees
+  either. So revoke a suspect token first, and watch the server's memory and disk.
+- **The server's clock is trusted.** A file that's planted while the clock is behind can be dated
+  before a leak's starting time, and missed, so choose an earlier time if you doubt the clock. One
+  event while it's a year ahead dates every later one a year ahead, and no rebuild can then follow
+  their downloads until that year is over.
+- **A download doesn't check the stored bytes.** A file that's changed on the server's disk is sent as
+  it is, and no record or quarantine shows that. If someone may have reached the disk, compare a
+  download with its ETag, which is the upload's SHA-256.
+
 ## What's proved
 
 src/suspicion.stet defines which files a leak has reached. These hold for any history:
