@@ -59,6 +59,10 @@ Times are RFC 3339, and a range's `end` isn't part of it. Every list but the mac
 pass `limit` (up to 1,000), and the last page's `next` as `from`. A chain, and one file's ranges,
 are sent whole. `GET /healthz` is open to anyone.
 
+A machine's download is cut off once its file is quarantined: the connection closes short of the
+promised length. What was already on its way still arrives, which can be a few MiB, and so all of a
+small file. The download's record stays, so the machine is suspect either way.
+
 An upload's event has two times, wherever it's shown: `started`, when its request came in, and `at`,
 when it ended. A link of a chain holds unless the leak has a rebuild of that machine after the
 download's `at` and before the upload's `started`. A chain ends at an upload by the leaked token whose
@@ -135,6 +139,9 @@ apart from the one condition below. From that it's proved that:
 Only the download route opens a stored file. It reads just the range that it asked to have recorded,
 and only after the store has accepted that change.
 
+The ids that are found for a machine's `live_tokens` are sorted, and are exactly those of its tokens
+that aren't revoked.
+
 ### Where the proofs stop
 
 - **A decision is traced on a snapshot,** so that it doesn't hold up other requests. The trace that
@@ -164,11 +171,13 @@ A change that breaks one of these is refused, and saves nothing:
   functions the right values, such as when an upload began, and the totals and JSON in their replies.
   src/model.tests compares the server with a plain model, in its history, quarantines, chains,
   exposed ranges and machines to rebuild. Its steps include every kind of decision, and downloads
-  and rebuilds during an upload.
+  and rebuilds during an upload. It also checks each chain by the times that are shown, and that a
+  machine's `live_tokens` are just those that still sign in.
 - That the event that's saved for a download has its file and range, and that the bytes that are
   sent are the ones that were uploaded.
-- That a revoked token's download is cut off, and that a machine gets 423 for a quarantined file
-  whatever range or condition it sends.
+- That a download is cut off when its token is revoked, and a machine's when any decision quarantines
+  its file, while other downloads run to their end. The proofs only cover a download's start.
+- That a machine gets 423 for a quarantined file whatever range or condition it sends.
 - That no later reply shows a token's secret or its hash, that the log doesn't show a secret that's
   sent as a token's id, and that a machine can't tell what other tokens there are.
 - That uploads leave room on the disk for records, and that a start removes only unfinished ones.
@@ -176,6 +185,6 @@ A change that breaks one of these is refused, and saves nothing:
   don't undo each other.
 - That each rule on the saved data refuses a change that breaks it.
 
-test/incident.sh runs the built server. `slow/large.py tmp/main` runs the largest file and a million
-downloads through it, and `slow/flood.py tmp/main` reports a leak after six million. Each takes a few
-minutes.
+test/incident.sh runs the built server. `slow/large.py tmp/main` runs the largest file, a million
+downloads and a thousand leaks through it, and `slow/flood.py tmp/main` reports a leak after six
+million downloads. Each takes a few minutes.
