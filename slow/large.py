@@ -168,6 +168,15 @@ def main():
     with socket.create_server(("127.0.0.1", 0)) as probe:
         port = probe.getsockname()[1]
 
+    # This has a store of its own, since each of its reports would trace the long history.
+    with tempfile.TemporaryDirectory() as folder:
+        server = start(program, folder, port)
+        try:
+            download_among_leaks(port)
+        finally:
+            server.kill()
+            server.wait()
+
     with tempfile.TemporaryDirectory() as folder:
         server = start(program, folder, port)
         try:
@@ -178,7 +187,6 @@ def main():
             server.wait()
             server = timed("restart", lambda: start(program, folder, port))
             assert Client(port, RESPONDER).call("GET", leak)["quarantined_files"] == 1
-            download_among_leaks(port)
         finally:
             server.kill()
             server.wait()
