@@ -60,8 +60,8 @@ pass `limit` (up to 1,000), and the last page's `next` as `from`. A chain, and o
 are sent whole. `GET /healthz` is open to anyone.
 
 A machine's download is cut off once its file is quarantined: the connection closes short of the
-promised length. What was already on its way still arrives, which can be a few MiB, and so all of a
-small file. The download's record stays, so the machine is suspect either way.
+promised length. What was already in the network's buffers still arrives. That has been up to 10 MiB,
+so a smaller file may arrive whole. The download's record stays, so the machine is suspect either way.
 
 An upload's event has two times, wherever it's shown: `started`, when its request came in, and `at`,
 when it ended. A link of a chain holds unless the leak has a rebuild of that machine after the
