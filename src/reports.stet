@@ -13,9 +13,11 @@ import ./state { database, State }
 import ./suspicion { Link }
 import ./tracing { Trace }
 
-// For the routes that may read the whole history. A thief decides how long that is, so a limit on
-// one request's memory would let them hide their exposure. The process's limit still applies.
-pub const long_reads = http.Options { time_limit: 10m, memory: system.no_limit }
+// For the routes that may read the whole history. A thief decides how long that is, so the usual
+// limits on one request would let them hide their exposure. The process's memory limit still
+// applies. A read shares its core, but it needs more `cpu` because its reply is copied out in one
+// stretch.
+pub const long_reads = http.Options { time_limit: 10m, memory: system.no_limit, cpu: 60s }
 
 pub fn add_routes(edit router: http.Router<Text>) {
   router.read("GET /leaks", list_leaks)
