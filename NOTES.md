@@ -23,8 +23,8 @@ None.
 
 ## Other rules
 - A rebuild means that a machine was wiped. A file that's built again is just a new upload.
-- A clearance or a rebuild counts only under its own leak. If two leaks reached a machine, its rebuild
-  has to be recorded under both.
+- A clearance or a rebuild counts only under its own leak. If two leaks reached a machine, its
+  rebuild has to be recorded under both.
 - A quarantine refuses machines. Responders can still download the file, to inspect it.
 - Listings aren't recorded, and are no part of an exposure.
 - A machine's requests have no limit, and records never expire.
