@@ -20,11 +20,16 @@ None.
 12. A responder can check every link of a chain from the times that the store shows.
 13. A machine that's listed for a rebuild is shown with exactly its working tokens, and never a
     secret or its hash.
+14. A reproduction frees a file only while no leak holds its copy, and no file vouches for itself,
+    directly or by way of others.
+15. Reproducing one file never frees another that a different chain still reaches, or any file that
+    another leak still holds.
 
 ## Other rules
-- A rebuild means that a machine was wiped. A file that's built again is just a new upload.
-- A clearance or a rebuild counts only under its own leak. If two leaks reached a machine, its
-  rebuild has to be recorded under both.
+- A rebuild means that a machine was wiped. A file that's built again is just a new upload, and
+  frees nothing until a responder records it as a reproduction.
+- A clearance, a rebuild or a reproduction counts only under its own leak. If two leaks reached a
+  machine, its rebuild has to be recorded under both.
 - A quarantine refuses machines. Responders can still download the file, to inspect it.
 - Listings aren't recorded, and are no part of an exposure.
 - A machine's requests have no limit, and records never expire.
@@ -40,6 +45,16 @@ None.
 - An upload is placed in the history when it finishes, so a download during it counts.
 - Clearing a file says that its contents are safe. Under that leak, it frees the file whichever
   chains reach it, and what was suspect only through it. The machine that uploaded it stays suspect.
+- A file's copy is a later upload with the same name and SHA-256. Recording reproductions pairs each
+  file that the leak holds with the token's newest copy that no leak holds, by the quarantine as it
+  was when the request got its turn. The pairs are saved all together or not at all.
+- The reproductions that count are found by starting with none, counting each one whose copy no leak
+  then holds, and repeating. One that counts acts as a clearance, but is kept apart from those.
+- A decision under any leak can make a reproduction stop counting, or count again. That's done by the
+  time it's answered, and adds no event of its own.
+- A file has one reproduction under a leak. One that replaces another adds only its own
+  `reproduction_recorded`. Several files can share a copy.
+- Reproductions take a token's id, which may be revoked. Its secret gets 404.
 - Any download of a suspect file makes a machine suspect, even one byte or a 304.
 - A download that's cut short counts as exposing all that it asked for. A request for several ranges
   gets the whole file, and counts as that.
@@ -54,8 +69,10 @@ None.
 - A starting time or a rebuild can't be in the future, and a file can't be cleared before it exists.
   If the clock is set back past such a time while the request is under way, it gets 409.
 - A token has one leak, with the token's id. Reporting it again with another time gets 409.
-- Repeating a decision does nothing more, so those routes ignore idempotency keys.
-- A leak's decisions take turns. One that gets 503 can be sent again.
+- The decisions' routes ignore idempotency keys. Repeating one does nothing more, except that asking
+  for reproductions again may find more, and lists only those.
+- A leak's decisions take turns. While any leak has a reproduction, all leaks' decisions do. One that
+  gets 503 can be sent again.
 - Clearing a file succeeds even if that leak doesn't hold it, and another leak still may.
 - If the clock is set back, events get the last event's time until it catches up.
 - Responders can't upload, and their own secrets can't be reported. To replace one, change
