@@ -54,11 +54,24 @@ pub fn revise(current: Findings?, leak: Str, decision: Decision) -> Findings? {
 }
 
 // Clearing a file or recording a rebuild never adds a file to the quarantine.
-pub proof fn only_shrinks(events: History, findings: Findings, decision: Decision, file: Int) {
+pub proof fn only_shrinks(
+  events: History,
+  findings: Findings,
+  reproduced: Set<Int>,
+  decision: Decision,
+  file: Int,
+) {
   require decision is :clear(_) | :record_rebuild(_, _)
-  claim if is_suspect(events, apply(findings, decision), file) {
-    is_suspect(events, findings, file)
+  claim if is_suspect(events, apply(findings, decision), reproduced, file) {
+    is_suspect(events, findings, reproduced, file)
   }
 
-  suspicion.findings_only_shrink_it(events, findings, apply(findings, decision), file)
+  suspicion.findings_only_shrink_it(
+    events,
+    findings,
+    reproduced,
+    apply(findings, decision),
+    reproduced,
+    file,
+  )
 }

@@ -17,7 +17,7 @@ pub spec fn are_traced(events: History, leaks: Leaks) -> Bool {
 
 pub spec fn is_reached(events: History, leaks: Leaks, file: Int) -> Bool {
   any id: Text {
-    leaks.row(id) is some(leak) and is_suspect(events, leak.findings, file)
+    leaks.row(id) is some(leak) and is_suspect(events, leak.findings, leak.reproduced, file)
   }
 }
 
@@ -82,7 +82,7 @@ proof fn stays_traced(before: History, after: History, leaks: Leaks) {
     if leaks.row(id) is some(leak) {
       tracing.stays_exact(before, after, leak)
       if file < before.size() {
-        suspicion.later_events_dont_matter(before, after, leak.findings, file)
+        suspicion.later_events_dont_matter(before, after, leak.findings, leak.reproduced, file)
       }
     }
   }

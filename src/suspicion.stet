@@ -1,6 +1,8 @@
 // What it means for a leak to have reached a file. Apart from Findings and Link, this is only read
 // by the prover, so it can be slow and plain. tracing.stet has the code that's proved to agree with
 // it.
+//
+// `reproduced` is always the files whose reproductions count under this leak.
 import ./history { History, begins_with }
 
 // What responders have said about one leak. `rebuilds` has the times when each machine was wiped.
@@ -53,13 +55,23 @@ pub spec fn feeds(history: History, findings: Findings, number: Int, file: Int) 
     and not is_rebuilt_between(findings, upload.machine, fetch.at, upload.started)
 }
 
-pub spec fn is_suspect(history: History, findings: Findings, file: Int) -> Bool {
+// A reproduction that counts acts just as a clearance does.
+pub spec fn is_let_off(findings: Findings, reproduced: Set<Int>, file: Int) -> Bool {
+  findings.cleared.has(file) or reproduced.has(file)
+}
+
+pub spec fn is_suspect(
+  history: History,
+  findings: Findings,
+  reproduced: Set<Int>,
+  file: Int,
+) -> Bool {
   decreases max(file, 0)
 
-  if findings.cleared.has(file) { return false }
+  if is_let_off(findings, reproduced, file) { return false }
   is_from_leak(history, findings, file) or any number in 0..file {
     feeds(history, findings, number, file)
-      and is_suspect(history, findings, file_fetched(history, number))
+      and is_suspect(history, findings, reproduced, file_fetched(history, number))
   }
 }
 
@@ -67,6 +79,7 @@ pub spec fn is_suspect(history: History, findings: Findings, file: Int) -> Bool 
 pub spec fn taints(
   history: History,
   findings: Findings,
+  reproduced: Set<Int>,
   number: Int,
   machine: Str,
   now: Moment,
@@ -75,122 +88,174 @@ pub spec fn taints(
     and history.row(number) is some(fetch)
     and fetch.action is :download(download)
     and download.machine == machine
-    and is_suspect(history, findings, download.file)
+    and is_suspect(history, findings, reproduced, download.file)
     and not is_rebuilt_between(findings, machine, fetch.at, now)
 }
 
-pub spec fn needs_rebuild(history: History, findings: Findings, machine: Str, now: Moment) -> Bool {
-  any number in 0..history.size() { taints(history, findings, number, machine, now) }
+pub spec fn needs_rebuild(
+  history: History,
+  findings: Findings,
+  reproduced: Set<Int>,
+  machine: Str,
+  now: Moment,
+) -> Bool {
+  any number in 0..history.size() { taints(history, findings, reproduced, number, machine, now) }
 }
 
-pub spec fn is_link(history: History, findings: Findings, link: Link) -> Bool {
-  not findings.cleared.has(link.file) and match link.download {
+pub spec fn is_link(
+  history: History,
+  findings: Findings,
+  reproduced: Set<Int>,
+  link: Link,
+) -> Bool {
+  not is_let_off(findings, reproduced, link.file) and match link.download {
     none => is_from_leak(history, findings, link.file)
     some(number) => feeds(history, findings, number, link.file)
   }
 }
 
-// Do these links lead from a file back to the leak, through no file that's been cleared?
-pub spec fn is_chain(history: History, findings: Findings, links: [Link]) -> Bool {
+// Do these links lead from a file back to the leak, through no file that's been let off?
+pub spec fn is_chain(
+  history: History,
+  findings: Findings,
+  reproduced: Set<Int>,
+  links: [Link],
+) -> Bool {
   links.size > 0 and every i, link in links {
-    is_link(history, findings, link) and match link.download {
+    is_link(history, findings, reproduced, link) and match link.download {
       none => i == links.size - 1
       some(number) => i < links.size - 1 and file_fetched(history, number) == links[i + 1].file
     }
   }
 }
 
-// One unbroken chain is enough, whatever has been cleared or rebuilt elsewhere.
-pub proof fn any_chain_is_enough(history: History, findings: Findings, links: [Link]) {
-  require is_chain(history, findings, links)
-  claim is_suspect(history, findings, links[0].file)
+// One unbroken chain is enough, whatever has been cleared, reproduced or rebuilt elsewhere.
+pub proof fn any_chain_is_enough(
+  history: History,
+  findings: Findings,
+  reproduced: Set<Int>,
+  links: [Link],
+) {
+  require is_chain(history, findings, reproduced, links)
+  claim is_suspect(history, findings, reproduced, links[0].file)
   decreases links.size
 
-  if links.size > 1 { any_chain_is_enough(history, findings, links[1..]) }
+  if links.size > 1 {
+    any_chain_is_enough(history, findings, reproduced, links[1..])
+  }
 }
 
-// Clearing files never frees one that has a chain around them.
+// Clearing or reproducing files never frees one that has a chain around them.
 pub proof fn clearing_spares_other_chains(
   history: History,
   before: Findings,
+  reproduced_before: Set<Int>,
   after: Findings,
+  reproduced_after: Set<Int>,
   links: [Link],
 ) {
   require identical(after, Findings { ..before, cleared: after.cleared })
-  require is_chain(history, before, links), every link in links { not after.cleared.has(link.file) }
-  claim is_suspect(history, after, links[0].file)
+  require is_chain(history, before, reproduced_before, links)
+  require every link in links { not is_let_off(after, reproduced_after, link.file) }
+  claim is_suspect(history, after, reproduced_after, links[0].file)
 
-  any_chain_is_enough(history, after, links)
+  any_chain_is_enough(history, after, reproduced_after, links)
 }
 
-// More clearances and rebuilds, or a later starting time, never add a file to the quarantine.
+// More clearances, reproductions and rebuilds, or a later starting time, never add a file to the
+// quarantine.
 pub proof fn findings_only_shrink_it(
   history: History,
   before: Findings,
+  reproduced_before: Set<Int>,
   after: Findings,
+  reproduced_after: Set<Int>,
   file: Int,
 ) {
   require after.token == before.token, after.since >= before.since
   require every cleared in before.cleared { after.cleared.has(cleared) }
+  require every kept in reproduced_before { reproduced_after.has(kept) }
   require every machine, times in before.rebuilds {
     after.rebuilds.get(machine) is some(more) and every time in times { more.has(time) }
   }
 
-  claim if is_suspect(history, after, file) { is_suspect(history, before, file) }
+  claim if is_suspect(history, after, reproduced_after, file) {
+    is_suspect(history, before, reproduced_before, file)
+  }
+
   decreases max(file, 0)
 
   prove every earlier in 0..file {
-    if is_suspect(history, after, earlier) { is_suspect(history, before, earlier) }
+    if is_suspect(history, after, reproduced_after, earlier) {
+      is_suspect(history, before, reproduced_before, earlier)
+    }
   } by {
-    findings_only_shrink_it(history, before, after, earlier)
+    findings_only_shrink_it(history, before, reproduced_before, after, reproduced_after, earlier)
   }
 }
 
 // Nothing that happens after an upload has any bearing on it.
-pub proof fn later_events_dont_matter(a: History, b: History, findings: Findings, file: Int) {
+pub proof fn later_events_dont_matter(
+  a: History,
+  b: History,
+  findings: Findings,
+  reproduced: Set<Int>,
+  file: Int,
+) {
   require every number: Int {
     if number <= file { a.row(number) == b.row(number) }
   }
 
-  claim is_suspect(a, findings, file) == is_suspect(b, findings, file)
+  claim is_suspect(a, findings, reproduced, file) == is_suspect(b, findings, reproduced, file)
   decreases max(file, 0)
 
   prove every earlier in 0..file {
-    is_suspect(a, findings, earlier) == is_suspect(b, findings, earlier)
+    is_suspect(a, findings, reproduced, earlier) == is_suspect(b, findings, reproduced, earlier)
   } by {
-    later_events_dont_matter(a, b, findings, earlier)
+    later_events_dont_matter(a, b, findings, reproduced, earlier)
   }
 }
 
 // No file is suspect until the leaked token has uploaded one.
-pub proof fn nothing_before_the_leak(history: History, findings: Findings, file: Int) {
+pub proof fn nothing_before_the_leak(
+  history: History,
+  findings: Findings,
+  reproduced: Set<Int>,
+  file: Int,
+) {
   require every number: Int {
     if number <= file { not is_from_leak(history, findings, number) }
   }
 
-  claim not is_suspect(history, findings, file)
+  claim not is_suspect(history, findings, reproduced, file)
   decreases max(file, 0)
 
-  prove every earlier in 0..file { not is_suspect(history, findings, earlier) } by {
-    nothing_before_the_leak(history, findings, earlier)
+  prove every earlier in 0..file { not is_suspect(history, findings, reproduced, earlier) } by {
+    nothing_before_the_leak(history, findings, reproduced, earlier)
   }
 }
 
 // The machines that need a rebuild are just those whose next upload would be suspect. So none
 // that's passed over can spread the leak, and none is wiped for nothing.
-pub proof fn rebuilds_match_uploads(before: History, after: History, findings: Findings) {
+pub proof fn rebuilds_match_uploads(
+  before: History,
+  after: History,
+  findings: Findings,
+  reproduced: Set<Int>,
+) {
   spec file = before.size()
 
-  require begins_with(after, before), not findings.cleared.has(file)
+  require begins_with(after, before), not is_let_off(findings, reproduced, file)
 
   claim if after.row(file)?.action is some(:upload(upload)) and upload.token != findings.token {
-    is_suspect(after, findings, file)
-      == needs_rebuild(before, findings, upload.machine, upload.started)
+    is_suspect(after, findings, reproduced, file)
+      == needs_rebuild(before, findings, reproduced, upload.machine, upload.started)
   }
 
   prove every earlier in 0..file {
-    is_suspect(before, findings, earlier) == is_suspect(after, findings, earlier)
+    is_suspect(before, findings, reproduced, earlier)
+      == is_suspect(after, findings, reproduced, earlier)
   } by {
-    later_events_dont_matter(before, after, findings, earlier)
+    later_events_dont_matter(before, after, findings, reproduced, earlier)
   }
 }

@@ -9,21 +9,23 @@ import ./suspicion {
 pub data Fetch { number: Int, at: Moment }
 
 // `fetches` has each machine's first suspect download, and its first after each rebuild. The others
-// add nothing. `events_seen` is how much of the history it was worked out from.
+// add nothing. `events_seen` is how much of the history it was worked out from, and `reproduced`
+// has the files whose reproductions count.
 pub data Trace {
   findings: Findings,
   fetches: Map<Text, List<Fetch>> = Map(),
   events_seen: Size = 0,
+  reproduced: Set<Int> = Set(),
 }
 
 // Is this a recorded download of a suspect file, by this machine?
-spec fn is_suspect_fetch(history: History, findings: Findings, machine: Str, fetch: Fetch) -> Bool {
+spec fn is_suspect_fetch(history: History, trace: Trace, machine: Str, fetch: Fetch) -> Bool {
   history.row(fetch.number) is some(event)
     and event.action is :download(download)
     and event.at == fetch.at
     and download.machine == machine
     and 0 <= download.file < fetch.number < history.size()
-    and is_suspect(history, findings, download.file)
+    and is_suspect(history, trace.findings, trace.reproduced, download.file)
 }
 
 // Does the trace have this download, or an earlier one that keeps the machine suspect as long?
@@ -41,13 +43,13 @@ spec fn is_wiped_by(findings: Findings, machine: Str, after: Moment, until: Mome
 // other?
 pub spec fn is_exact(history: History, trace: Trace, count: Int) -> Bool {
   (every machine, fetches in trace.fetches {
-    every fetch in fetches { is_suspect_fetch(history, trace.findings, machine, fetch) }
+    every fetch in fetches { is_suspect_fetch(history, trace, machine, fetch) }
   })
     and every number in 0..count {
       if history.row(number) is some(event)
           and event.action is :download(download)
           and 0 <= download.file < number
-          and is_suspect(history, trace.findings, download.file) {
+          and is_suspect(history, trace.findings, trace.reproduced, download.file) {
         accounts_for(trace, download.machine, number, event.at)
       }
     }
@@ -74,13 +76,13 @@ pub fn Trace.suspect_machines(self, history: History, now: Moment) -> List<Suspe
   claim if is_exact(history, self, history.size()) {
     every machine: Text {
       (any found in result { found.machine == machine })
-        == needs_rebuild(history, @findings, machine, now)
+        == needs_rebuild(history, @findings, @reproduced, machine, now)
     }
   }
 
   claim if is_exact(history, self, history.size()) {
     every found in result {
-      taints(history, @findings, found.download, found.machine, now)
+      taints(history, @findings, @reproduced, found.download, found.machine, now)
     }
   }
 
@@ -89,13 +91,13 @@ pub fn Trace.suspect_machines(self, history: History, now: Moment) -> List<Suspe
   for at, machine in names {
     invariant if is_exact(history, self, history.size()) {
       every found in listed {
-        taints(history, @findings, found.download, found.machine, now)
+        taints(history, @findings, @reproduced, found.download, found.machine, now)
       }
     }
 
     invariant if is_exact(history, self, history.size()) {
       every i in 0..at {
-        if needs_rebuild(history, @findings, names[i], now) {
+        if needs_rebuild(history, @findings, @reproduced, names[i], now) {
           any found in listed { found.machine == names[i] }
         }
       }
@@ -111,8 +113,8 @@ pub fn Trace.suspect_machines(self, history: History, now: Moment) -> List<Suspe
 fn Trace.tainting_download(self, history: History, machine: Str, now: Moment) -> Int? {
   claim if is_exact(history, self, history.size()) {
     match result {
-      some(number) => taints(history, @findings, number, machine, now)
-      none => not needs_rebuild(history, @findings, machine, now)
+      some(number) => taints(history, @findings, @reproduced, number, machine, now)
+      none => not needs_rebuild(history, @findings, @reproduced, machine, now)
     }
   }
 
@@ -122,18 +124,18 @@ fn Trace.tainting_download(self, history: History, machine: Str, now: Moment) ->
 // Returns why the file is suspect, or none if it isn't.
 pub fn Trace.link_of(self, history: History, file: Int) -> Link? {
   claim if is_exact(history, self, file) {
-    (result is not none) == is_suspect(history, @findings, file)
+    (result is not none) == is_suspect(history, @findings, @reproduced, file)
   }
 
   claim if is_exact(history, self, file) and result is some(link) {
     link.file == file
-      and is_link(history, @findings, link)
+      and is_link(history, @findings, @reproduced, link)
       and if link.download is some(number) {
-        is_suspect(history, @findings, file_fetched(history, number))
+        is_suspect(history, @findings, @reproduced, file_fetched(history, number))
       }
   }
 
-  if @findings.cleared.has(file) { return none }
+  if @findings.cleared.has(file) or @reproduced.has(file) { return none }
   event = try history.get(file)
   :upload(upload) = event.action else return none
   if upload.token == @findings.token and event.at >= @findings.since {
@@ -145,7 +147,9 @@ pub fn Trace.link_of(self, history: History, file: Int) -> Link? {
 }
 
 fn Trace.add_fetch(edit self, machine: Str, fetch: Fetch) {
-  claim identical(@findings, old @findings) and @events_seen == old @events_seen
+  claim identical(@findings, old @findings)
+    and identical(@reproduced, old @reproduced)
+    and @events_seen == old @events_seen
 
   if @fetches.get(machine)?.last() is some(last)
       and last.number <= fetch.number
@@ -158,12 +162,14 @@ fn Trace.add_fetch(edit self, machine: Str, fetch: Fetch) {
 
 // Follows the leak through the events that this trace hasn't seen yet.
 pub fn Trace.catch_up(edit self, history: History) {
-  claim identical(@findings, old @findings) and @events_seen == history.size()
+  claim identical(@findings, old @findings)
+    and identical(@reproduced, old @reproduced)
+    and @events_seen == history.size()
   claim if is_exact(history, old self, old @events_seen) { is_exact(history, self, history.size()) }
 
   spec was_exact = is_exact(history, self, @events_seen)
   for number in @events_seen..history.size() {
-    invariant identical(@findings, old @findings)
+    invariant identical(@findings, old @findings) and identical(@reproduced, old @reproduced)
     invariant if was_exact { is_exact(history, self, number) }
 
     event = history.get(number) else panic("events are numbered with no gaps")
@@ -177,11 +183,15 @@ pub fn Trace.catch_up(edit self, history: History) {
   @events_seen = history.size()
 }
 
-pub fn follow(history: History, take findings: Findings) -> Trace {
+pub fn follow(
+  history: History,
+  take findings: Findings,
+  take reproduced: Set<Int> = Set(),
+) -> Trace {
   claim identical(result.findings, findings) and is_exact(history, result, history.size())
-  claim result.events_seen == history.size()
+  claim identical(result.reproduced, reproduced) and result.events_seen == history.size()
 
-  var found = Trace { findings }
+  var found = Trace { findings, reproduced }
   found.catch_up(history)
   found
 }
@@ -189,11 +199,11 @@ pub fn follow(history: History, take findings: Findings) -> Trace {
 // Returns the links from a file back to the leak, or none if the file isn't suspect.
 pub fn Trace.chain_of(self, history: History, file: Int) -> List<Link>? {
   claim if is_exact(history, self, file) {
-    (result is not none) == is_suspect(history, @findings, file)
+    (result is not none) == is_suspect(history, @findings, @reproduced, file)
   }
 
   claim if is_exact(history, self, file) and result is some(links) {
-    is_chain(history, @findings, links) and links[0].file == file
+    is_chain(history, @findings, @reproduced, links) and links[0].file == file
   }
 
   var link = try @link_of(history, file)
@@ -202,9 +212,9 @@ pub fn Trace.chain_of(self, history: History, file: Int) -> List<Link>? {
     invariant if is_exact(history, self, file) {
       link.file <= file
         and (links.first()?.file else link.file) == file
-        and is_link(history, @findings, link)
+        and is_link(history, @findings, @reproduced, link)
         and every i, done in links {
-          is_link(history, @findings, done)
+          is_link(history, @findings, @reproduced, done)
             and done.download is some(earlier)
             and file_fetched(history, earlier) == (links.get(i + 1)?.file else link.file)
         }
@@ -229,8 +239,9 @@ pub proof fn stays_exact(before: History, after: History, trace: Trace) {
   claim is_exact(after, trace, before.size())
 
   prove every file in 0..before.size() {
-    is_suspect(before, trace.findings, file) == is_suspect(after, trace.findings, file)
+    is_suspect(before, trace.findings, trace.reproduced, file)
+      == is_suspect(after, trace.findings, trace.reproduced, file)
   } by {
-    suspicion.later_events_dont_matter(before, after, trace.findings, file)
+    suspicion.later_events_dont_matter(before, after, trace.findings, trace.reproduced, file)
   }
 }

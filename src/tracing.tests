@@ -24,8 +24,8 @@ fn leak(cleared: [Int] = [], rebuilds: [(Text, Int)] = []) -> Findings {
   findings
 }
 
-fn suspects(events: History, findings: Findings) -> List<Int> {
-  found = follow(events, findings)
+fn suspects(events: History, findings: Findings, reproduced: [Int] = []) -> List<Int> {
+  found = follow(events, findings, Set.of(reproduced))
   events.all().keys().filter(file => found.link_of(events, file) is not none)
 }
 
@@ -55,6 +55,18 @@ test "a file that's reached by two chains is held until both are cleared" {
   expect suspects(events, leak(cleared: [left, right])) == []
   expect follow(events, leak(cleared: [left])).chain_of(events, built)
     == [Link { file: built, download: 3 }, Link { file: right, download: none }]
+}
+
+test "a file that's reproduced is let off just as one that's cleared" {
+  var events: History = store.Table()
+  (left, right) = (upload(edit events, "thief", 10), upload(edit events, "thief", 11))
+  download(edit events, "a", 20, left)
+  download(edit events, "a", 21, right)
+  built = upload(edit events, "a", 30)
+
+  expect suspects(events, leak(), reproduced: [left]) == [right, built]
+  expect suspects(events, leak(), reproduced: [built]) == [left, right]
+  expect suspects(events, leak(cleared: [right]), reproduced: [left]) == []
 }
 
 test "a rebuild only counts if it's strictly between the download and the upload's start" {
