@@ -5,12 +5,14 @@
 // `reproduced` is always the files whose reproductions count under this leak.
 import ./history { History, begins_with }
 
-// What responders have said about one leak. `rebuilds` has the times when each machine was wiped.
+// What responders have said about one leak. `rebuilds` has the times when each machine was wiped,
+// and `reproductions` has the copy that's recorded for each file, whether or not it counts.
 pub data Findings {
   token: Text,
   since: Moment,
   cleared: Set<Int> = Set(),
   rebuilds: Map<Text, List<Moment>> = Map(),
+  reproductions: Map<Int, Int> = Map(),
 }
 
 // Why a file is suspect: the number of a suspect download that its machine had made, or none if the
