@@ -22,6 +22,14 @@ pub fn apply(findings: Findings, decision: Decision) -> Findings {
         or (has_rebuild(findings, machine, time) and decision != :withdraw_rebuild(machine, time)))
   }
 
+  claim every file: Int, copy_id: Int {
+    (result.reproductions.get(file) == copy_id) == match decision {
+      :record_reproduction(recorded, new) if recorded == file => new == copy_id
+      else => findings.reproductions.get(file) == copy_id
+        and decision != :withdraw_reproduction(file, copy_id)
+    }
+  }
+
   var revised = copy findings
   match decision {
     :set_start(time) => revised.since = time
@@ -30,6 +38,10 @@ pub fn apply(findings: Findings, decision: Decision) -> Findings {
     :record_rebuild(machine, time) => revised.rebuilds.get_or_insert(machine, []).push_unique(time)
     :withdraw_rebuild(machine, time) => {
       if edit revised.rebuilds.get(machine) is some(times) { times.retain(other => other != time) }
+    }
+    :record_reproduction(file, copy_id) => revised.reproductions[file] = copy_id
+    :withdraw_reproduction(file, copy_id) => {
+      if revised.reproductions.get(file) == copy_id { _ = revised.reproductions.swap_remove(file) }
     }
   }
 
@@ -46,6 +58,7 @@ pub fn revise(current: Findings?, leak: Str, decision: Decision) -> Findings? {
       and decision == :set_start(new.since)
       and new.cleared.is_empty()
       and new.rebuilds.is_empty()
+      and new.reproductions.is_empty()
   }
 
   if current is some(findings) { return apply(findings, decision) }

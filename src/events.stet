@@ -18,6 +18,8 @@ type Kind =
   | clearance_withdrawn
   | rebuild_recorded
   | rebuild_withdrawn
+  | reproduction_recorded
+  | reproduction_withdrawn
 
 pub data EventView {
   number: Int,
@@ -25,6 +27,7 @@ pub data EventView {
   kind: Kind,
   started: Moment? = none,
   file: Int? = none,
+  copy_id: Int? = none,
   token: Text? = none,
   machine: Text? = none,
   responder: Text? = none,
@@ -34,7 +37,7 @@ pub data EventView {
   rebuilt: Moment? = none,
 }
 
-pub EventView is Json
+pub EventView is Json { copy_id as "copy" }
 
 pub fn view_of(number: Int, event: Event) -> EventView {
   at = event.at
@@ -91,6 +94,20 @@ fn decision_view(number: Int, at: Moment, decision: Decision) -> EventView {
       kind: :rebuild_withdrawn,
       machine,
       rebuilt,
+    }
+    :record_reproduction(file, copy_id) => EventView {
+      number,
+      at,
+      kind: :reproduction_recorded,
+      file,
+      copy_id,
+    }
+    :withdraw_reproduction(file, copy_id) => EventView {
+      number,
+      at,
+      kind: :reproduction_withdrawn,
+      file,
+      copy_id,
     }
   }
 }

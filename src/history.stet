@@ -26,6 +26,8 @@ pub type Decision =
   | withdraw_clearance(Int)
   | record_rebuild(Text, Moment)
   | withdraw_rebuild(Text, Moment)
+  | record_reproduction(file: Int, copy_id: Int)
+  | withdraw_reproduction(file: Int, copy_id: Int)
 
 // Is `earlier` what this history was, before some events were added?
 pub spec fn begins_with(history: History, earlier: History) -> Bool {

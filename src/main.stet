@@ -17,7 +17,7 @@ import ./state { database, responder_role, State }
 import ./tokens
 
 // The proofs about saved traces rest on there being one way to save them.
-claim never uses quarantine.save_trace except [State.decide]
+claim never uses quarantine.save_traces except [State.decide]
 
 // A stored file is only opened by the route that records its download.
 claim never uses contents.Contents.open except [downloads.download]

@@ -1,13 +1,29 @@
 // The quarantine is every file that some leak has reached. A leak is traced when responders change
 // its findings. Uploads and downloads don't need to touch the trace, since a suspect file can't be
 // downloaded, and so no more machines become suspect.
+//
+// A reproduction counts only while no leak holds its copy. So once there are any, a decision about
+// one leak can change the others' traces too.
 import server/store
+import ./counting
 import ./history { Action, History }
-import ./suspicion { is_suspect }
+import ./suspicion { Findings, is_suspect }
 import ./tracing { Trace, is_exact }
 
 // A leak's key is the id of its token.
-pub type Leaks = store.Table<Text, Trace>
+pub type Leaks = store.Table<Text, Trace, store.InMemory, LeakIndexes>
+
+pub data LeakIndexes { has_reproductions: store.Index<Bool> }
+
+pub LeakIndexes is store.Indexes<Text, Trace> {
+  fn add_keys(edit self, _id: Text, leak: Trace) {
+    @has_reproductions.add(not leak.findings.reproductions.is_empty())
+  }
+}
+
+pub fn has_reproductions(leaks: Leaks) -> Bool {
+  leaks.count_by(it => it.has_reproductions, true) > 0
+}
 
 pub spec fn are_traced(events: History, leaks: Leaks) -> Bool {
   every id: Text {
@@ -88,8 +104,67 @@ proof fn stays_traced(before: History, after: History, leaks: Leaks) {
   }
 }
 
+// Returns the findings of each leak whose trace could change when one leak is given new findings,
+// as they'd be afterward.
+pub fn findings_at_stake(leaks: Leaks, id: Str, take findings: Findings) -> Map<Text, Findings> {
+  var at_stake = Map<Text, Findings>()
+  if has_reproductions(leaks) or not findings.reproductions.is_empty() {
+    for row in leaks.all() { at_stake[row.key()] = row.value().findings }
+  }
+
+  at_stake[id] = findings
+  at_stake
+}
+
+// Returns the traces that leaks would have with these findings.
+pub fn retrace(events: History, leaks: Leaks, at_stake: Map<Text, Findings>) -> Map<Text, Trace> {
+  var traces = Map<Text, Trace>(), ids = List<Text>()
+  for id, findings in at_stake {
+    if findings.reproductions.is_empty() {
+      traces[id] = trace_of(events, leaks, id, findings, Set())
+    } else {
+      ids.push(id)
+    }
+  }
+
+  reproduced = counting.find_reproduced(events, ids.map(id => at_stake[id]), traces.values())
+  for i, id in ids {
+    traces[id] = trace_of(events, leaks, id, at_stake[id], reproduced[i])
+  }
+
+  traces
+}
+
+fn is_saved(leaks: Leaks, id: Str, findings: Findings, reproduced: Set<Int>) -> Bool {
+  leaks.read(id, leak => leak.findings == findings and leak.reproduced == reproduced) == true
+}
+
+// Only reads the history if the leak's saved trace won't do.
+fn trace_of(
+  events: History,
+  leaks: Leaks,
+  id: Str,
+  findings: Findings,
+  reproduced: Set<Int>,
+) -> Trace {
+  if is_saved(leaks, id, findings, reproduced) and leaks.get(id) is some(saved) {
+    return Trace { ..saved, events_seen: events.size() }
+  }
+
+  tracing.follow(events, findings, reproduced)
+}
+
+// Saves the traces that differ from their leaks' saved ones.
+pub fn save_traces(events: History, edit leaks: Leaks, drafts: Map<Text, Trace>) {
+  for id, draft in drafts {
+    if not is_saved(leaks, id, draft.findings, draft.reproduced) {
+      save_trace(events, edit leaks, id, draft)
+    }
+  }
+}
+
 // Saves a trace that was worked out from an earlier state of the history.
-pub fn save_trace(events: History, edit leaks: Leaks, id: Str, take draft: Trace) {
+fn save_trace(events: History, edit leaks: Leaks, id: Str, take draft: Trace) {
   claim if are_traced(events, old leaks) and is_exact(events, draft, draft.events_seen) {
     are_traced(events, leaks)
   }

@@ -137,7 +137,7 @@ fn State.findings_after(self, leak: Str, decision: Decision) -> Findings? {
 pub fn State.is_quarantined(self, file: Int) -> Bool { quarantine.holds(@history, @leaks, file) }
 
 // While this stays the same, no stored file enters the quarantine, since that takes a decision, and
-// each one edits its leak.
+// each one edits its own leak, if no other.
 pub fn State.quarantine_version(self) -> Int { @leaks.watch_position() }
 
 pub fn in_quarantine() -> error.Error {
@@ -157,16 +157,21 @@ pub fn State.add_file(edit self, take upload: Upload, take file: StoredFile, now
   id
 }
 
-// A leak's new trace, worked out on a snapshot of the store whose history was `source`.
-pub type Draft { trace: Trace, source: ProofOnly<History> }
-  claim tracing.is_exact(@source, @trace, @source.size()) and @trace.events_seen == @source.size()
+// The traces for these findings, worked out on a snapshot of the store whose history was `source`.
+pub type Draft {
+  at_stake: Map<Text, Findings>,
+  traces: Map<Text, Trace>,
+  source: ProofOnly<History>,
+}
 
-// Traces a leak as it would be after a decision, or returns none if that would change nothing.
+// Traces the leaks as they would be after a decision, or returns none if that would change nothing.
 pub fn State.draft(self, leak: Str, decision: Decision) -> Draft? {
   claim if result is some(draft) { identical(draft.source, @history) }
 
   findings = try @findings_after(leak, decision)
-  Draft { trace: tracing.follow(@history, findings), source: proof_only(@history) }
+  at_stake = quarantine.findings_at_stake(@leaks, leak, findings)
+  traces = quarantine.retrace(@history, @leaks, at_stake)
+  Draft { at_stake, traces, source: proof_only(@history) }
 }
 
 // Records a decision and carries it out, unless it would change nothing. Returns false, and does
@@ -185,14 +190,10 @@ pub fn State.decide(edit self, ruling: Ruling, draft: Draft, now: Moment) -> Boo
   }
 
   findings = @findings_after(ruling.leak, ruling.decision) else return true
-  if draft.trace.findings != findings { return false }
-
-  proof if history.begins_with(@history, draft.source) {
-    tracing.stays_exact(draft.source, @history, draft.trace)
-  }
+  if draft.at_stake != quarantine.findings_at_stake(@leaks, ruling.leak, findings) { return false }
 
   @revoke(ruling.leak, now)
-  quarantine.save_trace(@history, edit @leaks, ruling.leak, draft.trace)
+  quarantine.save_traces(@history, edit @leaks, draft.traces)
   _ = @record(:ruling(ruling), now)
   true
 }

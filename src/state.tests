@@ -230,6 +230,64 @@ test "a decision catches up with the downloads since its draft" {
   expect state.is_quarantined(built)
 }
 
+// The token "spare" has uploaded file 2, which is a copy of the quarantined file 0.
+fn copied_state(take file: StoredFile = sample_file()) -> State {
+  var state = leaked_state()
+  _ = state.add_file(Upload { ..sample_upload(), token: "spare" }, file, time)
+  state
+}
+
+test "a reproduction's copy is a later upload with the same name and hash" {
+  other_bytes = Contents { ..sample_file().contents, sha256: "other" }
+  (stored, file, copy_id, is_allowed) = each(
+    (sample_file(), 0, 2, true),
+    (sample_file(), 2, 0, false),
+    (sample_file(), 0, 0, false),
+    (sample_file(), 0, 1, false),
+    (StoredFile { ..sample_file(), name: "other" }, 0, 2, false),
+    (StoredFile { ..sample_file(), contents: other_bytes }, 0, 2, false),
+  )
+
+  broken = broken_rule(
+    "rita",
+    responder_role,
+    state => state.rule_on("live", :record_reproduction(file, copy_id)),
+    before: copied_state(stored),
+  )
+
+  rule = "a reproduction's copy is a later upload with the same name and hash"
+  expect broken == if is_allowed { none } else { some(rule) }
+}
+
+test "a decision about one leak stops another's reproduction from counting, or starts it again" {
+  var state = copied_state()
+  state.rule_on("live", :record_reproduction(0, 2))
+  expect not state.is_quarantined(0)
+  expect broken_rule(
+    "rita",
+    responder_role,
+    next => next.rule_on("spare", :set_start(time)),
+    before: state,
+  ) is none
+
+  state.rule_on("spare", :set_start(time))
+  expect state.is_quarantined(0)
+  state.rule_on("spare", :clear(2))
+  expect not state.is_quarantined(0)
+  state.rule_on("live", :withdraw_reproduction(0, 2))
+  expect state.is_quarantined(0)
+}
+
+test "a draft isn't saved once another leak's decision bears on it" {
+  var state = copied_state()
+  rulings = [ruling_on("live", :record_reproduction(0, 2)), ruling_on("spare", :set_start(time))]
+  order = each(0, 1)
+  (slow, fast) = (rulings[order], rulings[1 - order])
+  draft = state.draft(slow.leak, slow.decision) else panic("the decision changes something")
+  state.rule_on(fast.leak, fast.decision)
+  expect not state.decide(slow, draft, time)
+}
+
 test "no machine downloads a quarantined file" {
   action: history.Action = :download(history.Download { ..sample_download(), token: "spare" })
   expect broken_rule("spare", machine_role, state => state.append(action)) is none

@@ -107,10 +107,11 @@ pub State is saved_state.Stored {
     kept_leaks = tx.keeps_rule("a leak is never removed", leaks_stay)
     proved require kept_leaks
 
-    has_decision = leaks.all_changes(before.leaks, (id, _, _) => {
+    // A decision about another leak can change a trace, but not its findings.
+    has_decision = leaks.all_changes(before.leaks, (id, was, now) => {
       events.size() > before.history.size()
         and events.get(events.size() - 1)?.action is some(:ruling(ruling))
-        and ruling.leak == id
+        and (ruling.leak == id or was?.findings == now?.findings)
     })
 
     kept_findings = tx.keeps_rule("a change to a leak ends by recording its decision", has_decision)
@@ -133,6 +134,7 @@ pub State is saved_state.Stored {
         :set_start(time) | :record_rebuild(_, time) => time <= event.at
         :clear(file) => before.files.has(file)
         :withdraw_clearance(_) | :withdraw_rebuild(_, _) => true
+        :record_reproduction(_, _) | :withdraw_reproduction(_, _) => true
       }
     })
 
@@ -141,6 +143,14 @@ pub State is saved_state.Stored {
       is_about_the_past,
       message: "Nothing can be decided in advance.",
     )
+
+    has_copy = all_new_events(before, after, (_, event) => {
+      :ruling(ruling) = event.action else return true
+      :record_reproduction(file, copy_id) = ruling.decision else return true
+      before.is_copy(file, copy_id)
+    })
+
+    tx.guard_rule("a reproduction's copy is a later upload with the same name and hash", has_copy)
 
     stays_in = events.all_changes(before.history, (_, _, event) => {
       not (event?.action is some(:download(download)) and after.is_quarantined(download.file))
@@ -195,4 +205,12 @@ fn State.is_live_on(self, token_id: Str, machine: Str) -> Bool {
 
 fn State.has_bytes(self, file: Int, span: Span) -> Bool {
   @files.get(file) is some(stored) and span.end <= stored.contents.size
+}
+
+fn State.is_copy(self, file: Int, copy_id: Int) -> Bool {
+  file < copy_id
+    and @files.get(file) is some(first)
+    and @files.get(copy_id) is some(later)
+    and later.name == first.name
+    and later.contents.sha256 == first.contents.sha256
 }
