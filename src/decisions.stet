@@ -7,7 +7,7 @@ spec fn has_rebuild(findings: Findings, machine: Str, time: Moment) -> Bool {
   findings.rebuilds.get(machine) is some(times) and times.has(time)
 }
 
-pub fn apply(findings: Findings, decision: Decision) -> Findings {
+pub fn apply(take findings: Findings, decision: Decision) -> Findings {
   claim result.token == findings.token
   claim result.since == if decision is :set_start(time) { time } else { findings.since }
   claim every file: Int {
@@ -30,7 +30,7 @@ pub fn apply(findings: Findings, decision: Decision) -> Findings {
     }
   }
 
-  var revised = copy findings
+  var revised = findings
   match decision {
     :set_start(time) => revised.since = time
     :clear(file) => revised.cleared.add(file)
@@ -48,21 +48,27 @@ pub fn apply(findings: Findings, decision: Decision) -> Findings {
   revised
 }
 
-// Returns a leak's findings after a decision. `current` is none until the leak is reported, which
-// only a starting time can do.
-pub fn revise(current: Findings?, leak: Str, decision: Decision) -> Findings? {
-  claim if current is some(findings) { result == some(apply(findings, decision)) }
-  claim if current is none { (result is not none) == (decision is :set_start(_)) }
+fn apply_all(findings: Findings, decided: [Decision]) -> Findings {
+  var revised = copy findings
+  for decision in decided { revised = apply(revised, decision) }
+  revised
+}
+
+// Returns a leak's findings after some decisions. `current` is none until the leak is reported,
+// which only a starting time can do.
+pub fn revise(current: Findings?, leak: Str, decided: [Decision]) -> Findings? {
+  claim if current is some(findings) { result == some(apply_all(findings, decided)) }
+  claim if current is none { (result is not none) == (decided is [:set_start(_)]) }
   claim if current is none and result is some(new) {
     new.token == leak
-      and decision == :set_start(new.since)
+      and decided[0] == :set_start(new.since)
       and new.cleared.is_empty()
       and new.rebuilds.is_empty()
       and new.reproductions.is_empty()
   }
 
-  if current is some(findings) { return apply(findings, decision) }
-  :set_start(since) = decision else return none
+  if current is some(findings) { return apply_all(findings, decided) }
+  [:set_start(since)] = decided else return none
   Findings { token: leak, since }
 }
 

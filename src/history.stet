@@ -36,6 +36,16 @@ pub spec fn begins_with(history: History, earlier: History) -> Bool {
   }
 }
 
+// Returns the decisions among the events from this number on.
+pub fn decisions_from(history: History, first: Int) -> List<Decision> {
+  var decided = List<Decision>()
+  for number in first..history.size() {
+    if history.get(number)?.action is some(:ruling(ruling)) { decided.push(ruling.decision) }
+  }
+
+  decided
+}
+
 // Times are kept in whole milliseconds, as the store's are. Any other time has to be rounded by
 // this before it's compared with one, or an event could seem to come before a time that it
 // followed.

@@ -24,46 +24,44 @@ pub fn add_routes(edit router: http.Router<Text>) {
   })
 }
 
-// Records a decision, and saves the leak's new trace in the same change. `check` is given the
-// leak's findings, or none if it hasn't been reported, and fails if the decision doesn't apply to
-// them.
+// Records the decisions that `choose` returns, saves the new traces in the same change, and returns
+// those decisions. `check` is given the leak's findings, or none if it hasn't been reported, and
+// fails if the request doesn't apply to them.
 //
 // Tracing a long history would hold up every upload and download, so it's done on a snapshot, and
 // the change only catches up with the events since then. A leak's decisions take turns, since each
 // is traced from the findings that the last one left.
-fn save_decision(
+fn save_decisions(
   responder: Staff<Text>,
   request: Request,
   id: Str,
-  decision: Decision,
+  choose: pure fn(State) -> List<Decision> fails error.Error,
   check: pure fn(Findings?) fails error.Error,
-) {
+) -> List<Decision> {
   // However many decisions come at once, each one traces the history once.
   claim State.draft.calls.size <= 1
 
-  is_done = slots.run_when_free("leak {id}", () => 1, forever, () => {
-    draft = database.read(request, state => {
+  slots.run_when_free("leak {id}", () => 1, forever, () => {
+    (decided, drafted) = database.read(request, state => {
       check(state.findings_of(id))
-      state.draft(id, decision)
-    }) else return true  // It's a repeat.
+      chosen = choose(state)
+      (chosen, state.draft(id, chosen))
+    })
+
+    draft = drafted else return decided  // They change nothing.
 
     database.change(rules.staff(responder), (state, tx) => {
       check(state.findings_of(id))
-      ruling = history.Ruling { responder: tx.user_id, leak: id, decision }
-      is_saved = state.decide(ruling, draft, tx.now)
-      if is_saved {
-        tx.log_after_commit("{tx.user_id} made a decision about leak {id}")
-      }
-
-      is_saved
+      if not state.decide(tx.user_id, id, decided, draft, tx.now) { fail busy() }
+      tx.log_after_commit("{tx.user_id} made a decision about leak {id}")
     })
-  })
 
-  // Either its time ran out, or an earlier decision was saved after its request had given up.
-  if is_done != true {
-    fail error.unavailable("this leak is busy with other decisions")
-  }
+    decided
+  }) else fail busy()
 }
+
+// Either a request's time ran out, or an earlier decision was saved after its request had given up.
+fn busy() -> error.Error { error.unavailable("this leak is busy with other decisions") }
 
 // A time in the future would hide a leak, or vouch for a machine in advance.
 fn past_time(field: Str, time: Moment) -> Moment {
@@ -88,18 +86,26 @@ fn find_token(state: State, id_or_secret: Str) -> Text {
 fn report(responder: Staff<Text>, request: Request, new: NewLeak) -> Created<Summary> {
   since = past_time("since", new.since)
   id = find_token(database.state(), new.token)
-  save_decision(responder, request, id, :set_start(since), current => {
-    if current is some(findings) and findings.since != since {
-      fail error.conflict("that token was reported with another time", code: "already_reported")
-    }
-  })
+  _ = save_decisions(
+    responder,
+    request,
+    id,
+    _ => [:set_start(since)],
+    current => {
+      if current is some(findings) and findings.since != since {
+        fail error.conflict("that token was reported with another time", code: "already_reported")
+      }
+    },
+  )
 
   Created(database.read(request, state => reports.summary_of(state, id)))
 }
 
 fn decide(responder: Staff<Text>, request: Request, id: Str, decision: Decision) {
-  save_decision(responder, request, id, decision, current => { _ = error.found(current) })
+  _ = save_decisions(responder, request, id, _ => [decision], check_reported)
 }
+
+fn check_reported(current: Findings?) { _ = error.found(current) }
 
 data NewStart is Json { since: Moment }
 

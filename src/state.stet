@@ -127,10 +127,10 @@ pub fn State.revoke(edit self, token_id: Str, now: Moment) {
 
 pub fn State.findings_of(self, leak: Str) -> Findings? { @leaks.get(leak)?.findings }
 
-// Returns a leak's findings after a decision, or none if it would change nothing.
-fn State.findings_after(self, leak: Str, decision: Decision) -> Findings? {
+// Returns a leak's findings after some decisions, or none if they would change nothing.
+fn State.findings_after(self, leak: Str, decided: [Decision]) -> Findings? {
   current = @findings_of(leak)
-  revised = decisions.revise(current, leak, decision)
+  revised = decisions.revise(current, leak, decided)
   if revised == current { none } else { revised }
 }
 
@@ -164,19 +164,27 @@ pub type Draft {
   source: ProofOnly<History>,
 }
 
-// Traces the leaks as they would be after a decision, or returns none if that would change nothing.
-pub fn State.draft(self, leak: Str, decision: Decision) -> Draft? {
+// Traces the leaks as they would be after some decisions about one, or returns none if those would
+// change nothing.
+pub fn State.draft(self, leak: Str, decided: [Decision]) -> Draft? {
   claim if result is some(draft) { identical(draft.source, @history) }
 
-  findings = try @findings_after(leak, decision)
+  findings = try @findings_after(leak, decided)
   at_stake = quarantine.findings_at_stake(@leaks, leak, findings)
   traces = quarantine.retrace(@history, @leaks, at_stake)
   Draft { at_stake, traces, source: proof_only(@history) }
 }
 
-// Records a decision and carries it out, unless it would change nothing. Returns false, and does
-// nothing, if the draft is for other findings.
-pub fn State.decide(edit self, ruling: Ruling, draft: Draft, now: Moment) -> Bool {
+// Records decisions about a leak and carries them out, unless they would change nothing. Returns
+// false, and does nothing, if the draft is for other findings.
+pub fn State.decide(
+  edit self,
+  responder: Str,
+  leak: Str,
+  decided: [Decision],
+  draft: Draft,
+  now: Moment,
+) -> Bool {
   // The history is only added to, so it does begin with any snapshot's. But the store has no claim
   // that ties a snapshot to a later change, so a proof of the route can't know that.
   claim if succeeds and (old self).is_valid() and history.begins_with(old @history, draft.source) {
@@ -185,15 +193,17 @@ pub fn State.decide(edit self, ruling: Ruling, draft: Draft, now: Moment) -> Boo
 
   // A responder is told that it's done only if it is.
   claim if succeeds and result {
-    @findings_of(ruling.leak)
-      == decisions.revise((old self).findings_of(ruling.leak), ruling.leak, ruling.decision)
+    @findings_of(leak) == decisions.revise((old self).findings_of(leak), leak, decided)
   }
 
-  findings = @findings_after(ruling.leak, ruling.decision) else return true
-  if draft.at_stake != quarantine.findings_at_stake(@leaks, ruling.leak, findings) { return false }
+  findings = @findings_after(leak, decided) else return true
+  if draft.at_stake != quarantine.findings_at_stake(@leaks, leak, findings) { return false }
 
-  @revoke(ruling.leak, now)
+  @revoke(leak, now)
   quarantine.save_traces(@history, edit @leaks, draft.traces)
-  _ = @record(:ruling(ruling), now)
+  for decision in decided {
+    _ = @record(:ruling(Ruling { responder, leak, decision }), now)
+  }
+
   true
 }

@@ -155,8 +155,8 @@ fn ruling_on(leak: Str, decision: Decision) -> Ruling {
 
 // Makes a decision as the routes do.
 fn State.rule_on(edit self, leak: Str, decision: Decision) {
-  draft = @draft(leak, decision) else panic("the decision changes something")
-  expect @decide(ruling_on(leak, decision), draft, time)
+  draft = @draft(leak, [decision]) else panic("the decision changes something")
+  expect @decide("rita", leak, [decision], draft, time)
 }
 
 // The token "live" has leaked, so the sample file is quarantined.
@@ -202,6 +202,25 @@ test "a decision changes its leak's findings just as it says" {
   })
 }
 
+test "each of a change's decisions is carried out, and they're about one leak" {
+  rule = "a decision changes its leak's findings just as it says"
+  both: List<Decision> = [:clear(0), :record_rebuild("builder", time)]
+  expect none == after_leak(state => {
+    draft = state.draft("live", both) else panic("they change something")
+    expect state.decide("rita", "live", both, draft, time)
+  })
+
+  expect rule == after_leak(state => {
+    state.append(:ruling(ruling_on(each("live", "dead"), both[1])))
+    state.rule_on("live", both[0])
+  })
+
+  expect rule == after_leak(state => {
+    state.append(:ruling(ruling_on("dead", both[0])))
+    state.rule_on("live", both[0])
+  })
+}
+
 test "a decision is about the past" {
   expect after_leak(state => state.rule_on("live", :record_rebuild("builder", time))) is none
   decision: Decision =
@@ -212,21 +231,21 @@ test "a decision is about the past" {
 
 test "a draft isn't saved once another decision has overtaken it, and a repeat isn't recorded" {
   var state = leaked_state()
-  draft = state.draft("live", :clear(0)) else panic("the file isn't cleared yet")
+  draft = state.draft("live", [:clear(0)]) else panic("the file isn't cleared yet")
   (other, is_done) = each((Decision.set_start(time - 1s), false), (Decision.clear(0), true))
   state.rule_on("live", other)
 
   (size, saved) = (state.history.size(), state.findings_of("live"))
-  expect state.decide(ruling_on("live", :clear(0)), draft, time) == is_done
+  expect state.decide("rita", "live", [:clear(0)], draft, time) == is_done
   expect state.history.size() == size and state.findings_of("live") == saved
 }
 
 test "a decision catches up with the downloads since its draft" {
   var state = sample_state()
-  draft = state.draft("live", :set_start(time)) else panic("the leak is new")
+  draft = state.draft("live", [:set_start(time)]) else panic("the leak is new")
   _ = state.record(:download(history.Download { ..sample_download(), token: "spare" }), time)
   built = state.add_file(Upload { ..sample_upload(), token: "spare" }, sample_file(), time)
-  expect state.decide(ruling_on("live", :set_start(time)), draft, time)
+  expect state.decide("rita", "live", [:set_start(time)], draft, time)
   expect state.is_quarantined(built)
 }
 
@@ -283,9 +302,9 @@ test "a draft isn't saved once another leak's decision bears on it" {
   rulings = [ruling_on("live", :record_reproduction(0, 2)), ruling_on("spare", :set_start(time))]
   order = each(0, 1)
   (slow, fast) = (rulings[order], rulings[1 - order])
-  draft = state.draft(slow.leak, slow.decision) else panic("the decision changes something")
+  draft = state.draft(slow.leak, [slow.decision]) else panic("the decision changes something")
   state.rule_on(fast.leak, fast.decision)
-  expect not state.decide(slow, draft, time)
+  expect not state.decide("rita", slow.leak, [slow.decision], draft, time)
 }
 
 test "no machine downloads a quarantined file" {

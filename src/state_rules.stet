@@ -117,9 +117,15 @@ pub State is saved_state.Stored {
     kept_findings = tx.keeps_rule("a change to a leak ends by recording its decision", has_decision)
     proved require kept_findings
 
-    is_carried_out = all_new_events(before, after, (_, event) => {
+    // A change's decisions are about one leak, and are checked together when its last is reached.
+    is_carried_out = all_new_events(before, after, (number, event) => {
       :ruling(ruling) = event.action else return true
-      expected = decisions.revise(before.findings_of(ruling.leak), ruling.leak, ruling.decision)
+      if events.get(number + 1) is some(next) {
+        return next.action is :ruling(following) and following.leak == ruling.leak
+      }
+
+      decided = history.decisions_from(events, before.history.size())
+      expected = decisions.revise(before.findings_of(ruling.leak), ruling.leak, decided)
       expected is not none and after.findings_of(ruling.leak) == expected
     })
 
