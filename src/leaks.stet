@@ -7,6 +7,7 @@ import server/http { Created, Request, Staff }
 import server/rules
 import server/slots
 import server/verbs { Verbs }
+import ./copies { Pair }
 import ./history { Decision }
 import ./reports { Summary, long_reads }
 import ./state { database, Machine, State }
@@ -21,6 +22,8 @@ pub fn add_routes(edit router: http.Router<Text>) {
     group.write("DELETE /leaks/:id/cleared/:file", withdraw_clearance)
     group.write("POST /leaks/:id/rebuilds", record_rebuild)
     group.write("DELETE /leaks/:id/rebuilds", withdraw_rebuild)
+    group.write("POST /leaks/:id/reproductions", record_reproductions)
+    group.write("DELETE /leaks/:id/reproductions/:file", withdraw_reproduction)
   })
 }
 
@@ -35,8 +38,8 @@ fn save_decisions(
   responder: Staff<Text>,
   request: Request,
   id: Str,
-  choose: pure fn(State) -> List<Decision> fails error.Error,
   check: pure fn(Findings?) fails error.Error,
+  choose: pure fn(State) -> List<Decision> fails error.Error,
 ) -> List<Decision> {
   // However many decisions come at once, each one traces the history once.
   claim State.draft.calls.size <= 1
@@ -83,6 +86,12 @@ fn find_token(state: State, id_or_secret: Str) -> Text {
   id
 }
 
+fn check_same_start(current: Findings?, since: Moment) {
+  if current is some(findings) and findings.since != since {
+    fail error.conflict("that token was reported with another time", code: "already_reported")
+  }
+}
+
 fn report(responder: Staff<Text>, request: Request, new: NewLeak) -> Created<Summary> {
   since = past_time("since", new.since)
   id = find_token(database.state(), new.token)
@@ -90,19 +99,15 @@ fn report(responder: Staff<Text>, request: Request, new: NewLeak) -> Created<Sum
     responder,
     request,
     id,
+    current => check_same_start(current, since),
     _ => [:set_start(since)],
-    current => {
-      if current is some(findings) and findings.since != since {
-        fail error.conflict("that token was reported with another time", code: "already_reported")
-      }
-    },
   )
 
   Created(database.read(request, state => reports.summary_of(state, id)))
 }
 
 fn decide(responder: Staff<Text>, request: Request, id: Str, decision: Decision) {
-  _ = save_decisions(responder, request, id, _ => [decision], check_reported)
+  _ = save_decisions(responder, request, id, check_reported, _ => [decision])
 }
 
 fn check_reported(current: Findings?) { _ = error.found(current) }
@@ -145,4 +150,35 @@ fn withdraw_rebuild(responder: Staff<Text>, request: Request, id: Str, rebuild: 
   }
 
   decide(responder, request, id, :withdraw_rebuild(rebuild.machine, at))
+}
+
+data NewBuilds is Json { token: Text }
+data Reproduced is Json { reproduced: List<Pair> }
+
+fn record_reproductions(
+  responder: Staff<Text>,
+  request: Request,
+  id: Str,
+  new: NewBuilds,
+) -> Reproduced {
+  if not database.state().tokens.has(new.token) { fail error.not_found("there's no such token") }
+  decided = save_decisions(responder, request, id, check_reported, state => {
+    pairs = copies.find_pairs(state, error.found(state.leaks.get(id)), new.token)
+    pairs.map(pair => Decision.record_reproduction(pair.file, pair.copy_id))
+  })
+
+  reproduced = decided.map(decision => {
+    :record_reproduction(file, copy_id) = decision else panic("only those were chosen")
+    Pair { file, copy_id }
+  })
+
+  Reproduced { reproduced }
+}
+
+fn withdraw_reproduction(responder: Staff<Text>, request: Request, id: Str, file: Int) {
+  _ = save_decisions(responder, request, id, check_reported, state => {
+    copy_id = error.found(state.findings_of(id)).reproductions.get(file)
+      else fail error.not_found("there's no such reproduction")
+    [:withdraw_reproduction(file, copy_id)]
+  })
 }

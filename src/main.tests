@@ -4,7 +4,8 @@ import server/access_test { Customer }
 import server/request_search
 import server/scenarios { Reply, TestClient, power_loss, start }
 import ./scenes {
-  clear, moment, new_token, quarantined, rebuild, report_leak, responder, with_server,
+  clear, moment, new_token, quarantined, rebuild, report_leak, reproduce, reproductions, responder,
+  with_server,
 }
 
 // Every machine shares the files, so what's kept apart is machines and responders.
@@ -13,9 +14,12 @@ fn set_up(name: Str) -> Customer {
   expect stolen.fetch(builder.upload("{name}-app")) == 200
   since = moment()
   (planted, harmless) = (stolen.upload("{name}-planted"), stolen.upload("{name}-harmless"))
+  library = stolen.upload("{name}-lib")
   expect builder.fetch(planted) == 200
   leak = report_leak(stolen, since)
   expect clear(leak, harmless) == 204 and rebuild(leak, name, moment()) == 204
+  again = spare.upload("{name}-lib")
+  expect reproduce(leak, spare) == [(library, again)] and reproductions(leak).size == 1
   expect responder().get("{leak}/quarantine/{planted}").status() == 200
 
   Customer {

@@ -27,6 +27,7 @@ pub fn add_routes(edit router: http.Router<Text>) {
     group.read("GET /leaks/:id/quarantine", list_quarantine)
     group.read("GET /leaks/:id/quarantine/:file", show_chain)
     group.read("GET /leaks/:id/machines", list_machines)
+    group.read("GET /leaks/:id/reproductions", list_reproductions)
   })
 }
 
@@ -176,5 +177,27 @@ fn list_machines(_: Staff<Text>, request: Request, id: Str) -> Machines {
     })
 
     Machines { machines }
+  })
+}
+
+data ReproductionView { file: Int, name: Text, copy_id: Int, counts: Bool }
+ReproductionView is Json { copy_id as "copy" }
+
+data ReproductionPage is Json { reproductions: List<ReproductionView>, next: Text? }
+
+fn list_reproductions(
+  _: Staff<Text>,
+  request: Request,
+  id: Str,
+  wanted: paging.Wanted,
+) -> ReproductionPage {
+  database.read(request, state => {
+    leak = leak_of(state, id)
+    page = state.files.all().page(wanted.from, wanted.limit, (file, stored) => {
+      copy_id = try leak.findings.reproductions.get(file)
+      ReproductionView { file, name: stored.name, copy_id, counts: leak.reproduced.has(file) }
+    })
+
+    ReproductionPage { reproductions: page.items, next: page.next }
   })
 }

@@ -67,3 +67,36 @@ pub fn rebuild(leak: Str, machine: Str, at: Moment) -> Int {
   body = json.object().put("machine", machine).put("at", "{at}").finish()
   responder().post("{leak}/rebuilds", body).status()
 }
+
+pub fn send_token(leak: Str, token: Str) -> Reply {
+  responder().post("{leak}/reproductions", json.object().put("token", token).finish())
+}
+
+// Records the reproductions that a token has made, and returns each new file and its copy.
+pub fn reproduce(leak: Str, builder: Holder) -> List<(Int, Int)> {
+  reply = send_token(leak, builder.id)
+  expect reply.status() == 200
+  List.filled_by(reply.int_at("reproduced.size"), i => {
+    (reply.int_at("reproduced.{i}.file"), reply.int_at("reproduced.{i}.copy"))
+  })
+}
+
+// Returns each of a leak's reproductions: its file, its copy and whether it counts.
+pub fn reproductions(leak: Str) -> List<(Int, Int, Bool)> {
+  reply = responder().get("{leak}/reproductions?limit=1000")
+  List.filled_by(reply.int_at("reproductions.size"), i => {
+    entry = "reproductions.{i}"
+    counts = reply.json_at("{entry}.counts") == "true"
+    (reply.int_at("{entry}.file"), reply.int_at("{entry}.copy"), counts)
+  })
+}
+
+pub fn withdraw_reproduction(leak: Str, file: Int) -> Int {
+  responder().delete("{leak}/reproductions/{file}").status()
+}
+
+// Returns the names of the machines that a leak lists for a rebuild.
+pub fn listed_machines(leak: Str) -> List<Text> {
+  reply = responder().get("{leak}/machines")
+  List.filled_by(reply.int_at("machines.size"), i => reply.text_at("machines.{i}.machine"))
+}
