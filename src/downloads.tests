@@ -6,8 +6,8 @@ import sha256
 import tasks
 import server/scenarios { Reply, TestClient, anonymous, power_loss, set_disk_fault, start }
 import ./scenes {
-  Holder, clear, moment, new_token, quarantined, rebuild, report_leak, responder, responder_secret,
-  with_server,
+  Holder, clear, listed_machines, moment, new_token, quarantined, rebuild, report_leak, reproduce,
+  reproductions, responder, responder_secret, with_server,
 }
 
 const contents = "0123456789"
@@ -236,6 +236,29 @@ test "a withdrawn rebuild cuts off a download of what the machine built" with sc
     var download = begin_download(new_token("b2").secret, upload_large(builder))
     expect responder().delete("{leak}/rebuilds?machine=b1&at={wiped}").status() == 204
     expect download.is_cut_off()
+  })
+}
+
+test "reporting a copy's token holds the file again, with all that it reached meanwhile"
+    with scenarios {
+  with_server(() => {
+    (laptop, v, w) = (new_token("laptop"), new_token("v"), new_token("w"))
+    (b1, b2) = (new_token("b1"), new_token("b2"))
+    since = moment()
+    lib = upload_large(laptop)
+    leak = report_leak(laptop, since)
+    by_v = upload_large(v)
+    expect reproduce(leak, v) == [(lib, by_v)] and b1.fetch(lib) == 200
+    app = b1.upload("app")
+
+    var download = begin_download(b2.secret, lib)
+    second_leak = report_leak(v, since)
+    expect quarantined(leak) == [lib, app] and listed_machines(leak) == ["b1", "b2"]
+    expect download.is_cut_off()
+
+    by_w = upload_large(w)
+    expect reproduce(leak, w) == [(lib, by_w)] and reproductions(leak) == [(lib, by_w, true)]
+    expect quarantined(leak) == [] and quarantined(second_leak) == [by_v]
   })
 }
 

@@ -1,0 +1,111 @@
+// When reproductions count, as responders and machines see it.
+import server/scenarios
+import ./scenes {
+  listed_machines, moment, new_token, quarantined, rebuild, report_leak, reproduce, reproductions,
+  responder, with_server, withdraw_reproduction,
+}
+
+fn withdraw_rebuild(leak: Str, machine: Str, at: Moment) -> Int {
+  responder().delete("{leak}/rebuilds?machine={machine}&at={at}").status()
+}
+
+fn event_count() -> Int { responder().get("/events?limit=1000").int_at("events.size") }
+
+test "reproducing one file doesn't free another that a different chain reaches" with scenarios {
+  with_server(() => {
+    (laptop, b1, v) = (new_token("laptop"), new_token("b1"), new_token("v"))
+    since = moment()
+    (lib, tool) = (laptop.upload("lib"), laptop.upload("tool"))
+    expect b1.fetch(lib) == 200 and b1.fetch(tool) == 200
+    app = b1.upload("app")
+    leak = report_leak(laptop, since)
+
+    new_lib = v.upload("lib")
+    expect reproduce(leak, v) == [(lib, new_lib)] and quarantined(leak) == [tool, app]
+    expect responder().get("{leak}/quarantine/{app}").int_at("chain.1.file") == tool
+
+    new_app = v.upload("app")
+    expect reproduce(leak, v) == [(app, new_app)]
+    expect quarantined(leak) == [tool] and listed_machines(leak) == ["b1"]
+  })
+}
+
+test "a file can't vouch for itself once its builder's rebuild is withdrawn" with scenarios {
+  with_server(() => {
+    (laptop, b1) = (new_token("laptop"), new_token("b1"))
+    since = moment()
+    lib = laptop.upload("lib")
+    expect b1.fetch(lib) == 200
+    (leak, wiped) = (report_leak(laptop, since), moment())
+    expect rebuild(leak, "b1", wiped) == 204
+    again = b1.upload("lib")
+    expect reproduce(leak, b1) == [(lib, again)] and quarantined(leak) == []
+
+    before = event_count()
+    expect withdraw_rebuild(leak, "b1", wiped) == 204
+    expect quarantined(leak) == [lib, again] and reproductions(leak) == [(lib, again, false)]
+    expect reproduce(leak, b1) == []
+
+    expect rebuild(leak, "b1", wiped) == 204
+    expect quarantined(leak) == [] and reproductions(leak) == [(lib, again, true)]
+    expect event_count() == before + 2
+  })
+}
+
+test "a reproduction that rests on another stops and starts along with it" with scenarios {
+  with_server(() => {
+    (laptop, v, w) = (new_token("laptop"), new_token("v"), new_token("w"))
+    since = moment()
+    (lib, tool) = (laptop.upload("lib"), laptop.upload("tool"))
+    leak = report_leak(laptop, since)
+    new_lib = v.upload("lib")
+    expect reproduce(leak, v) == [(lib, new_lib)] and w.fetch(lib) == 200
+    new_tool = w.upload("tool")
+    expect reproduce(leak, w) == [(tool, new_tool)] and quarantined(leak) == []
+
+    expect withdraw_reproduction(leak, lib) == 204
+    expect quarantined(leak) == [lib, tool, new_tool]
+    expect reproductions(leak) == [(tool, new_tool, false)]
+    expect reproduce(leak, v) == [(lib, new_lib)] and quarantined(leak) == []
+  })
+}
+
+test "two files can't vouch for each other" with scenarios {
+  with_server(() => {
+    (laptop, b1, b2) = (new_token("laptop"), new_token("b1"), new_token("b2"))
+    since = moment()
+    (lib, tool) = (laptop.upload("lib"), laptop.upload("tool"))
+    expect b1.fetch(tool) == 200 and b2.fetch(lib) == 200
+    (leak, wiped) = (report_leak(laptop, since), moment())
+    expect rebuild(leak, "b1", wiped) == 204 and rebuild(leak, "b2", wiped) == 204
+    (new_lib, new_tool) = (b1.upload("lib"), b2.upload("tool"))
+    expect reproduce(leak, b1) == [(lib, new_lib)] and reproduce(leak, b2) == [(tool, new_tool)]
+
+    expect withdraw_rebuild(leak, "b1", wiped) == 204 and quarantined(leak) == []
+    expect reproductions(leak) == [(lib, new_lib, true), (tool, new_tool, true)]
+
+    expect withdraw_rebuild(leak, "b2", wiped) == 204
+    expect quarantined(leak) == [lib, tool, new_lib, new_tool]
+    expect reproductions(leak) == [(lib, new_lib, false), (tool, new_tool, false)]
+
+    // One that doesn't count can still be withdrawn.
+    expect withdraw_reproduction(leak, lib) == 204
+    expect reproductions(leak) == [(tool, new_tool, false)]
+  })
+}
+
+test "a file that two leaks reach is held until it's reproduced under both" with scenarios {
+  with_server(() => {
+    (laptop, b1, v) = (new_token("laptop"), new_token("b1"), new_token("v"))
+    since = moment()
+    lib = laptop.upload("lib")
+    expect b1.fetch(lib) == 200
+    app = b1.upload("app")
+    (first, second) = (report_leak(laptop, since), report_leak(b1, since))
+    again = v.upload("app")
+
+    expect reproduce(first, v) == [(app, again)] and quarantined(first) == [lib]
+    expect v.fetch(app) == 423
+    expect reproduce(second, v) == [(app, again)] and v.fetch(app) == 200
+  })
+}
