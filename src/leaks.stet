@@ -9,6 +9,7 @@ import server/slots
 import server/verbs { Verbs }
 import ./copies { Pair }
 import ./history { Decision }
+import ./quarantine
 import ./reports { Summary, long_reads }
 import ./state { database, Machine, State }
 import ./suspicion { Findings }
@@ -27,24 +28,45 @@ pub fn add_routes(edit router: http.Router<Text>) {
   })
 }
 
+// The size of a turn that leaves no room for another.
+const whole_turn = 1 << 40
+
+// Runs `work` in its turn, or returns none if the request's time runs out first. A leak's decisions
+// take turns, since each is traced from the findings that the last one left. Those about different
+// leaks can overlap, except when there are reproductions, which make each bear on the others.
+fn in_turn<R>(id: Str, may_reproduce: Bool, work: fn() -> R fails error.Error) -> R? {
+  try slots.run_when_free("leak {id}", () => 1, forever, () => {
+    if not may_reproduce {
+      // The first reproduction can't be recorded until this part of a turn is given back.
+      shared = try slots.run_when_free_by_size("all leaks", 1, whole_turn, forever, () => {
+        if quarantine.has_reproductions(database.state().leaks) { none } else { some(work()) }
+      })
+
+      if shared is not none { return shared }
+    }
+
+    slots.run_when_free_by_size("all leaks", whole_turn, whole_turn, forever, work)
+  })
+}
+
 // Records the decisions that `choose` returns, saves the new traces in the same change, and returns
 // those decisions. `check` is given the leak's findings, or none if it hasn't been reported, and
 // fails if the request doesn't apply to them.
 //
 // Tracing a long history would hold up every upload and download, so it's done on a snapshot, and
-// the change only catches up with the events since then. A leak's decisions take turns, since each
-// is traced from the findings that the last one left.
+// the change only catches up with the events since then.
 fn save_decisions(
   responder: Staff<Text>,
   request: Request,
   id: Str,
   check: pure fn(Findings?) fails error.Error,
+  may_reproduce: Bool = false,
   choose: pure fn(State) -> List<Decision> fails error.Error,
 ) -> List<Decision> {
   // However many decisions come at once, each one traces the history once.
   claim State.draft.calls.size <= 1
 
-  slots.run_when_free("leak {id}", () => 1, forever, () => {
+  in_turn(id, may_reproduce, () => {
     (decided, drafted) = database.read(request, state => {
       check(state.findings_of(id))
       chosen = choose(state)
@@ -162,7 +184,7 @@ fn record_reproductions(
   new: NewBuilds,
 ) -> Reproduced {
   if not database.state().tokens.has(new.token) { fail error.not_found("there's no such token") }
-  decided = save_decisions(responder, request, id, check_reported, state => {
+  decided = save_decisions(responder, request, id, check_reported, may_reproduce: true, state => {
     pairs = copies.find_pairs(state, error.found(state.leaks.get(id)), new.token)
     pairs.map(pair => Decision.record_reproduction(pair.file, pair.copy_id))
   })

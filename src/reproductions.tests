@@ -1,8 +1,10 @@
 // When reproductions count, as responders and machines see it.
+import tasks
 import server/scenarios
+import server/scenarios { power_loss, start }
 import ./scenes {
-  listed_machines, moment, new_token, quarantined, rebuild, report_leak, reproduce, reproductions,
-  responder, with_server, withdraw_reproduction,
+  clear, send_token, listed_machines, moment, new_token, quarantined, rebuild, report_leak,
+  reproduce, reproductions, responder, with_server, withdraw_reproduction,
 }
 
 fn withdraw_rebuild(leak: Str, machine: Str, at: Moment) -> Int {
@@ -107,5 +109,64 @@ test "a file that two leaks reach is held until it's reproduced under both" with
     expect reproduce(first, v) == [(app, again)] and quarantined(first) == [lib]
     expect v.fetch(app) == 423
     expect reproduce(second, v) == [(app, again)] and v.fetch(app) == 200
+  })
+}
+
+test "a report that races with the first reproduction leaves its file held" with scenarios {
+  with_server(() => {
+    (laptop, v) = (new_token("laptop"), new_token("v"))
+    since = moment()
+    (lib, again) = (laptop.upload("lib"), v.upload("lib"))
+    leak = report_leak(laptop, since)
+    (pairs, _) =
+      simulate(only: [], () => tasks.all(() => reproduce(leak, v), () => report_leak(v, since)))
+    expect quarantined(leak) == [lib]
+    expect reproductions(leak) == if pairs.is_empty() { [] } else { [(lib, again, false)] }
+  })
+}
+
+test "decisions about several leaks at once are all carried out together" with scenarios {
+  with_server(() => {
+    (laptop, v, w, x) = (new_token("laptop"), new_token("v"), new_token("w"), new_token("x"))
+    since = moment()
+    (lib, tool, app) = (laptop.upload("lib"), laptop.upload("tool"), laptop.upload("app"))
+    (new_lib, new_tool, new_app) = (v.upload("lib"), w.upload("tool"), x.upload("app"))
+    leak = report_leak(laptop, since)
+    expect reproduce(leak, v).size == 1 and reproduce(leak, w).size == 1
+    second_leak = report_leak(v, since)
+
+    found = simulate(only: [], () => tasks.map_index(4, i => match i {
+      0 => {
+        expect clear(second_leak, new_lib) == 204
+        0
+      }
+      1 => {
+        _ = report_leak(w, since)
+        0
+      }
+      else => reproduce(leak, x).size
+    }))
+
+    expect found.sum() == 1 and quarantined(leak) == [tool]
+    expect reproductions(leak)
+      == [(lib, new_lib, true), (tool, new_tool, false), (app, new_app, true)]
+  })
+}
+
+test "whatever fails, the pairs are saved all together or not at all" with scenarios {
+  with_server(() => {
+    (laptop, v) = (new_token("laptop"), new_token("v"))
+    since = moment()
+    files = [laptop.upload("lib"), laptop.upload("tool")]
+    _ = (v.upload("lib"), v.upload("tool"))
+    leak = report_leak(laptop, since)
+    before = event_count()
+    reply = simulate(() => send_token(leak, v.id))
+    power_loss()
+    start([])
+
+    saved = reproductions(leak).size
+    expect saved == 2 or (saved == 0 and reply.end is not :status(200))
+    expect event_count() == before + saved and quarantined(leak) == files[saved..]
   })
 }
