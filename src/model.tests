@@ -5,12 +5,12 @@ import random
 import tasks
 import server/scenarios { Reply, kill, start }
 import ./scenes {
-  Holder, clear, moment, new_token, quarantined, rebuild, report_leak, responder, time_at,
-  with_server,
+  Holder, clear, moment, new_token, quarantined, rebuild, report_leak, reproduce, reproductions,
+  responder, time_at, with_server, withdraw_reproduction,
 }
 
 const file_size = 10
-const step_count = 60
+const first_decision = 30
 
 // Token t belongs to machine t % 4, so two machines have two tokens. Only the first two tokens
 // leak.
@@ -19,15 +19,22 @@ const token_count = 6
 const leak_count = 2
 
 // The model's time is the number of a step.
-data Event { step: Int, action: Action }
+// `pair` is the file and the copy, if the event is about a reproduction.
+data Event { step: Int, action: Action, pair: (Int, Int)? = none }
 
 type Action =
   | upload(token: Int, started: Int)
   | download(token: Int, file: Int, from: Int, to: Int)
   | decision(leaked: Int, kind: Text)
 
-// A rebuild is a machine, and the step that it came just before.
-data Leak { path: Text, since: Int, cleared: Set<Int> = Set(), rebuilds: Set<(Int, Int)> = Set() }
+// A rebuild is a machine, and the step that it came just before. `copies` is by file.
+data Leak {
+  path: Text,
+  since: Int,
+  cleared: Set<Int> = Set(),
+  rebuilds: Set<(Int, Int)> = Set(),
+  copies: Map<Int, Int> = Map(),
+}
 
 // `times` has the moment just before each step. A file's id is its upload's place in `events`.
 // `spares` has more tokens and their machines. They're only issued, and perhaps revoked.
@@ -53,16 +60,39 @@ fn Model.taints(self, leak: Leak, held: [Int], machine: Int, step: Int, until: I
   found
 }
 
-fn Model.held_by(self, leaked: Int, leak: Leak) -> List<Int> {
+// `counting` has reproductions, each as its leak and its file.
+fn Model.held_given(self, counting: [(Int, Int)], leaked: Int, leak: Leak) -> List<Int> {
   var held = List<Int>()
   for file, event in @events {
     :upload(token, started) = event.action else continue
     is_planted = token == leaked and event.step >= leak.since
     is_tainted = not @taints(leak, held, token % machine_count, started, file).is_empty()
-    if (is_planted or is_tainted) and not leak.cleared.has(file) { held.push(file) }
+    is_let_off = leak.cleared.has(file) or counting.has((leaked, file))
+    if (is_planted or is_tainted) and not is_let_off { held.push(file) }
   }
 
   held
+}
+
+// Start with none counting, count each one whose copy no leak then holds, and repeat until no more
+// are added.
+fn Model.counting(self) -> List<(Int, Int)> {
+  var found = List<(Int, Int)>()
+  loop {
+    held = @leaks.entry_list().flat_map(entry => @held_given(found, entry.key, entry.value))
+    size = found.size
+    for leaked, leak in @leaks {
+      for file, copy_id in leak.copies {
+        if not held.has(copy_id) { found.push_unique((leaked, file)) }
+      }
+    }
+
+    if found.size == size { return found }
+  }
+}
+
+fn Model.held_by(self, leaked: Int, leak: Leak) -> List<Int> {
+  @held_given(@counting(), leaked, leak)
 }
 
 fn Model.is_held(self, file: Int) -> Bool {
@@ -88,13 +118,18 @@ fn Model.next_step(edit self) -> Int {
   @times.size - 1
 }
 
-fn Model.record(edit self, take action: Action) {
-  @events.push(Event { step: @times.size - 1, action })
+fn Model.record(edit self, take action: Action, pair: (Int, Int)? = none) {
+  @events.push(Event { step: @times.size - 1, action, pair })
 }
 
-fn send_file(holder: Holder, took: Duration) -> Reply {
-  holder.client.with_slow_body(took)
-    .call_with_bytes("POST", "/files?name=app", "x".repeat(file_size))
+// An upload's name and bytes go by the step in which it started. Many are the same.
+fn name_and_bytes(started: Int) -> (Text, Text) {
+  (if started % 4 == 0 { "lib" } else { "app" }, "{min(started % 5, 1)}".repeat(file_size))
+}
+
+fn send_file(holder: Holder, started: Int, took: Duration) -> Reply {
+  (name, bytes) = name_and_bytes(started)
+  holder.client.with_slow_body(took).call_with_bytes("POST", "/files?name={name}", bytes)
 }
 
 fn Model.finish_upload(edit self, token: Int, started: Int, reply: Reply) {
@@ -116,7 +151,7 @@ fn Model.finish_upload(edit self, token: Int, started: Int, reply: Reply) {
 
 fn Model.upload(edit self, token: Int) {
   started = @next_step()
-  @finish_upload(token, started, send_file(@holders[token], 0s))
+  @finish_upload(token, started, send_file(@holders[token], started, 0s))
 }
 
 // The upload lasts for a few steps, which are mostly about its own machine.
@@ -134,7 +169,7 @@ fn Model.upload_slowly(edit self, edit rng: random.Rng, token: Int) {
 
       _ = @next_step()
     },
-    () => send_file(holder, 30s),
+    () => send_file(holder, started, 30s),
   )
 
   @finish_upload(token, started, reply)
@@ -209,6 +244,38 @@ fn Model.respond(edit self, edit rng: random.Rng) {
   @leaks[leaked] = leak
 }
 
+fn Model.is_copy_by(self, token: Int, file: Int, later: Int) -> Bool {
+  @events[file].action is :upload(_, first)
+    and @events[later].action is :upload(uploader, second)
+    and uploader == token
+    and later > file
+    and name_and_bytes(first) == name_and_bytes(second)
+}
+
+fn Model.reproduce_or_withdraw(edit self, edit rng: random.Rng) {
+  (leaked, token, _) = (rng.below(leak_count), rng.below(token_count), @next_step())
+  var leak = copy @leaks.get(leaked) else return
+  if rng.below(4) == 0 {
+    file = rng.choice(leak.copies.keys()) else @files[0]
+    withdrawn = leak.copies.swap_remove(file)
+    expect withdraw_reproduction(leak.path, file) == if withdrawn is none { 404 } else { 204 }
+    @record(:decision(leaked, "reproduction_withdrawn"), (file, withdrawn else return))
+  } else {
+    free = @files.filter(file => not @is_held(file))
+    pairs = @held_by(leaked, leak).filter_map(file => {
+      (file, try free.filter(later => @is_copy_by(token, file, later)).max())
+    })
+
+    expect reproduce(leak.path, @holders[token]) == pairs
+    for (file, copy_id) in pairs {
+      leak.copies[file] = copy_id
+      @record(:decision(leaked, "reproduction_recorded"), (file, copy_id))
+    }
+  }
+
+  @leaks[leaked] = leak
+}
+
 // Any valid chain will do, so this checks each link of the one that the server gives.
 fn Model.check_chain(self, leaked: Int, leak: Leak, held: [Int], summary: Reply, first: Int) {
   reply = responder().get("{leak.path}/quarantine/{first}")
@@ -261,6 +328,12 @@ fn Model.check_event(self, reply: Reply, path: Str, number: Int) {
     expect @step_at(time_at(reply, "{path}.started")) == started
   } else {
     expect not reply.json_at(path).contains(`"started"`)
+  }
+
+  if event.pair is some(pair) {
+    expect (reply.int_at("{path}.file"), reply.int_at("{path}.copy")) == pair
+  } else {
+    expect not reply.json_at(path).contains(`"copy"`)
   }
 
   (token, kind, file) = match event.action {
@@ -340,6 +413,7 @@ fn Model.compare_machines(self, leak: Leak, held: [Int]) {
 
 // It checks the chain of each of `files`, or that there's none.
 fn Model.compare(self, files: [Int]) {
+  counting = @counting()
   for leaked, leak in @leaks {
     held = @held_by(leaked, leak)
     summary = responder().get(leak.path)
@@ -347,6 +421,10 @@ fn Model.compare(self, files: [Int]) {
     expect summary.text_at("since") == "{@times[leak.since]}"
     expect summary.json_at("cleared") == json.encode(leak.cleared.keys().sorted())
     expect summary.int_at("rebuilds.size") == leak.rebuilds.size
+    expect reproductions(leak.path) == leak.copies.keys()
+      .sorted()
+      .map(file => { (file, leak.copies[file], counting.has((leaked, file))) })
+
     @compare_exposure(leaked, leak, summary)
     @compare_machines(leak, held)
     for file in files { @check_chain(leaked, leak, held, summary, file) }
@@ -365,17 +443,21 @@ fn Model.compare_history(self) {
   }
 }
 
-test "the server agrees with a plain model" with scenarios {
-  set_time_limit(120s)
-  var rng = random.new(each(0..24))
+fn run_beside_model(seed: Int, step_count: Int, has_reproductions: Bool) {
+  var rng = random.new(seed)
   with_server(() => {
     holders = List.filled_by(token_count, token => new_token("m{token % machine_count}"))
     var model = Model { holders }
     model.upload(rng.below(token_count))
     for turn in 0..step_count {
       token = rng.below(token_count)
-      if turn >= step_count / 2 and rng.below(2) == 0 {
-        model.respond(edit rng)
+      if turn >= first_decision and rng.below(2) == 0 {
+        if has_reproductions and rng.below(2) == 0 {
+          model.reproduce_or_withdraw(edit rng)
+        } else {
+          model.respond(edit rng)
+        }
+
         model.issue_or_revoke(edit rng)
         model.compare([model.files[rng.below(model.files.size)]])
       } else {
@@ -392,4 +474,15 @@ test "the server agrees with a plain model" with scenarios {
     model.compare(model.files)
     model.compare_history()
   })
+}
+
+test "the server agrees with a plain model" with scenarios {
+  set_time_limit(120s)
+  run_beside_model(each(0..24), step_count: 60, has_reproductions: false)
+}
+
+// These free so many files that the runs above are kept without them.
+test "the server agrees with a plain model when there are reproductions" with scenarios {
+  set_time_limit(240s)
+  run_beside_model(each(0..24), step_count: 100, has_reproductions: true)
 }
