@@ -25,11 +25,13 @@ pub fn find_pairs(state: State, leak: Trace, token: Str) -> List<Pair> {
   wanted = Set.of(held.map(file => likeness_of(state, file)))
 
   var newest = Map<Likeness, Int>()
+  leaks = state.leaks.all().values()
   uploads = state.files.all_with_key(it => it.machine, state.machine_of(token)).keys()
   for upload in reverse uploads {
     likeness = likeness_of(state, upload)
     if not wanted.has(likeness) or newest.has(likeness) { continue }
-    if is_uploaded_by(state, upload, token) and not state.is_quarantined(upload) {
+    if is_uploaded_by(state, upload, token)
+        and not tracing.any_holds(leaks, state.history, upload) {
       newest[likeness] = upload
     }
   }

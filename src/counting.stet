@@ -119,7 +119,7 @@ pub fn find_reproduced(history: History, leaks: [Findings], others: [Trace]) -> 
     for file in findings.cleared { search.set_free(leak, file) }
     for file, copy_id in findings.reproductions {
       last_copy = max(last_copy, copy_id)
-      if others.all(other => other.link_of(history, copy_id) is none) {
+      if not tracing.any_holds(others, history, copy_id) {
         search.ready.push(:reproduction(leak, file))
       }
     }

@@ -1,6 +1,6 @@
 // Follows a leak through the history. A Trace doesn't list the suspect files. It keeps just the
 // downloads that made each machine suspect, from which one lookup decides about any file.
-import ./history { History, begins_with }
+import ./history { Event, History, begins_with }
 import ./suspicion {
   Findings, Link, file_fetched, is_chain, is_link, is_suspect, needs_rebuild, taints,
 }
@@ -135,8 +135,20 @@ pub fn Trace.link_of(self, history: History, file: Int) -> Link? {
       }
   }
 
-  if @findings.cleared.has(file) or @reproduced.has(file) { return none }
-  event = try history.get(file)
+  if @lets_off(file) { return none }
+  @link_behind(file, try history.get(file))
+}
+
+// Does any of these leaks hold the file? It reads the file's event once for all of them.
+pub fn any_holds(leaks: [Trace], history: History, file: Int) -> Bool {
+  event = history.get(file) else return false
+  leaks.any(leak => leak.link_behind(file, event) is not none and not leak.lets_off(file))
+}
+
+fn Trace.lets_off(self, file: Int) -> Bool { @findings.cleared.has(file) or @reproduced.has(file) }
+
+// Returns why the file would be suspect if it weren't let off. `event` is its upload.
+fn Trace.link_behind(self, file: Int, event: Event) -> Link? {
   :upload(upload) = event.action else return none
   if upload.token == @findings.token and event.at >= @findings.since {
     return Link { file, download: none }
