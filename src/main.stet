@@ -46,7 +46,10 @@ fn main() {
 
   // Check the settings first, since opening the data may upgrade it, and that can't be undone.
   http_config.validate(host)
-  with saved_state.Store = database.open() {
+
+  // A request's reproductions are saved in one change, however many there are.
+  with saved_state.Store =
+      database.open(saved_state.Options { max_change_bytes: system.no_limit }) {
     contents.prepare_folder(
       Set.of(database.state().files.all().map(row => row.value().contents.key))
     )
