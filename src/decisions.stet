@@ -2,6 +2,7 @@
 // repeated.
 import ./history { Decision, History }
 import ./suspicion { Findings, is_suspect }
+import ./vouching
 
 spec fn has_rebuild(findings: Findings, machine: Str, time: Moment) -> Bool {
   findings.rebuilds.get(machine) is some(times) and times.has(time)
@@ -48,9 +49,39 @@ pub fn apply(take findings: Findings, decision: Decision) -> Findings {
   revised
 }
 
+// Does each file that these decisions name have a copy that they give it, with nothing else
+// changed?
+spec fn has_reproduced(after: Findings, before: Findings, decided: [Decision]) -> Bool {
+  identical(after, Findings { ..before, reproductions: after.reproductions }) and every file: Int {
+    if any decision in decided { decision is :record_reproduction(named, _) and named == file } {
+      after.reproductions.get(file) is some(copy_id)
+        and decided.has(:record_reproduction(file, copy_id))
+    } else {
+      after.reproductions.get(file) == before.reproductions.get(file)
+    }
+  }
+}
+
 fn apply_all(findings: Findings, decided: [Decision]) -> Findings {
+  claim result.token == findings.token
+  claim if decided.is_empty() { identical(result, findings) }
+  claim if decided is [only] { identical(result, apply(findings, only)) }
+  claim if every decision in decided { decision is :record_reproduction(_, _) } {
+    has_reproduced(result, findings, decided)
+  }
+
   var revised = copy findings
-  for decision in decided { revised = apply(revised, decision) }
+  for done, decision in decided {
+    invariant revised.token == findings.token
+    invariant if done == 0 { identical(revised, findings) }
+    invariant if done == 1 { identical(revised, apply(findings, decided[0])) }
+    invariant if every other in decided { other is :record_reproduction(_, _) } {
+      has_reproduced(revised, findings, decided[..done])
+    }
+
+    revised = apply(revised, decision)
+  }
+
   revised
 }
 
@@ -81,6 +112,7 @@ pub proof fn only_shrinks(
   file: Int,
 ) {
   require decision is :clear(_) | :record_rebuild(_, _)
+  claim vouching.says_as_much(apply(findings, decision), findings)
   claim if is_suspect(events, apply(findings, decision), reproduced, file) {
     is_suspect(events, findings, reproduced, file)
   }

@@ -38,6 +38,14 @@ pub spec fn begins_with(history: History, earlier: History) -> Bool {
 
 // Returns the decisions among the events from this number on.
 pub fn decisions_from(history: History, first: Int) -> List<Decision> {
+  claim if every number in first..history.size() {
+    history.row(number)?.action is some(:ruling(_))
+  } {
+    result.size == max(history.size() - first, 0) and every i, decision in result {
+      history.row(first + i)?.action is some(:ruling(ruling)) and ruling.decision == decision
+    }
+  }
+
   var decided = List<Decision>()
   for number in first..history.size() {
     if history.get(number)?.action is some(:ruling(ruling)) { decided.push(ruling.decision) }

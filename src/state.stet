@@ -66,7 +66,10 @@ pub type State {
 // What's true of the saved data between changes. `State.rules` and `State.decide` prove that it
 // stays true.
 pub spec fn State.is_valid(self) -> Bool {
-  quarantine.are_traced(@history, @leaks) and @leaks_are_revoked() and @ranges_are_in_files()
+  quarantine.are_traced(@history, @leaks)
+    and quarantine.are_settled(@history, @leaks)
+    and @leaks_are_revoked()
+    and @ranges_are_in_files()
 }
 
 spec fn State.leaks_are_revoked(self) -> Bool {
@@ -157,22 +160,29 @@ pub fn State.add_file(edit self, take upload: Upload, take file: StoredFile, now
   id
 }
 
-// The traces for these findings, worked out on a snapshot of the store whose history was `source`.
-pub type Draft {
-  at_stake: Map<Text, Findings>,
-  traces: Map<Text, Trace>,
-  source: ProofOnly<History>,
+// The leaks' new traces, worked out on a snapshot of the store whose history was `source`. Some are
+// the snapshot's saved traces, so it matters whether those were up to date.
+pub type Draft { traces: Map<Text, Trace>, source: ProofOnly<History>, was_traced: ProofOnly<Bool> }
+  claim if @was_traced { quarantine.are_right(@source, @traces) }
+
+// Was the draft made from an earlier state, whose traces were up to date?
+spec fn Draft.is_from_before(self, state: State) -> Bool {
+  @was_traced and history.begins_with(state.history, @source)
 }
 
 // Traces the leaks as they would be after some decisions about one, or returns none if those would
 // change nothing.
 pub fn State.draft(self, leak: Str, decided: [Decision]) -> Draft? {
   claim if result is some(draft) { identical(draft.source, @history) }
+  claim if @is_valid() and result is some(draft) { draft.is_from_before(self) }
 
   findings = try @findings_after(leak, decided)
   at_stake = quarantine.findings_at_stake(@leaks, leak, findings)
-  traces = quarantine.retrace(@history, @leaks, at_stake)
-  Draft { at_stake, traces, source: proof_only(@history) }
+  Draft {
+    traces: quarantine.retrace(@history, @leaks, at_stake),
+    source: proof_only(@history),
+    was_traced: proof_only(quarantine.are_traced(@history, @leaks)),
+  }
 }
 
 // Records decisions about a leak and carries them out, unless they would change nothing. Returns
@@ -185,11 +195,9 @@ pub fn State.decide(
   draft: Draft,
   now: Moment,
 ) -> Bool {
-  // The history is only added to, so it does begin with any snapshot's. But the store has no claim
+  // A snapshot is an earlier state, and the history is only added to. But the store has no claim
   // that ties a snapshot to a later change, so a proof of the route can't know that.
-  claim if succeeds and (old self).is_valid() and history.begins_with(old @history, draft.source) {
-    @is_valid()
-  }
+  claim if succeeds and (old self).is_valid() and draft.is_from_before(old self) { @is_valid() }
 
   // A responder is told that it's done only if it is.
   claim if succeeds and result {
@@ -197,13 +205,54 @@ pub fn State.decide(
   }
 
   findings = @findings_after(leak, decided) else return true
-  if draft.at_stake != quarantine.findings_at_stake(@leaks, leak, findings) { return false }
-
-  @revoke(leak, now)
-  quarantine.save_traces(@history, edit @leaks, draft.traces)
-  for decision in decided {
-    _ = @record(:ruling(Ruling { responder, leak, decision }), now)
+  if not quarantine.save_traces(@history, edit @leaks, leak, findings, draft.traces, draft.source) {
+    return false
   }
 
+  @revoke(leak, now)
+  if draft.traces.any((id, _) => @tokens.get(id)?.is_live() != false) {
+    panic("a leaked token is revoked")
+  }
+
+  @record_decisions(responder, leak, decided, now)
   true
+}
+
+fn State.record_decisions(edit self, responder: Str, leak: Str, decided: [Decision], now: Moment) {
+  claim succeeds and identical(self, State { ..old self, history: @history })
+  claim if (old self).is_valid() { @is_valid() }
+  claim has_recorded(@history, old @history, responder, leak, decided, now)
+  claim history.decisions_from(@history, (old @history).size()) == decided
+
+  for done, decision in decided {
+    invariant identical(self, State { ..old self, history: @history })
+    invariant if (old self).is_valid() { @is_valid() }
+    invariant has_recorded(@history, old @history, responder, leak, decided[..done], now)
+
+    _ = @record(:ruling(Ruling { responder, leak, decision }), now)
+  }
+}
+
+// Does `after` only differ from `before` by an event for each of these decisions?
+spec fn has_recorded(
+  after: History,
+  before: History,
+  responder: Str,
+  leak: Str,
+  decided: [Decision],
+  now: Moment,
+) -> Bool {
+  after.size() == before.size() + decided.size and every number: Int {
+    if before.size() <= number < after.size() {
+      before.row(number) is none
+        and after.row(number) is some(event)
+        and event.at == max(after.row(number - 1)?.at else now, now)
+        and event.action is :ruling(ruling)
+        and ruling.responder == responder
+        and ruling.leak == leak
+        and ruling.decision == decided[number - before.size()]
+    } else {
+      after.row(number) == before.row(number)
+    }
+  }
 }

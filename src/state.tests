@@ -267,12 +267,10 @@ test "a reproduction's copy is a later upload with the same name and hash" {
     (StoredFile { ..sample_file(), contents: other_bytes }, 0, 2, false),
   )
 
-  broken = broken_rule(
-    "rita",
-    responder_role,
-    state => state.rule_on("live", :record_reproduction(file, copy_id)),
-    before: copied_state(stored),
-  )
+  broken = broken_rule("rita", responder_role, state => {
+    _ = state.leaks.update("live", leak => { leak.findings.reproductions[file] = copy_id })
+    state.append(:ruling(ruling_on("live", :record_reproduction(file, copy_id))))
+  }, before: copied_state(stored))
 
   rule = "a reproduction's copy is a later upload with the same name and hash"
   expect broken == if is_allowed { none } else { some(rule) }

@@ -120,8 +120,8 @@ pub State is saved_state.Stored {
     // A change's decisions are about one leak, and are checked together when its last is reached.
     is_carried_out = all_new_events(before, after, (number, event) => {
       :ruling(ruling) = event.action else return true
-      if events.get(number + 1) is some(next) {
-        return next.action is :ruling(following) and following.leak == ruling.leak
+      if number + 1 < events.size() {
+        return events.get(number + 1)?.action is some(:ruling(next)) and next.leak == ruling.leak
       }
 
       decided = history.decisions_from(events, before.history.size())

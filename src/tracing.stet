@@ -141,6 +141,10 @@ pub fn Trace.link_of(self, history: History, file: Int) -> Link? {
 
 // Does any of these leaks hold the file? It reads the file's event once for all of them.
 pub fn any_holds(leaks: [Trace], history: History, file: Int) -> Bool {
+  claim if every leak in leaks { is_exact(history, leak, file) } {
+    result == any leak in leaks { is_suspect(history, leak.findings, leak.reproduced, file) }
+  }
+
   event = history.get(file) else return false
   leaks.any(leak => leak.link_behind(file, event) is not none and not leak.lets_off(file))
 }
