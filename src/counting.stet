@@ -187,9 +187,6 @@ fn Replay.advance(edit self, steps: [Step], free: Set<(Size, Int)>) -> Step? {
   claim result is none or result == steps.get(@next)
 
   while @next < @end {
-    invariant self == Replay { ..old self, next: @next }
-    invariant if (old self).is_clean(steps, free) { @is_clean(steps, free) }
-
     step = steps[@next]
     if step.is_upload() or not (@has_wiped(step) or free.has((@leak, step.file))) { return step }
     @next += 1
@@ -379,6 +376,8 @@ proof fn clean_upload_is_free(
   claim not is_held_after(history, all, free.size + 1, leaks[replay.leak], steps[replay.next].file)
 
   (findings, file) = (leaks[replay.leak], steps[replay.next].file)
+
+  // The replay has passed every download that could have gone into this file.
   prove every number in 0..file {
     if suspicion.feeds(history, findings, number, file) {
       free.has((replay.leak, suspicion.file_fetched(history, number)))

@@ -350,7 +350,6 @@ proof fn search_is_right(events: History, searched: [Findings], traces: Map<Text
     any findings in searched { vouching.says_as_much(leak.findings, findings) }
   }
 
-  prove vouching.all_say_as_much(all, searched)
   prove every _, leak in traces {
     every findings in searched {
       every file: Int {
@@ -361,10 +360,6 @@ proof fn search_is_right(events: History, searched: [Findings], traces: Map<Text
     }
   } by {
     vouching.keeps_counting(events, searched, findings, all, leak.findings, file)
-  }
-
-  prove every leak in traces.values() {
-    any findings in all { identical(findings, leak.findings) }
   }
 
   prove every rounds: Int {
@@ -496,7 +491,6 @@ fn save_changed(events: History, edit leaks: Leaks, drafts: Map<Text, Trace>) {
   claim has_saved(leaks, old leaks, drafts)
 
   for id, draft in drafts {
-    invariant if are_usable { are_traced(events, leaks) }
     invariant every other: Text {
       if drafts.get(other) is some(done) and not _rest.has(other) {
         leaks.row(other) is some(leak)

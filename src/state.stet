@@ -224,10 +224,8 @@ fn State.record_decisions(edit self, responder: Str, leak: Str, decided: [Decisi
   claim has_recorded(@history, old @history, responder, leak, decided, now)
   claim history.decisions_from(@history, (old @history).size()) == decided
 
-  for done, decision in decided {
-    invariant identical(self, State { ..old self, history: @history })
+  for decision in decided {
     invariant if (old self).is_valid() { @is_valid() }
-    invariant has_recorded(@history, old @history, responder, leak, decided[..done], now)
 
     _ = @record(:ruling(Ruling { responder, leak, decision }), now)
   }

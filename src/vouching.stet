@@ -127,8 +127,6 @@ pub proof fn more_rounds_only_free(
     is_held_after(history, all, rounds, findings, file)
   }
 
-  prove every other in all { says_as_much(other, other) }
-
   more_only_frees(history, all, rounds, findings, all, more, findings, file)
 }
 
@@ -243,7 +241,6 @@ pub proof fn suspects_are_held(
 
   decreases max(file, 0)
 
-  prove if counts_after(history, all, rounds, findings, file) { reproduced.has(file) }
   prove every earlier in 0..file {
     if is_suspect(history, findings, reproduced, earlier) {
       is_held_after(history, all, rounds, findings, earlier)
