@@ -61,6 +61,19 @@ same "$(status "$builder" "$built")" 423
 call "$RESPONDER" "/leaks/$(echo "$report" | field id)/cleared/$planted" -f -X PUT
 same "$(status "$builder" "$built")" 200
 
+# A clean machine reproduces the planted file, until its own token is reported.
+leak=/leaks/$(echo "$report" | field id)
+call "$RESPONDER" "$leak/cleared/$planted" -f -X DELETE
+issued=$(call "$RESPONDER" /tokens --json '{"machine":"clean"}')
+clean=$(echo "$issued" | field id)
+copy=$(upload "$(echo "$issued" | field secret)" small)
+same "$(call "$RESPONDER" "$leak/reproductions" --json "{\"token\":\"$clean\"}")" \
+  "{\"reproduced\":[{\"file\":$planted,\"copy\":$copy},{\"file\":$built,\"copy\":$copy}]}"
+same "$(status "$builder" "$built")" 200
+call "$RESPONDER" /leaks -f --json "{\"token\":\"$clean\",\"since\":\"$since\"}" >/dev/null
+same "$(status "$builder" "$built")" 423
+call "$RESPONDER" "$leak/cleared/$planted" -f -X PUT
+
 # A download that's paused, by a pipe that nobody reads, when its file is quarantined.
 second=$(new_token desktop)
 mkfifo pipe
