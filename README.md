@@ -3,8 +3,8 @@
 An HTTP artifact store that records every upload and ranged download. When a token is stolen,
 responders give it the token and a suspected starting time. It revokes the token, reports the bytes
 that it read, and quarantines what it wrote, along with the later uploads of every machine that
-fetched one of those files, and so on. Responders then clear files or record that machines were
-rebuilt, and the quarantine shrinks to match.
+fetched one of those files, and so on. Responders then clear files, or record that machines were
+rebuilt or that a clean build reproduced files, and the quarantine shrinks to match.
 
 ## Running it
 
@@ -54,6 +54,9 @@ It listens on 127.0.0.1:8080 and keeps everything in data/, which `HOST`, `PORT`
 | `PUT` or `DELETE /leaks/:id/cleared/:file` | responders | Clears a file, or takes that back |
 | `POST /leaks/:id/rebuilds` `{machine, at}` | responders | Records that a machine was wiped at that time |
 | `DELETE /leaks/:id/rebuilds?machine=…&at=…` | responders | Takes that back |
+| `POST /leaks/:id/reproductions` `{token}` | responders | Pairs held files with that token's copies of them, and returns the new pairs |
+| `GET /leaks/:id/reproductions` | responders | Lists the pairs, each with whether it `counts` |
+| `DELETE /leaks/:id/reproductions/:file` | responders | Withdraws one |
 
 Times are RFC 3339, and a range's `end` isn't part of it. Every list but the machines comes in pages:
 pass `limit` (up to 1,000), and the last page's `next` as `from`. A chain, and one file's ranges,
@@ -84,8 +87,32 @@ them, and what they upload after it passes as clean. So for each entry in `GET /
    takes it off the list, and its `live_tokens` with it.
 4. Issue it a new token, with `POST /tokens`.
 
+## Freeing the files that a clean build reproduces
+
+1. Issue a new token to a clean machine, with `POST /tokens`.
+2. Build everything again from source on that machine, and upload it under the same names.
+3. Record the reproductions: send the token's id to `POST /leaks/:id/reproductions`, under each leak
+   that holds the files. Ask again until the list is empty, since freeing one file can free the copy
+   of another.
+4. Inspect what's left in `GET /leaks/:id/quarantine`. Those files came out differently, or weren't
+   built again, or their copies are held too.
+
+A file's copy is a later upload with the same name and SHA-256. Each file that the leak holds is
+paired with the token's newest copy that no leak holds. The pair acts as a clearance under that leak,
+but only while no leak holds the copy, and files can't vouch for themselves or for each other. So if
+the clean machine's token is reported too, the files are held again, along with whatever they reached
+meanwhile. The pairs stay recorded, and count again if their copies are freed.
+
+While there are reproductions, all leaks' decisions take turns. Each reads the history once to find
+those that count, and once more for each leak whose findings or counting reproductions change. With
+two million downloads, a clearance took 0.9 s before there were any, and recording 5,000 pairs took
+1.6 s. Recording a million took 8 s, and uploads and downloads wait while the pairs are being saved.
+
 ## Limits
 
+- **The store can't tell a real build from bytes that were carried over by hand.** If someone takes a
+  planted file to the clean machine without that machine downloading it, say from a responder's
+  download or an old disk, its upload passes as a copy. A reproduction is only as good as the build.
 - **Listings aren't recorded, and are no part of an exposure.** Assume that the thief saw every file's
   name, size and hash, whatever the report says. A hash gives away a file that's short enough to
   guess.
@@ -106,12 +133,21 @@ src/suspicion.stet defines which files a leak has reached. These hold for any hi
 
 - No later upload or download can make a file suspect, and no file is suspect until the leaked
   token has uploaded one at or after the starting time.
-- A file is suspect as long as it has one unbroken chain to the leak, whatever else is cleared.
-  Clearing a file or recording a rebuild never makes another file suspect.
+- A file is suspect as long as it has one unbroken chain to the leak, whatever else is cleared or
+  reproduced. Clearing a file or recording a rebuild never makes another file suspect, under any
+  leak.
 - A machine needs a rebuild exactly when its next upload would be suspect, unless the leaked token
   makes that upload.
 - The ranges that are found for a file have exactly the bytes that the token downloaded since the
   starting time.
+
+src/vouching.stet defines which reproductions count: start with none, count each one whose copy no
+leak then holds, and repeat. These also hold for any history:
+
+- No file vouches for itself, directly or by way of others. If a reproduction counts, its copy would
+  be free even if that reproduction had never been recorded.
+- Which ones count doesn't depend on the order in which they were recorded, and no later upload or
+  download changes it.
 
 These hold of the saved data, whichever route changes it, and are also checked on every change
 (src/state_rules.stet):
@@ -121,14 +157,18 @@ These hold of the saved data, whichever route changes it, and are also checked o
   machine, and the token hasn't been revoked.
 - A file is stored along with its upload's event, under the same machine, and never changes.
 - A token's only change is to be revoked, for good. A leak's token is revoked when it's reported.
-- A leak is never removed. It only changes along with a decision in the history, and each decision
-  changes its findings just as it says.
+- A leak is never removed. Its findings only change along with a decision about it in the history,
+  and each decision changes them just as it says. Its trace can also change with another leak's.
 
-Each leak's saved trace is up to date: a new store starts that way, and every route keeps it so,
-apart from the one condition below. From that it's proved that:
+Each leak's saved trace is up to date, and has just the reproductions that count: a new store starts
+that way, and every route keeps it so, apart from the one condition below. That no reproduction is
+counted wrongly is proved of the search itself. That none is left out is checked on every decision,
+which fails otherwise. From all that it's proved that:
 
 - No route records a machine's download of a file that a leak has reached, and the quarantine
   refuses no other download.
+- A reproduction frees a file only while no leak holds its copy, and not if another leak still holds
+  the file.
 - The trace finds exactly the suspect files, and the chain that it gives for each is made of
   recorded events, in order, and ends at the leaked token.
 - The list of machines to rebuild has exactly those that need it, each with a suspect download that
@@ -144,12 +184,12 @@ that aren't revoked.
 
 ### Where the proofs stop
 
-- **A decision is traced on a snapshot,** so that it doesn't hold up other requests. The trace that
-  it saves is proved to be up to date if that snapshot's history is the start of the current one.
-  The history is only added to, but that a snapshot is an earlier state of the same store is taken
-  on trust. So this claim is on `State.decide`, the one function that changes a leak, and not on its
-  routes. Only src/state.stet and its rules' file can edit a leak, and another function there that
-  did would need such a claim too.
+- **A decision is traced on a snapshot,** so that it doesn't hold up other requests. The traces that
+  it saves are proved to be up to date if that snapshot's were, and its history is the start of the
+  current one. Both are true of any earlier state of the same store, but that a snapshot is one is
+  taken on trust. So this claim is on `State.decide`, the one function that changes a leak, and not
+  on its routes. Only src/state.stet and its rules' file can edit a leak, and another function there
+  that did would need such a claim too.
 - They take the store's tables and the server's clock on trust, and say nothing of a call that
   panics.
 - They start from an empty store. Rows that an older version saved, or that were edited outside the
@@ -163,6 +203,7 @@ A change that breaks one of these is refused, and saves nothing:
 - Only responders change tokens and leaks, or are recorded as inspecting a file, and only machines
   are recorded as uploading or downloading one.
 - A starting time or a rebuild isn't in the future, and a file exists before it's cleared.
+- A reproduction's copy is a later upload with the same name and SHA-256.
 - A machine keeps to its quota.
 
 ## What's only tested
@@ -170,9 +211,11 @@ A change that breaks one of these is refused, and saves nothing:
 - The routes: who may call each, that valid requests are accepted, that they pass the proved
   functions the right values, such as when an upload began, and the totals and JSON in their replies.
   src/model.tests compares the server with a plain model, in its history, quarantines, chains,
-  exposed ranges and machines to rebuild. Its steps include every kind of decision, and downloads
-  and rebuilds during an upload. It also checks each chain by the times that are shown, and that a
-  machine's `live_tokens` are just those that still sign in.
+  exposed ranges, reproductions and machines to rebuild. Its steps include every kind of decision,
+  and downloads and rebuilds during an upload. It also checks each chain by the times that are shown,
+  and that a machine's `live_tokens` are just those that still sign in.
+- That each held file is paired with the token's newest free copy, and that the search for those that
+  count passes its check.
 - That the event that's saved for a download has its file and range, and that the bytes that are
   sent are the ones that were uploaded.
 - That a download is cut off when its token is revoked, and a machine's when any decision quarantines
@@ -181,10 +224,11 @@ A change that breaks one of these is refused, and saves nothing:
 - That no later reply shows a token's secret or its hash, that the log doesn't show a secret that's
   sent as a token's id, and that a machine can't tell what other tokens there are.
 - That uploads leave room on the disk for records, and that a start removes only unfinished ones.
-- That uploads, records and reports survive crashes and disk faults, and that requests that race
-  don't undo each other.
+- That uploads, records and reports survive crashes and disk faults, that a request's pairs are saved
+  all together or not at all, and that requests that race don't undo each other.
 - That each rule on the saved data refuses a change that breaks it.
 
 test/incident.sh runs the built server. `slow/large.py tmp/main` runs the largest file, a million
 downloads and a thousand leaks through it, and `slow/flood.py tmp/main` reports a leak after six
-million downloads. Each takes a few minutes.
+million downloads. `slow/reproduce.py tmp/main` times 5,000 reproductions on a long history, among a
+thousand leaks, and beside a line of 1,000 that each rest on the last. Each takes a few minutes.

@@ -63,7 +63,7 @@ fn save_decisions(
   may_reproduce: Bool = false,
   choose: pure fn(State) -> List<Decision> fails error.Error,
 ) -> List<Decision> {
-  // However many decisions come at once, each one traces the history once.
+  // However many decisions come at once, each one is only drafted once.
   claim State.draft.calls.size <= 1
 
   in_turn(id, may_reproduce, () => {
