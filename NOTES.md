@@ -1,7 +1,11 @@
 # Notes
 
 ## Open questions
-None.
+- **Should promoting a suspect file make the machine suspect too?** The ticket for promotions doesn't
+  say how they meet a leak. For now one is traced just as the fetch and upload that it replaces, so it
+  does, though the machine got no bytes. The cost is that once the release machine has promoted a
+  planted file, its later promotions are held too, even a rollback, until a responder clears them or
+  records its rebuild. Holding only the promoted file would take a new kind of link in a chain.
 
 ## Rules that must always hold
 1. No byte leaves the store, and no file enters it, without a record that survives a crash.
@@ -24,6 +28,10 @@ None.
     directly or by way of others.
 15. Reproducing one file never frees another that a different chain still reaches, or any file that
     another leak still holds.
+16. A promoted file has exactly its source's bytes, also after a crash.
+17. A promotion never changes or damages its source, whether it succeeds, fails or is repeated.
+18. A promotion is no way out of the quarantine. A leak that holds a file also holds what was promoted
+    from it, unless that has itself been cleared or reproduced. No rebuild separates the two.
 
 ## Other rules
 - A rebuild means that a machine was wiped. A file that's built again is just a new upload, and
@@ -55,7 +63,12 @@ None.
 - A file has one reproduction under a leak. One that replaces another adds only its own
   `reproduction_recorded`. Several files can share a copy.
 - Reproductions take a token's id, which may be revoked. Its secret gets 404.
-- Any download of a suspect file makes a machine suspect, even one byte or a 304.
+- Any download of a suspect file makes a machine suspect, even one byte, a 304 or a promotion.
+- A promotion is recorded as a download of none of its source's bytes, and then an upload. So a
+  quarantined file can't be promoted, and gets 423. A repeated idempotency key still gets the first
+  reply, and records nothing.
+- A promoted file is a file of its own. Clearing it doesn't clear its source, a download of it counts
+  toward its own exposure and not its source's, and it can be a copy, as any upload can.
 - A download that's cut short counts as exposing all that it asked for. A request for several ranges
   gets the whole file, and counts as that.
 - An upload that's under way when its token is revoked isn't stored. It gets 401 when it ends, or
@@ -78,7 +91,8 @@ None.
 - Responders can't upload, and their own secrets can't be reported. To replace one, change
   `RESPONDERS` and restart.
 - Nothing is ever deleted. A machine may store 1 TiB in a million files, and then gets 409. An
-  upload gets 507 as soon as it leaves under 64 MiB of the disk free, even partway through.
+  upload gets 507 as soon as it leaves under 64 MiB of the disk free, even partway through. A
+  promotion only needs room for its records, as a download does.
 - A start removes unfinished uploads from DATA/files. Anything else there that the store has no
   record of is kept, and the log names some. A crash can leave a whole upload that way.
 - A backup of the store alone has none of the files' bytes, so back up and restore DATA as a whole.
