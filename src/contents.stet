@@ -12,7 +12,7 @@ import server/http
 // An upload can't take the disk's last bytes, since downloads and reports need room for records.
 const reserved_bytes = 64 << 20
 
-// `key` is its name on disk, which is random.
+// `key` is its name on disk, which is random. A promoted file has the same one as its source.
 pub data Contents { key: Text, size: Size, sha256: Text }
 
 fn folder() -> Path {

@@ -1,6 +1,6 @@
-// Uploading and listing files.
+// Uploading, promoting and listing files.
 import json { Json }
-import server/http { Request, SignedIn }
+import server/http { Request, Response, SignedIn }
 import server/verbs { Verbs }
 import ./contents
 import ./history
@@ -14,6 +14,9 @@ pub fn add_routes(edit router: http.Router<Text>) {
 
   uploads = http.Options { max_body: max_file_bytes, stream_body: true, time_limit: 6h }
   router.with(uploads, group => group.write_stream("POST /files", upload))
+
+  logged = http.Options { logged_params: ["id"] }
+  router.with(logged, group => group.write("POST /files/:id/promote", promote))
 }
 
 data FileView is Json {
@@ -60,6 +63,16 @@ fn upload(caller: SignedIn<Text>, edit out: http.Stream, request: Request, new: 
 
   if response.is_repeat { received.discard() }
   out.send(response)
+}
+
+fn promote(caller: SignedIn<Text>, request: Request, id: Int, new: NewFile) -> Response {
+  started = history.to_recorded_time(Clock.now())
+  database.write(request, caller, (state, tx) => {
+    by = history.Upload { token: tx.user_id, machine: state.machine_of_caller(tx.user_id), started }
+    promoted = state.promote(id, new.name, by, tx.now)
+    file = state.files.get(promoted) else panic("it was just added")
+    http.json_of(201, view_of(state, promoted, file))
+  })
 }
 
 data Search is http.Query {

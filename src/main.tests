@@ -11,7 +11,9 @@ import ./scenes {
 // Every machine shares the files, so what's kept apart is machines and responders.
 fn set_up(name: Str) -> Customer {
   (builder, stolen, spare) = (new_token(name), new_token("{name}-laptop"), new_token(name))
-  expect stolen.fetch(builder.upload("{name}-app")) == 200
+  app = builder.upload("{name}-app")
+  expect stolen.fetch(app) == 200
+  _ = builder.promote(app, "{name}-release")
   since = moment()
   (planted, harmless) = (stolen.upload("{name}-planted"), stolen.upload("{name}-harmless"))
   library = stolen.upload("{name}-lib")

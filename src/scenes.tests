@@ -33,6 +33,17 @@ pub fn Holder.upload(self, name: Str, contents: Str = "0123456789") -> Int {
   reply.int_at("id")
 }
 
+pub fn try_promote(client: TestClient, source: Int, name: Str) -> Reply {
+  client.post("/files/{source}/promote?name={name}", "")
+}
+
+// Returns the new file's id.
+pub fn Holder.promote(self, source: Int, name: Str) -> Int {
+  reply = try_promote(@client, source, name)
+  expect reply.status() == 201
+  reply.int_at("id")
+}
+
 // Downloads a whole file, and returns the status.
 pub fn Holder.fetch(self, file: Int) -> Int { @client.get("/files/{file}").status() }
 

@@ -6,7 +6,7 @@ import server/saved_state { Tx }
 import server/store
 import ./contents { Contents }
 import ./decisions
-import ./history { Decision, Event, History, Ruling, Upload }
+import ./history { Decision, Download, Event, History, Ruling, Upload }
 import ./quarantine { Leaks }
 import ./spans { Span }
 import ./suspicion { Findings }
@@ -158,6 +158,20 @@ pub fn State.add_file(edit self, take upload: Upload, take file: StoredFile, now
   id = @record(:upload(upload), now)
   @files.insert(id, file)
   id
+}
+
+// Adds a file that shares its source's stored bytes, and returns its id. Fails with 404 if there's
+// no such source, and with 423 if it's quarantined.
+pub fn State.promote(edit self, source: Int, take name: FileName, by: Upload, now: Moment) -> Int {
+  contents = error.found(@files.get(source)).contents
+
+  // No bytes travel, but this is the record by which a leak is followed to the new file.
+  span = Span { start: 0, end: 0 }
+  _ = @record(:download(Download { token: by.token, machine: by.machine, file: source, span }), now)
+
+  // If the clock has been set back, a later start would leave room for a rebuild between the two.
+  upload = Upload { ..by, started: min(by.started, now) }
+  @add_file(upload, StoredFile { name, machine: by.machine, contents }, now)
 }
 
 // The leaks' new traces, worked out on a snapshot of the store whose history was `source`. Some are

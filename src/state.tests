@@ -324,3 +324,14 @@ test "a machine keeps to its quota" {
   expect store_file((1 << 40) - 1) is none
   expect store_file(1 << 40) == "This machine has stored too much."
 }
+
+test "a promoted file's whole size counts toward the quota of the machine that promoted it" {
+  (size, broken) = each(((1 << 39) - 1, none), (1 << 39, some("This machine has stored too much.")))
+  var before = sample_state()
+  before.tokens.insert("other", Token { machine: "release", hash: "4", issued: time })
+  source = before.add_file(sample_upload(), sample_file(size), time)
+  by = Upload { token: "other", machine: "release", started: time }
+  expect broken == broken_rule("other", machine_role, state => {
+    for id in [0, source, source] { _ = state.promote(id, "app", by, time) }
+  }, before: before)
+}

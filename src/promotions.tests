@@ -1,0 +1,138 @@
+// Promoting a file, as machines and responders see it.
+import codec
+import sha256
+import server/scenarios
+import server/scenarios { anonymous, count_files_containing, power_loss, start }
+import ./scenes {
+  Holder, moment, new_token, quarantined, report_leak, responder, time_at, try_promote, with_server,
+}
+
+fn Holder.bytes_of(self, file: Int) -> Text {
+  reply = @client.get("/files/{file}")
+  expect reply.status() == 200
+  reply.body
+}
+
+fn file_count() -> Int { responder().get("/files?limit=1000").int_at("files.size") }
+
+fn event_count() -> Int { responder().get("/events?limit=1000").int_at("events.size") }
+
+test "a promoted file is the caller's upload, with its source's bytes even after a crash"
+    with scenarios {
+  with_server(() => {
+    (b1, b2, release) = (new_token("b1"), new_token("b2"), new_token("release"))
+    source = b1.upload("app-123", "linked")
+    (listed, before) = (b1.client.get("/files?name=app-123").body, moment())
+
+    reply = try_promote(release.client, source, "app")
+    app = reply.int_at("id")
+    expect reply.status() == 201 and app != source
+    expect reply.text_at("name") == "app" and reply.int_at("size") == 6
+    expect reply.text_at("sha256") == codec.hex(sha256.sha256("linked"))
+    expect reply.text_at("machine") == "release" and reply.json_at("quarantined") == "false"
+    expect before < time_at(reply, "uploaded") < moment()
+    expect b1.client.get("/files?name=app").json_at("files.0") == reply.body
+    expect b1.client.get("/files?name=app-123").body == listed
+
+    events = responder().get("/events")
+    expect events.text_at("events.{app}.kind") == "upload"
+    expect events.int_at("events.{app}.file") == app
+    expect events.text_at("events.{app}.token") == release.id
+
+    power_loss()
+    start([])
+    expect b2.bytes_of(source) == "linked" and b2.bytes_of(app) == "linked"
+    expect b2.client.with_header("range", "bytes=1-3").get("/files/{app}").body == "ink"
+    expect count_files_containing("linked") == 1
+  })
+}
+
+test "promoting an old version to its own name rolls back" with scenarios {
+  with_server(() => {
+    (b1, release) = (new_token("b1"), new_token("release"))
+    first = b1.upload("app", "one")
+    _ = b1.upload("app", "two")
+    _ = release.promote(first, "app")
+
+    page = b1.client.get("/files?name=app")
+    versions = List.filled_by(page.int_at("files.size"), i => {
+      "{b1.bytes_of(page.int_at("files.{i}.id"))} by {page.text_at("files.{i}.machine")}"
+    })
+
+    expect versions == ["one by release", "two by b1", "one by b1"]
+  })
+}
+
+test "an empty file can be promoted, and so can a promoted one" with scenarios {
+  with_server(() => {
+    (b1, b2, release) = (new_token("b1"), new_token("b2"), new_token("release"))
+    _ = b2.promote(release.promote(b1.upload("a", ""), "b"), "c")
+
+    page = b1.client.get("/files")
+    expect page.int_at("files.size") == 3
+    for i in 0..3 {
+      expect page.int_at("files.{i}.size") == 0
+      expect page.text_at("files.{i}.sha256") == codec.hex(sha256.sha256(""))
+      expect b1.bytes_of(page.int_at("files.{i}.id")) == ""
+    }
+  })
+}
+
+test "a promotion needs a file, a name and a machine's token" with scenarios {
+  with_server(() => {
+    (b1, b2, revoked) = (new_token("b1"), new_token("b2"), new_token("old"))
+    app = b1.upload("app", "linked")
+    expect b2.fetch(app) == 200
+    download = responder().get("/events").int_at("events.1.number")
+    expect responder().delete("/tokens/{revoked.id}").status() == 204
+
+    for id in [999, download, download + 1, -1] {
+      expect try_promote(b1.client, id, "app").status() == 404
+    }
+
+    for query in ["", "name=", "name=a%0Ab", "name={"a".repeat(1025)}"] {
+      expect b1.client.post("/files/{app}/promote?{query}", "").status() == 400
+    }
+
+    expect try_promote(responder(), app, "app").status() == 403
+    expect try_promote(revoked.client, app, "app").status() == 401
+    expect try_promote(anonymous(), app, "app").status() == 401
+    expect file_count() == 1 and event_count() == 2 and b2.bytes_of(app) == "linked"
+  })
+}
+
+test "a promotion that repeats an idempotency key is only made once" with scenarios {
+  with_server(() => {
+    (b1, release) = (new_token("b1"), new_token("release"))
+    source = b1.upload("app-123", "linked")
+    once = release.client.with_header("idempotency-key", "once")
+    app = try_promote(once, source, "app").int_at("id")
+    recorded = event_count()
+
+    again = try_promote(once, source, "app")
+    expect again.status() == 201 and again.int_at("id") == app
+    expect try_promote(once, source, "other").status() == 409
+    expect try_promote(once, app, "app").status() == 409
+    expect file_count() == 2 and event_count() == recorded
+    expect b1.bytes_of(source) == "linked" and b1.bytes_of(app) == "linked"
+
+    expect release.promote(source, "app") != app and file_count() == 3
+  })
+}
+
+test "a leaked token's promotion is held, but exposes nothing and spares its source"
+    with scenarios {
+  with_server(() => {
+    (b1, b2, laptop) = (new_token("b1"), new_token("b2"), new_token("laptop"))
+    since = moment()
+    source = b1.upload("app-123", "linked")
+    app = laptop.promote(source, "app")
+    leak = report_leak(laptop, since)
+
+    expect quarantined(leak) == [app]
+    expect responder().get("{leak}/quarantine/{app}").int_at("chain.size") == 1
+    summary = responder().get(leak)
+    expect summary.int_at("exposed_bytes") == 0 and summary.int_at("exposed_files") == 0
+    expect b2.fetch(app) == 423 and b2.bytes_of(source) == "linked"
+  })
+}
