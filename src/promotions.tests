@@ -1,10 +1,12 @@
 // Promoting a file, as machines and responders see it.
 import codec
 import sha256
+import tasks
 import server/scenarios
 import server/scenarios { anonymous, count_files_containing, power_loss, start }
 import ./scenes {
-  Holder, moment, new_token, quarantined, report_leak, responder, time_at, try_promote, with_server,
+  Holder, clear, listed_machines, moment, new_token, quarantined, rebuild, report_leak, reproduce,
+  reproductions, responder, time_at, try_promote, with_server,
 }
 
 fn Holder.bytes_of(self, file: Int) -> Text {
@@ -134,5 +136,111 @@ test "a leaked token's promotion is held, but exposes nothing and spares its sou
     summary = responder().get(leak)
     expect summary.int_at("exposed_bytes") == 0 and summary.int_at("exposed_files") == 0
     expect b2.fetch(app) == 423 and b2.bytes_of(source) == "linked"
+  })
+}
+
+test "a quarantined file can't be promoted until it's freed" with scenarios {
+  with_server(() => {
+    (laptop, release) = (new_token("laptop"), new_token("release"))
+    since = moment()
+    planted = laptop.upload("app-123", "backdoor")
+    leak = report_leak(laptop, since)
+
+    once = release.client.with_header("idempotency-key", "once")
+    expect try_promote(once, planted, "app").status() == 423
+    expect file_count() == 1 and event_count() == 2 and listed_machines(leak) == []
+
+    expect clear(leak, planted) == 204
+    expect release.bytes_of(try_promote(once, planted, "app").int_at("id")) == "backdoor"
+  })
+}
+
+test "a leak is followed through promotions, and no rebuild frees them" with scenarios {
+  with_server(() => {
+    (laptop, release, b1, b2) =
+      (new_token("laptop"), new_token("release"), new_token("b1"), new_token("b2"))
+    since = moment()
+    planted = laptop.upload("app-123", "backdoor")
+    before = moment()
+    app = release.promote(planted, "app")
+    stable = b1.promote(app, "stable")
+    leak = report_leak(laptop, since)
+    expect listed_machines(leak) == ["b1", "release"]
+
+    chain = responder().get("{leak}/quarantine/{stable}")
+    expect List.filled_by(3, i => chain.int_at("chain.{i}.file")) == [stable, app, planted]
+    expect chain.json_at("chain.1.after_download.range") == `{"start":0,"end":0}`
+
+    promoted_at = time_at(chain, "chain.1.upload.at")
+    for at in [before, promoted_at - 1ms, promoted_at, promoted_at + 1ms, moment()] {
+      expect rebuild(leak, "release", at) == 204
+    }
+
+    expect quarantined(leak) == [planted, app, stable] and b2.fetch(stable) == 423
+    expect clear(leak, app) == 204 and quarantined(leak) == [planted]
+    expect responder().delete("{leak}/cleared/{app}").status() == 204
+    expect clear(leak, planted) == 204 and quarantined(leak) == []
+  })
+}
+
+test "a rollback by a machine that promoted a planted file is held, unless it's been rebuilt"
+    with scenarios {
+  with_server(() => {
+    (laptop, release, b1) = (new_token("laptop"), new_token("release"), new_token("b1"))
+    (good, since) = (b1.upload("app-1", "good"), moment())
+    _ = release.promote(laptop.upload("app-2", "backdoor"), "app")
+    leak = report_leak(laptop, since)
+
+    expect try_promote(release.client, good, "app").json_at("quarantined") == "true"
+    expect rebuild(leak, "release", moment()) == 204
+    expect b1.bytes_of(release.promote(good, "app")) == "good"
+  })
+}
+
+test "a file can't vouch for itself by being promoted to its own name" with scenarios {
+  with_server(() => {
+    (laptop, v, w) = (new_token("laptop"), new_token("v"), new_token("w"))
+    since = moment()
+    lib = laptop.upload("lib")
+    early = v.promote(lib, "lib")
+    leak = report_leak(laptop, since)
+    expect rebuild(leak, "v", moment()) == 204
+    expect reproduce(leak, v) == [] and quarantined(leak) == [lib, early]
+
+    // This one is promoted while its source is cleared. It only passes as a copy while it is too.
+    expect clear(leak, lib) == 204
+    late = w.promote(lib, "lib")
+    expect responder().delete("{leak}/cleared/{lib}").status() == 204
+    expect clear(leak, late) == 204 and reproduce(leak, w) == [(lib, late), (early, late)]
+    expect responder().delete("{leak}/cleared/{late}").status() == 204
+    expect quarantined(leak) == [lib, early, late]
+    expect reproductions(leak) == [(lib, late, false), (early, late, false)]
+  })
+}
+
+test "promotions that race with a report are each refused or held" with scenarios {
+  with_server(() => {
+    (laptop, release, b1) = (new_token("laptop"), new_token("release"), new_token("b1"))
+    since = moment()
+    planted = laptop.upload("app-123", "backdoor")
+    (first, leak, second) = simulate(
+      only: [],
+      () => tasks.all(
+        () => try_promote(release.client, planted, "app"),
+        () => report_leak(laptop, since),
+        () => try_promote(b1.client, planted, "app"),
+      ),
+    )
+
+    var held: List<Int> = [planted]
+    for reply in [first, second] {
+      if reply.status() == 201 {
+        held.push(reply.int_at("id"))
+      } else {
+        expect reply.status() == 423
+      }
+    }
+
+    expect quarantined(leak) == held.sorted() and file_count() == held.size
   })
 }

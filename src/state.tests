@@ -335,3 +335,12 @@ test "a promoted file's whole size counts toward the quota of the machine that p
     for id in [0, source, source] { _ = state.promote(id, "app", by, time) }
   }, before: before)
 }
+
+test "no rebuild separates a promotion from its source, even if the clock is set back meanwhile" {
+  var state = sample_state()
+  by = Upload { token: "spare", machine: "builder", started: time + 2s }
+  promoted = state.promote(0, "app", by, time)
+  state.rule_on("live", :set_start(time))
+  state.rule_on("live", :record_rebuild("builder", time + 1s))
+  expect state.is_quarantined(promoted)
+}
