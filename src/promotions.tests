@@ -2,7 +2,7 @@
 import codec
 import sha256
 import tasks
-import server/scenarios
+import server/scenarios { set_disk_fault }
 import server/scenarios { anonymous, count_files_containing, power_loss, start }
 import ./scenes {
   Holder, clear, listed_machines, moment, new_token, quarantined, rebuild, report_leak, reproduce,
@@ -242,5 +242,51 @@ test "promotions that race with a report are each refused or held" with scenario
     }
 
     expect quarantined(leak) == held.sorted() and file_count() == held.size
+  })
+}
+
+test "whatever fails, an acknowledged promotion is kept, and a retry doesn't make it twice"
+    with scenarios {
+  with_server(() => {
+    (b1, release) = (new_token("b1"), new_token("release"))
+    source = b1.upload("app-123", "linked")
+    once = release.client.with_header("idempotency-key", "once")
+    first = simulate(() => try_promote(once, source, "app"))
+    power_loss()
+    start([])
+
+    // Its two events are saved together, or neither is.
+    expect (file_count(), event_count()) is (1, 1) | (2, 3)
+    if first.end is :status(201) { expect file_count() == 2 }
+    expect try_promote(once, source, "app").status() == 201
+    expect file_count() == 2 and event_count() == 3
+  })
+}
+
+// This is apart from the test above because `:disk_full` expects a scene's GETs to work on a full
+// disk, and a download is refused then.
+test "whatever fails during promotions, the source and the new files have all of their bytes"
+    with scenarios {
+  with_server(() => {
+    (b1, release) = (new_token("b1"), new_token("release"))
+    source = b1.upload("app-123", "linked")
+    once = release.client.with_header("idempotency-key", "once")
+    _ = simulate(except: [:disk_full], () => {
+      tasks.map_index(2, _ => try_promote(once, source, "app"))
+    })
+
+    app = try_promote(once, source, "app").int_at("id")
+    expect b1.bytes_of(source) == "linked" and b1.bytes_of(app) == "linked" and file_count() == 2
+  })
+}
+
+test "a promotion that's refused by a full disk leaves its source whole" with scenarios {
+  with_server(() => {
+    b1 = new_token("b1")
+    source = b1.upload("app-123", "linked")
+    set_disk_fault(:full)
+    expect try_promote(b1.client, source, "app").status() == 507
+    set_disk_fault(:ok)
+    expect file_count() == 1 and b1.bytes_of(source) == "linked"
   })
 }
