@@ -6,7 +6,7 @@ import tasks
 import server/scenarios { Reply, kill, start }
 import ./scenes {
   Holder, clear, moment, new_token, quarantined, rebuild, report_leak, reproduce, reproductions,
-  responder, time_at, with_server, withdraw_reproduction,
+  responder, time_at, try_promote, with_server, withdraw_reproduction,
 }
 
 const file_size = 10
@@ -37,13 +37,16 @@ data Leak {
 }
 
 // `times` has the moment just before each step. A file's id is its upload's place in `events`.
-// `spares` has more tokens and their machines. They're only issued, and perhaps revoked.
+// `spares` has more tokens and their machines. They're only issued, and perhaps revoked. `stored`
+// has each file's name and bytes, and `sources` has the source of each that was promoted.
 data Model {
   holders: List<Holder>,
   spares: List<(Int, Holder)> = [],
   times: List<Moment> = [],
   events: List<Event> = [],
   files: List<Int> = [],
+  stored: Map<Int, (Text, Text)> = Map(),
+  sources: Map<Int, Int> = Map(),
   leaks: Map<Int, Leak> = Map(),
 }
 
@@ -142,9 +145,14 @@ fn Model.finish_upload(edit self, token: Int, started: Int, reply: Reply) {
     return
   }
 
-  expect reply.status() == 201
+  @add_file(token, started, name_and_bytes(started), reply)
+}
+
+fn Model.add_file(edit self, token: Int, started: Int, take stored: (Text, Text), reply: Reply) {
+  expect reply.status() == 201 and reply.text_at("name") == stored.0
   file = @events.size
   @files.push(file)
+  @stored[file] = stored
   @record(:upload(token, started))
   expect reply.int_at("id") == file and reply.json_at("quarantined") == "{@is_held(file)}"
 }
@@ -182,7 +190,22 @@ fn Model.download(edit self, edit rng: random.Rng, token: Int) {
   to = from + rng.below(file_size - from)
   reply = @holders[token].client.with_header("range", "bytes={from}-{to}").get("/files/{file}")
   expect reply.status() == if @leaks.has(token) { 401 } else if @is_held(file) { 423 } else { 206 }
-  if reply.status() == 206 { @record(:download(token, file, from, to)) }
+  if reply.status() != 206 { return }
+  expect reply.body == @stored[file].1[from..=to]
+  @record(:download(token, file, from, to))
+}
+
+fn Model.promote(edit self, edit rng: random.Rng, token: Int) {
+  (started, source) = (@next_step(), @files[rng.below(@files.size)])
+  (name, _) = name_and_bytes(started)
+  reply = try_promote(@holders[token].client, source, name)
+  expect reply.status()
+    == if @leaks.has(token) { 401 } else if @is_held(source) { 423 } else { 201 }
+  if reply.status() != 201 { return }
+
+  @record(:download(token, source, 0, -1))  // It has no bytes.
+  @sources[@events.size] = source
+  @add_file(token, started, (name, @stored[source].1), reply)
 }
 
 fn Model.issue_or_revoke(edit self, edit rng: random.Rng) {
@@ -245,11 +268,10 @@ fn Model.respond(edit self, edit rng: random.Rng) {
 }
 
 fn Model.is_copy_by(self, token: Int, file: Int, later: Int) -> Bool {
-  @events[file].action is :upload(_, first)
-    and @events[later].action is :upload(uploader, second)
+  @events[later].action is :upload(uploader, _)
     and uploader == token
     and later > file
-    and name_and_bytes(first) == name_and_bytes(second)
+    and @stored[file] == @stored[later]
 }
 
 fn Model.reproduce_or_withdraw(edit self, edit rng: random.Rng) {
@@ -425,6 +447,12 @@ fn Model.compare(self, files: [Int]) {
       .sorted()
       .map(file => { (file, leak.copies[file], counting.has((leaked, file))) })
 
+    // This doesn't rest on how a promotion is recorded.
+    for file, source in @sources {
+      is_let_off = leak.cleared.has(file) or counting.has((leaked, file))
+      if held.has(source) and not is_let_off { expect held.has(file) }
+    }
+
     @compare_exposure(leaked, leak, summary)
     @compare_machines(leak, held)
     for file in files { @check_chain(leaked, leak, held, summary, file) }
@@ -443,7 +471,12 @@ fn Model.compare_history(self) {
   }
 }
 
-fn run_beside_model(seed: Int, step_count: Int, has_reproductions: Bool) {
+fn run_beside_model(
+  seed: Int,
+  step_count: Int,
+  has_reproductions: Bool,
+  has_promotions: Bool = false,
+) {
   var rng = random.new(seed)
   with_server(() => {
     holders = List.filled_by(token_count, token => new_token("m{token % machine_count}"))
@@ -460,6 +493,8 @@ fn run_beside_model(seed: Int, step_count: Int, has_reproductions: Bool) {
 
         model.issue_or_revoke(edit rng)
         model.compare([model.files[rng.below(model.files.size)]])
+      } else if has_promotions and rng.below(3) == 0 {
+        model.promote(edit rng, token)
       } else {
         match rng.below(4) {
           0 => model.upload(token)
@@ -485,4 +520,9 @@ test "the server agrees with a plain model" with scenarios {
 test "the server agrees with a plain model when there are reproductions" with scenarios {
   set_time_limit(240s)
   run_beside_model(each(0..24), step_count: 100, has_reproductions: true)
+}
+
+test "the server agrees with a plain model when there are promotions" with scenarios {
+  set_time_limit(240s)
+  run_beside_model(each(0..24), step_count: 80, has_reproductions: true, has_promotions: true)
 }
