@@ -10,6 +10,7 @@ import multiprocessing
 import multiprocessing.pool
 import os
 import socket
+import statistics
 import subprocess
 import sys
 import tempfile
@@ -17,6 +18,7 @@ import time
 
 RESPONDER = "a-responders-long-secret"
 MAX_FILE = 4 << 30
+QUOTA = 1 << 40
 MACHINES = 64
 CHAIN = 5000
 LEAKS = 1000
@@ -73,6 +75,30 @@ def largest_file(client):
     assert sent.hexdigest() == received.hexdigest() == stored["sha256"]
     assert client.open("POST", "/files?name=over", content_length=str(MAX_FILE + 1)).status == 413
     client.connection.close()
+
+
+def promote_largest(port):
+    """The largest file is promoted about as fast as an empty one, until it has used up the quota."""
+    responder = Client(port, RESPONDER)
+    builder, release = (Client(port, responder.call("POST", "/tokens", {"machine": name})["secret"])
+                        for name in ["builder", "release"])
+    empty = builder.call("POST", "/files?name=empty", b"")["id"]
+    chunks = [os.urandom(1 << 20)] * (MAX_FILE >> 20)
+    largest = builder.call("POST", "/files?name=largest", iter(chunks), content_length=str(MAX_FILE))
+
+    def seconds_to_promote(file):
+        began = time.monotonic()
+        release.call("POST", f"/files/{file}/promote?name=app")
+        return time.monotonic() - began
+
+    times = [(seconds_to_promote(empty), seconds_to_promote(largest["id"])) for _ in range(QUOTA // MAX_FILE)]
+    small, large = (statistics.median(column) for column in zip(*times))
+    print(f"{large:7.4f} s  promote 4 GiB, and {small:.4f} s for an empty file", flush=True)
+    assert large < 2 * small
+    assert release.open("POST", f"/files/{largest['id']}/promote?name=app").status == 409
+
+    newest = builder.call("GET", "/files?name=app&limit=1")["files"][0]["id"]
+    assert hashlib.file_digest(builder.open("GET", f"/files/{newest}"), "sha256").hexdigest() == largest["sha256"]
 
 
 def read_bytes(port, secret, file, offsets):
@@ -168,14 +194,16 @@ def main():
     with socket.create_server(("127.0.0.1", 0)) as probe:
         port = probe.getsockname()[1]
 
-    # This has a store of its own, since each of its reports would trace the long history.
-    with tempfile.TemporaryDirectory() as folder:
-        server = start(program, folder, port)
-        try:
-            download_among_leaks(port)
-        finally:
-            server.kill()
-            server.wait()
+    # These have stores of their own. Each of the first one's reports would trace the long history,
+    # whose leak would hold the second one's promotions.
+    for check in [download_among_leaks, promote_largest]:
+        with tempfile.TemporaryDirectory() as folder:
+            server = start(program, folder, port)
+            try:
+                check(port)
+            finally:
+                server.kill()
+                server.wait()
 
     with tempfile.TemporaryDirectory() as folder:
         server = start(program, folder, port)

@@ -20,6 +20,8 @@ call() {
 field() { sed -n "s/.*\"$1\":\"\{0,1\}\([^\",}]*\).*/\1/p"; }
 new_token() { call "$RESPONDER" /tokens --json "{\"machine\":\"$1\"}" | field secret; }
 upload() { call "$1" "/files?name=$2" -X POST -T "$2" | field id; }
+promote() { call "$1" "/files/$2/promote?name=$3" -f -X POST | field id; }
+disk_kib() { du -sk "${DATA:-data}" | cut -f1; }
 status() { call "$1" "/files/$2" -o /dev/null -w '%{http_code}'; }
 
 same() {
@@ -73,6 +75,19 @@ same "$(status "$builder" "$built")" 200
 call "$RESPONDER" /leaks -f --json "{\"token\":\"$clean\",\"since\":\"$since\"}" >/dev/null
 same "$(status "$builder" "$built")" 423
 call "$RESPONDER" "$leak/cleared/$planted" -f -X PUT
+
+# Ten promotions of 100 MiB take less of the disk than one more copy would, and outlast a kill.
+release=$(new_token release)
+head -c 104857600 /dev/urandom >app-123
+source=$(upload "$builder" app-123)
+before=$(disk_kib)
+for number in 1 2 3 4 5 6 7 8 9 10; do promoted=$(promote "$release" "$source" "app$number"); done
+[ $(($(disk_kib) - before)) -lt 102400 ]
+kill -9 "$server"
+wait "$server" 2>/dev/null || true
+start
+call "$builder" "/files/$promoted" | cmp - app-123
+call "$builder" "/files/$source" | cmp - app-123
 
 # A download that's paused, by a pipe that nobody reads, when its file is quarantined.
 second=$(new_token desktop)
