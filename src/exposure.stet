@@ -48,6 +48,19 @@ pub fn spans_read(events: History, findings: Findings) -> Map<Int, List<Span>> {
   found
 }
 
+// Neither of a promotion's two events exposes a byte.
+pub proof fn promotions_expose_nothing(
+  events: History,
+  findings: Findings,
+  source: Int,
+  promoted: Int,
+) {
+  require history.is_promotion(events, source, promoted)
+  claim every number in promoted - 1..=promoted {
+    every file: Int, byte: Int { not exposes(events, findings, number, file, byte) }
+  }
+}
+
 // The count that's reported for a stored file is how many of its bytes were exposed, however the
 // downloads overlapped.
 pub proof fn each_byte_counts_once(state: State, findings: Findings, file: Int) {

@@ -1,6 +1,7 @@
 // Uploading, promoting and listing files.
 import json { Json }
 import server/http { Request, Response, SignedIn }
+import server/saved_state
 import server/verbs { Verbs }
 import ./contents
 import ./history
@@ -66,6 +67,9 @@ fn upload(caller: SignedIn<Text>, edit out: http.Stream, request: Request, new: 
 }
 
 fn promote(caller: SignedIn<Text>, request: Request, id: Int, new: NewFile) -> Response {
+  // The stored bytes are shared with the source, so they're never read, copied or discarded.
+  claim never uses files except [saved_state.Database.write]
+
   started = history.to_recorded_time(Clock.now())
   database.write(request, caller, (state, tx) => {
     by = history.Upload { token: tx.user_id, machine: state.machine_of_caller(tx.user_id), started }

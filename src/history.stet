@@ -36,6 +36,20 @@ pub spec fn begins_with(history: History, earlier: History) -> Bool {
   }
 }
 
+// Is `file` recorded as a promotion is? Its upload comes right after its machine's download of none
+// of the source's bytes, and had started by then.
+pub spec fn is_promotion(history: History, source: Int, file: Int) -> Bool {
+  source < file - 1
+    and history.row(file - 1) is some(first)
+    and first.action is :download(download)
+    and history.row(file) is some(second)
+    and second.action is :upload(upload)
+    and download.file == source
+    and download.span.start == download.span.end
+    and download.machine == upload.machine
+    and upload.started <= first.at
+}
+
 // Returns the decisions among the events from this number on.
 pub fn decisions_from(history: History, first: Int) -> List<Decision> {
   claim if every number in first..history.size() {

@@ -132,12 +132,22 @@ pub fn holds(events: History, leaks: Leaks, file: Int) -> Bool {
     result == is_reached(events, leaks, file)
   }
 
+  claim result == any id: Text {
+    leaks.row(id) is some(leak) and leak.link_of(events, file) is not none
+  }
+
   // This runs for every download, and a walk's `value()` would copy each trace.
   for id in leaks.all().keys() {
     if leaks.read(id, leak => leak.link_of(events, file) is not none) == true { return true }
   }
 
   false
+}
+
+// Whether a file is held rests on the traces and on its own event, and on no other.
+pub proof fn holds_alike(before: History, after: History, leaks: Leaks, file: Int) {
+  require before.row(file) == after.row(file)
+  claim holds(before, leaks, file) == holds(after, leaks, file)
 }
 
 // Adds an event to the history and returns its number, unless it's a machine's download of a

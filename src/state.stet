@@ -163,6 +163,34 @@ pub fn State.add_file(edit self, take upload: Upload, take file: StoredFile, now
 // Adds a file that shares its source's stored bytes, and returns its id. Fails with 404 if there's
 // no such source, and with 423 if it's quarantined.
 pub fn State.promote(edit self, source: Int, take name: FileName, by: Upload, now: Moment) -> Int {
+  claim if succeeds {
+    (old @files).row(source) is some(original)
+      and (old @files).row(result) is none
+      and @files.row(result)
+        == StoredFile { name, machine: by.machine, contents: original.contents }
+  }
+
+  // Even if it fails, every file that there was stays as it was.
+  claim every id: Int {
+    if (old @files).row(id) is not none { @files.row(id) == (old @files).row(id) }
+  }
+
+  claim if succeeds {
+    history.is_promotion(@history, source, result) and not @is_quarantined(source)
+  }
+
+  claim if succeeds {
+    history.begins_with(@history, old @history)
+      and result == (old @history).size() + 1
+      and @history.size() == result + 1
+  }
+
+  claim if (old self).is_valid() {
+    succeeds
+      == ((old @files).row(source) is not none
+        and not quarantine.is_reached(old @history, @leaks, source))
+  }
+
   contents = error.found(@files.get(source)).contents
 
   // No bytes travel, but this is the record by which a leak is followed to the new file.
@@ -171,7 +199,9 @@ pub fn State.promote(edit self, source: Int, take name: FileName, by: Upload, no
 
   // If the clock has been set back, a later start would leave room for a rebuild between the two.
   upload = Upload { ..by, started: min(by.started, now) }
-  @add_file(upload, StoredFile { name, machine: by.machine, contents }, now)
+  id = @add_file(upload, StoredFile { name, machine: by.machine, contents }, now)
+  proof quarantine.holds_alike(old @history, @history, @leaks, source)
+  id
 }
 
 // The leaks' new traces, worked out on a snapshot of the store whose history was `source`. Some are

@@ -3,7 +3,7 @@
 // it.
 //
 // `reproduced` is always the files whose reproductions count under this leak.
-import ./history { History, begins_with }
+import ./history { History, begins_with, is_promotion }
 
 // What responders have said about one leak. `rebuilds` has the times when each machine was wiped,
 // and `reproductions` has the copy that's recorded for each file, whether or not it counts.
@@ -162,6 +162,21 @@ pub proof fn clearing_spares_other_chains(
   claim is_suspect(history, after, reproduced_after, links[0].file)
 
   any_chain_is_enough(history, after, reproduced_after, links)
+}
+
+// A promotion is no way out of the quarantine, whatever rebuilds are recorded.
+pub proof fn promotions_follow_their_source(
+  history: History,
+  findings: Findings,
+  reproduced: Set<Int>,
+  source: Int,
+  file: Int,
+) {
+  require source >= 0  // as every event's number is
+  require is_promotion(history, source, file), is_suspect(history, findings, reproduced, source)
+  claim is_suspect(history, findings, reproduced, file) or is_let_off(findings, reproduced, file)
+
+  prove feeds(history, findings, file - 1, file)
 }
 
 // More clearances, reproductions and rebuilds, or a later starting time, never add a file to the
