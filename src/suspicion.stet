@@ -176,6 +176,7 @@ pub proof fn promotions_follow_their_source(
   require is_promotion(history, source, file), is_suspect(history, findings, reproduced, source)
   claim is_suspect(history, findings, reproduced, file) or is_let_off(findings, reproduced, file)
 
+  // The upload had started by the time of the download, so no rebuild lies between them.
   prove feeds(history, findings, file - 1, file)
 }
 
