@@ -39,6 +39,7 @@ It listens on 127.0.0.1:8080 and keeps everything in data/, which `HOST`, `PORT`
 | Request | Who | What it does |
 |-|-|-|
 | `POST /files?name=…` | machines | Stores the body, up to 4 GiB, as a new file with a new id |
+| `POST /files/:id/promote?name=…` | machines | Makes a new file with that name and file `:id`'s bytes. It gets 423 if `:id` is quarantined |
 | `GET /files`, `GET /files?name=…` | both | Lists files, or one name's versions, newest first |
 | `GET /files/:id` | both | Downloads a file or one `Range`. A machine gets 423 if it's quarantined |
 | `POST /tokens` `{machine}` | responders | Issues a token, and shows its secret once |
@@ -75,6 +76,31 @@ The history is kept in memory as well as on disk, and is never trimmed. With two
 the server used 270 MB, and took about a second to report a leak or to restart. With 18 million it
 used 1.3 GB, and 2.1 GB during a report. So keep it under half of the memory that the server may
 use. Past that, a report still takes effect, but its reply, totals and exposure may be errors.
+
+## Releasing and rolling back
+
+A promotion publishes a stored file under a name without sending it or storing it again, so its size
+makes no difference to how long that takes. In the same shell as above:
+
+    release=$(as $rita /tokens --json '{"machine":"release"}' | field secret)
+    id() { sed 's/[^0-9]*\([0-9]*\).*/\1/'; }
+    one=$(as $builder '/files?name=app-123' --data-binary one | id)
+    two=$(as $builder '/files?name=app-124' --data-binary two | id)
+
+    good=$(as $release "/files/$one/promote?name=app" -X POST | id)    # Release app-123,
+    as $release "/files/$two/promote?name=app" -X POST                 # then app-124,
+    as $release "/files/$good/promote?name=app" -X POST                # and roll back.
+    as $builder /files/$(as $builder '/files?name=app' | id)           # one
+
+The new file is an upload by the caller's token. An upload's rules for names and idempotency keys
+apply, and its whole size counts toward the caller's quota.
+
+A leak is followed through a promotion just as if the machine had fetched the file and sent it back.
+The history has a download of the source with the empty range from 0 to 0, which exposes nothing, and
+then the upload. So if the source turns out to be suspect, the new file is held too, and the machine
+is listed for a rebuild. **Its later promotions are then held as well, even a rollback,** so check
+`quarantined` in the reply. Roll back from another machine, record the rebuild first, or have a
+responder clear the new file.
 
 ## Rebuilding a machine
 
@@ -113,6 +139,7 @@ two million downloads, a clearance took 0.9 s before there were any, and recordi
 - **The store can't tell a real build from bytes that were carried over by hand.** If someone takes a
   planted file to the clean machine without that machine downloading it, say from a responder's
   download or an old disk, its upload passes as a copy. A reproduction is only as good as the build.
+  A promotion of a free file passes as a copy too, though nothing was built.
 - **Listings aren't recorded, and are no part of an exposure.** Assume that the thief saw every file's
   name, size and hash, whatever the report says. A hash gives away a file that's short enough to
   guess.
@@ -176,6 +203,15 @@ which fails otherwise. From all that it's proved that:
 - A file's count of exposed bytes has each byte once. This also rests on the check, below, that a
   range lies inside its file.
 
+These hold of `State.promote`, which makes a promotion's change:
+
+- The new file has its source's stored bytes, size and SHA-256. No earlier file's record changes,
+  even if it fails, and its route leaves the stored bytes alone.
+- It only refuses a source that isn't a file, or that a leak has reached. The caller and the quota are
+  checked outside it.
+- Its two events expose no bytes. Whenever the source is suspect under a leak, so is the new file,
+  whatever rebuilds are recorded, unless it has itself been cleared or reproduced there.
+
 Only the download route opens a stored file. It reads just the range that it asked to have recorded,
 and only after the store has accepted that change.
 
@@ -212,12 +248,14 @@ A change that breaks one of these is refused, and saves nothing:
   functions the right values, such as when an upload began, and the totals and JSON in their replies.
   src/model.tests compares the server with a plain model, in its history, quarantines, chains,
   exposed ranges, reproductions and machines to rebuild. Its steps include every kind of decision,
-  and downloads and rebuilds during an upload. It also checks each chain by the times that are shown,
-  and that a machine's `live_tokens` are just those that still sign in.
+  promotions, and downloads and rebuilds during an upload. It also checks each chain by the times that
+  are shown, and that a machine's `live_tokens` are just those that still sign in.
 - That each held file is paired with the token's newest free copy, and that the search for those that
   count passes its check.
 - That the event that's saved for a download has its file and range, and that the bytes that are
   sent are the ones that were uploaded.
+- That a promoted file and its source both download whole after crashes, disk faults and repeats, and
+  that a promotion takes no more time or disk for a large file.
 - That a download is cut off when its token is revoked, and a machine's when any decision quarantines
   its file, while other downloads run to their end. The proofs only cover a download's start.
 - That a machine gets 423 for a quarantined file whatever range or condition it sends.
@@ -228,7 +266,8 @@ A change that breaks one of these is refused, and saves nothing:
   all together or not at all, and that requests that race don't undo each other.
 - That each rule on the saved data refuses a change that breaks it.
 
-test/incident.sh runs the built server. `slow/large.py tmp/main` runs the largest file, a million
-downloads and a thousand leaks through it, and `slow/flood.py tmp/main` reports a leak after six
-million downloads. `slow/reproduce.py tmp/main` times 5,000 reproductions on a long history, among a
-thousand leaks, and beside a line of 1,000 that each rest on the last. Each takes a few minutes.
+test/incident.sh runs the built server. `slow/large.py tmp/main` runs the largest file and its
+promotions, a million downloads and a thousand leaks through it, and `slow/flood.py tmp/main` reports
+a leak after six million downloads. `slow/reproduce.py tmp/main` times 5,000 reproductions on a long
+history, among a thousand leaks, and beside a line of 1,000 that each rest on the last. Each takes a
+few minutes.
