@@ -156,7 +156,11 @@ two million downloads, a clearance took 0.9 s before there were any, and recordi
 
 ## What's proved
 
-src/suspicion.stet defines which files a leak has reached. These hold for any history:
+The proofs are about the store's records and what's worked out from them. The routes' requests and
+replies, and the files' bytes on disk, are only tested.
+
+**Which files are suspect** (src/suspicion.stet). A leak has reached a file, which is then *suspect*,
+if a chain of uploads and downloads leads to it from an upload by the leaked token. For any history:
 
 - No later upload or download can make a file suspect, and no file is suspect until the leaked
   token has uploaded one at or after the starting time.
@@ -165,69 +169,76 @@ src/suspicion.stet defines which files a leak has reached. These hold for any hi
   leak.
 - A machine needs a rebuild exactly when its next upload would be suspect, unless the leaked token
   makes that upload.
-- The ranges that are found for a file have exactly the bytes that the token downloaded since the
-  starting time.
 
-src/vouching.stet defines which reproductions count: start with none, count each one whose copy no
-leak then holds, and repeat. These also hold for any history:
+**Which reproductions count** (src/vouching.stet). Start with none, count each one whose copy no leak
+then holds, and repeat. For any history:
 
 - No file vouches for itself, directly or by way of others. If a reproduction counts, its copy would
   be free even if that reproduction had never been recorded.
 - Which ones count doesn't depend on the order in which they were recorded, and no later upload or
   download changes it.
 
-These hold of the saved data, whichever route changes it, and are also checked on every change
-(src/state_rules.stet):
+**The records** (src/state_rules.stet). These hold whichever route changes the records, and are also
+checked on every change:
 
-- The history is only added to. An event has the time of its change, but times never go back.
+- The history is only added to. An event has the time when it was recorded, but times never go back.
 - An event names the caller who made the request. An upload or a download also names that token's
   machine, and the token hasn't been revoked.
-- A file is stored along with its upload's event, under the same machine, and never changes.
-- A token's only change is to be revoked, for good. A leak's token is revoked when it's reported.
-- A leak is never removed. Its findings only change along with a decision about it in the history,
-  and each decision changes them just as it says. Its trace can also change with another leak's.
+- A file's record is saved along with its upload's event, under the same machine, and never changes.
+- A token's only change is to be revoked, for good. A token is revoked by the time its leak is saved.
+- A leak is never removed. Its starting time, clearances, rebuilds and reproductions only change along
+  with a decision in the history, and just as that decision says.
 
-Each leak's saved trace is up to date, and has just the reproductions that count: a new store starts
-that way, and every route keeps it so, apart from the one condition below. That no reproduction is
-counted wrongly is proved of the search itself. That none is left out is checked on every decision,
-which fails otherwise. From all that it's proved that:
+**The quarantine.** Each leak is saved with a *trace*, from which the server looks up what it holds.
+Every trace stays up to date, apart from the gaps under "Where the proofs stop". So:
 
-- No route records a machine's download of a file that a leak has reached, and the quarantine
-  refuses no other download.
-- A reproduction frees a file only while no leak holds its copy, and not if another leak still holds
-  the file.
 - The trace finds exactly the suspect files, and the chain that it gives for each is made of
   recorded events, in order, and ends at the leaked token.
+- When a download is to be recorded, the quarantine refuses it exactly if it's a machine's download
+  of a suspect file. The route makes its own checks too, before and while it sends, and those are only
+  tested.
+- A reproduction frees a file only while no leak holds its copy, and not if another leak still holds
+  the file. It's proved that none is counted wrongly. That none is left out is checked on every
+  decision, which fails otherwise.
 - The list of machines to rebuild has exactly those that need it, each with a suspect download that
-  it made and no rebuild since.
-- A file's count of exposed bytes has each byte once. This also rests on the check, below, that a
-  range lies inside its file.
+  it made and no rebuild since. A machine's `live_tokens` are exactly its tokens that aren't revoked,
+  sorted.
 
-These hold of `State.promote`, which makes a promotion's change:
+**Downloads and exposure.**
 
-- The new file has its source's stored bytes, size and SHA-256. No earlier file's record changes,
-  even if it fails, and its route leaves the stored bytes alone.
-- It only refuses a source that isn't a file, or that a leak has reached. The caller and the quota are
-  checked outside it.
-- Its two events expose no bytes. Whenever the source is suspect under a leak, so is the new file,
-  whatever rebuilds are recorded, unless it has itself been cleared or reproduced there.
+- The download route reads just the range that it asked to have recorded, and only once that step
+  has succeeded. That the step saves the right event, and that the right file is opened, is only
+  tested. So keeping a quarantined file's bytes from a machine rests on tests as well as on proofs.
+- No other route uses the function that opens a stored file.
+- A file's exposed ranges have exactly the bytes of the token's downloads of it that were recorded at
+  or after the starting time. Its count has each byte once, given the check, below, that a range lies
+  inside its file.
+- **An exposure goes by a file's id.** If a thief promotes a file and downloads the new one, the
+  exposure lists only the new name, and not the source. Bytes that are read under both ids count
+  twice. So look in `GET /files` for other files with an exposed file's SHA-256.
 
-Only the download route opens a stored file. It reads just the range that it asked to have recorded,
-and only after the store has accepted that change.
+**Promotions** (`State.promote`).
 
-The ids that are found for a machine's `live_tokens` are sorted, and are exactly those of its tokens
-that aren't revoked.
+- The new file's record points to its source's stored bytes, and has the same size and SHA-256. No
+  earlier file's record changes, even if the promotion fails, and its route leaves the stored bytes
+  alone.
+- It only refuses a source that isn't a file, or that's suspect. The caller and the quota are checked
+  separately.
+- The promotion itself exposes no bytes.
+- Whenever the source is suspect under a leak, so is the new file, whatever rebuilds are recorded,
+  unless it has itself been cleared or reproduced there.
 
 ### Where the proofs stop
 
-- **A decision is traced on a snapshot,** so that it doesn't hold up other requests. The traces that
-  it saves are proved to be up to date if that snapshot's were, and its history is the start of the
-  current one. Both are true of any earlier state of the same store, but that a snapshot is one is
-  taken on trust. So this claim is on `State.decide`, the one function that changes a leak, and not
-  on its routes. Only src/state.stet and its rules' file can edit a leak, and another function there
-  that did would need such a claim too.
-- They take the store's tables and the server's clock on trust, and say nothing of a call that
-  panics.
+- **They don't say that a report or a decision gets saved.** One that panics or runs out of memory may
+  have done nothing. So after an error, look in `GET /leaks` for a report, and in `GET /events` for
+  another decision.
+- **A decision is traced on a snapshot of the store,** so that it doesn't hold up other requests. It's
+  taken on trust that the snapshot is an earlier state of the same store.
+- Keeping traces up to date through a decision is proved of `State.decide`, the one function that
+  changes a leak, and not of its routes. Another function that changed a leak would need its own
+  proof. Only src/state.stet and src/state_rules.stet can have one.
+- They take the store's tables and the server's clock on trust.
 - They start from an empty store. Rows that an older version saved, or that were edited outside the
   server, aren't checked.
 
@@ -252,8 +263,8 @@ A change that breaks one of these is refused, and saves nothing:
   are shown, and that a machine's `live_tokens` are just those that still sign in.
 - That each held file is paired with the token's newest free copy, and that the search for those that
   count passes its check.
-- That the event that's saved for a download has its file and range, and that the bytes that are
-  sent are the ones that were uploaded.
+- That each download saves an event with its file and range, and that the bytes that are sent are the
+  ones that were uploaded.
 - That a promoted file and its source both download whole after crashes, disk faults and repeats, and
   that a promotion takes no more time or disk for a large file.
 - That a download is cut off when its token is revoked, and a machine's when any decision quarantines
