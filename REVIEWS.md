@@ -79,3 +79,91 @@ Each of these was seen, and follows a rule or a limit in README.md or NOTES.md. 
 - A stored file that was cut short or deleted, DATA through a link, a second server on the same data,
   100,000 reproductions and then a restart, and README.md's two examples as they're written.
 - Not tried: a disk that's really full, and a file of 4 GiB. The project has tests of both.
+
+## 2027-01-09, a second review, at f5ac27d
+Two more bugs, and each leaves a suspect file free to download. The code hasn't changed since the
+review above, so its three bugs are still open, and weren't tried again. Everything here was seen on
+the built server, on four cores.
+
+### Bugs
+**1. Once many leaks have reproductions, reports and decisions fail, with under a third of the memory
+in use.** Unlike the first bug above, this takes no flood, and withdrawing a reproduction is no way out.
+- Input: start with `STET_MEMORY=512M`.
+  1. Machine `b` uploads 100,000 files of one byte.
+  2. Machine `ci` has 100 tokens, as with one for each job, and each uploads one file. Report all 100.
+  3. Machine `clean` uploads the same 100 files. Record its reproductions under each leak in turn, as
+     README.md says to. Each request has one pair to find.
+  4. `b` makes two million ordinary downloads. Restart the server.
+  5. `laptop` uploads lib. Report it, starting in 2020.
+- Right answer: each request of step 3 gets its pair. After step 5, `laptop` is revoked and `b` gets
+  423 for lib. README.md only asks that the history stay under half of the memory. Here the log gave
+  60 MB at step 3, and 155 MB of the 512 at the last restart, and never warned that half was used.
+- What it did: the 84th request of step 3 got 500 `unsure`, "this needs more than a request's memory
+  limit", so that step was stopped there. The report got the same 500, and saved nothing: `laptop`
+  still signed in, and `b` downloaded lib with 200. Clearing a file and withdrawing a reproduction got
+  it too. Revoking the token by hand worked, but left lib free.
+- Reports first failed after one million downloads, when a restart still helped. After two million it
+  didn't.
+- With 8 GiB nothing failed, but the cost grew with each leak. On 100,000 files and 900,000 downloads,
+  step 3 took 242 s: 0.9 s for the first pair and 4.8 s for the last. The server's peak went from
+  about 140 MB to 520 MB, for 100 pairs in all.
+
+**2. An upload that has to wait its turn is dated too late, so a rebuild can free a file that was sent
+before the wipe.** It takes a machine that's holding very many requests open, and a wipe within
+seconds, so it's most likely on a runner that's wiped after every job.
+- Input: start with `STET_MEMORY=512M`.
+  1. `laptop` uploads lib, and `ci` downloads it.
+  2. `ci` opens 1,700 uploads, and sends one byte of each. Downloads of 20 MiB that it doesn't read
+     do just as well.
+  3. `ci` sends the whole of one more upload, app. From then on it sends and reads nothing on any
+     connection, as if it had been switched off. Take its wipe to be two seconds later.
+  4. Wait 35 s, report `laptop`, and record `ci`'s rebuild at the time of that wipe.
+- Right answer: app is held, and `b` gets 423, as happens if step 2 is left out. README.md says that
+  `started` is "when its request came in", and NOTES.md that a rebuild only separates a download from
+  an upload if it's before the upload began. All of app had arrived before the wipe.
+- What it did: app was sent at 15:56:38.086, and the wipe was at 15:56:40.086, but its `started` was
+  15:56:42.850. It was listed with `"quarantined": false`, and `b` downloaded it with 200. The history
+  gives a responder no sign of this.
+- An upload that was pipelined behind a stalled download was dated late and freed in the same way,
+  though there the client had to go on reading after the rebuild.
+
+### For the owner to decide
+Each of these was seen, and breaks no written rule. The worst come first.
+1. **A promoted file's chain may not name its source.** `laptop` plants a harmless readme and a
+   backdoored app-9. `release` downloads readme, and then promotes app-9 to app. The chain for app
+   names only app and readme, though app is the backdoor, byte for byte. A responder who goes by the
+   chain could clear it. Should a promotion's chain go through its source when that's held?
+2. **A thief can use up a machine's quota for good, in a moment.** With `release`'s token, 256
+   promotions of a 4 GiB file took under 0.1 s. After the report and a rebuild, `release`'s new token
+   still got 409 for an upload of one byte. No route gives the quota back, so the machine needs a new
+   name. 256 honest releases of that size would do the same. Should held files count toward it?
+3. **Withdrawing a clearance with a mistyped id gets 204,** even for an id that isn't a file, and the
+   file that was meant stays free. A mistyped rebuild or reproduction gets 404.
+4. **`GET /files?name=`, with an empty name, lists every file.** So a script that takes the newest
+   version as README.md does, with its variable unset, is given the newest file of any name.
+5. **An upload's `Content-Range`, `Content-Encoding` and `Content-Digest` are ignored.** The last four
+   bytes of a resumed upload were stored, with 201, as the whole of a new version. So was a body with
+   the wrong digest, and a gzipped body was stored as it came.
+6. **A journal that's cut short after a crash can lose a report.** With its last 300 bytes gone, the
+   server started, the reported token signed in, and its planted file downloaded. The log only said
+   that it had removed an incomplete line. After a clean stop, the same damage is refused.
+7. **A start can briefly take more than `STET_MEMORY`.** With 300 MiB, and 803,805 uploads that had
+   filled it, a restart peaked at 330 MiB resident. It came up here, and wasn't tried in a container.
+
+### What was tried, and held
+- Data from three older builds (c574645, df9fcdb and bbffdf3), each after a kill and after a clean
+  stop. Every list, file and idempotency key was kept, and tracing the leaks again changed nothing.
+- A file of exactly 4 GiB, sent whole and in chunks of 512 bytes, and ranges at 2 GiB and at its end.
+  One byte more got 413 and left nothing. 1 GiB in packets of 1,400 bytes, over 88 s, was whole too.
+- 12,000 uploads whose clients hung up or reset around the moment of saving. All 11,949 that were
+  stored were whole, and none left a stray file.
+- SIGTERM among 16 busy uploaders, and writes that failed for a while under a limit on file size. No
+  acknowledged file was lost. A journal that was emptied, deleted or changed by one bit was refused.
+- 2,000 decisions by 32 responders at once on four leaks, with and without reproductions, were all
+  carried out. Of 960 downloads that raced with a decision, none got over 1.6 MiB after its reply.
+- 3,000 leaks, and a chain through 5,000 machines, whose rebuilds took 57 s in all.
+- A report while its thief held 12,000 uploads open was answered at once. With only 1,024 file
+  descriptors, 900 such uploads held it up for a minute, and it then took effect.
+- Leap seconds, the year 0 and other odd times, malformed bodies and escapes, and names with joiners.
+- Not tried: a disk that's really full, and the steps that REVIEW.md gives for checking what README.md
+  calls proved, which this review was told to skip.
