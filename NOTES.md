@@ -1,11 +1,7 @@
 # Notes
 
 ## Open questions
-- **Should promoting a suspect file make the machine suspect too?** The ticket for promotions doesn't
-  say how they meet a leak. For now one is traced just as the fetch and upload that it replaces, so it
-  does, though the machine got no bytes. The cost is that once the release machine has promoted a
-  planted file, its later promotions are held too, even a rollback, until a responder clears them or
-  records its rebuild. Holding only the promoted file would take a new kind of link in a chain.
+None.
 
 ## Rules that must always hold
 1. No byte leaves the store, and no file enters it, without a record that survives a crash.
@@ -32,6 +28,7 @@
 17. A promotion never changes or damages its source, whether it succeeds, fails or is repeated.
 18. A promotion is no way out of the quarantine. A leak that holds a file also holds what was promoted
     from it, unless that has itself been cleared or reproduced. No rebuild separates the two.
+19. Promoting a suspect file makes the machine suspect, though it got no bytes.
 
 ## Other rules
 - A rebuild means that a machine was wiped. A file that's built again is just a new upload, and
@@ -63,7 +60,7 @@
 - A file has one reproduction under a leak. One that replaces another adds only its own
   `reproduction_recorded`. Several files can share a copy.
 - Reproductions take a token's id, which may be revoked. Its secret gets 404.
-- Any download of a suspect file makes a machine suspect, even one byte, a 304 or a promotion.
+- Any download of a suspect file makes a machine suspect, even one byte or a 304.
 - A promotion is recorded as a download of none of its source's bytes, and then an upload. So a
   quarantined file can't be promoted, and gets 423. A repeated idempotency key still gets the first
   reply, and records nothing.
