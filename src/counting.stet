@@ -1,292 +1,252 @@
 // Finds the reproductions that count. Counting one can free the copy of another, and so on, so
-// tracing again after each round could read a long history thousands of times. This reads it once.
+// tracing again after each round could read a long history thousands of times.
 //
-// It starts with no file known to be free, and replays each machine's steps. A replay frees the
-// uploads that it passes, and waits at a download until that file is free. A reproduction waits
-// until its copy is free under every leak, and then frees its file. Files that vouch for each other
-// are left waiting.
-import ./history { History }
+// An upload is free if all that its machine had downloaded since its last rebuild is. So a replay
+// goes through a machine's steps, and waits at a download until that file is known to be free. A
+// reproduction waits until its copy is free under every leak, and then frees its file. Files that
+// vouch for each other are left waiting.
+//
+// A thief decides how many files there are, and how little memory is left for this. So it doesn't
+// list the free files, but keeps how far each replay has got, and only starts those that it needs.
+import ./history { History, count_before, is_in_order }
+import ./steps { Steps }
 import ./suspicion { Findings, is_suspect }
 import ./tracing { Trace }
-import ./vouching { counts, is_held_after }
+import ./vouching { counts, counts_after, is_held_after }
 
-// A machine's download of `file`, or its upload, whose `time` is when it started.
-data Step { number: Int, file: Int, time: Moment }
+// A machine's life under one leak, from one of its rebuilds or else from the start. A leak is known
+// by its place in the list.
+data Stretch { leak: Size, machine: Text, rebuilt: Moment? }
 
-fn Step.is_upload(self) -> Bool { @file == @number }
+// It has passed the steps before event `next`, and is needed as far as the upload `until`.
+data Replay { next: Int, until: Int = -1 }
 
-// Is each of the machine's downloads before event `until` among the first `count` of these steps?
-spec fn has_downloads(
-  history: History,
-  machine: Str,
-  steps: [Step],
-  count: Int,
-  until: Int,
-) -> Bool {
-  every number in 0..until {
-    if history.row(number) is some(event)
-        and event.action is :download(download)
-        and download.machine == machine {
-      any i, step in steps {
-        i < count and not step.is_upload() and step.file == download.file and step.time == event.at
-      }
-    }
-  }
-}
+fn Replay.is_idle(self) -> Bool { @next > @until }
 
-// Is each upload here the machine's, and after all of the downloads that came before it?
-spec fn are_steps_of(history: History, machine: Str, steps: [Step]) -> Bool {
-  every i, step in steps {
-    if step.is_upload() {
-      history.row(step.file)?.action is some(:upload(upload))
-        and upload.machine == machine
-        and upload.started == step.time
-        and has_downloads(history, machine, steps, i, step.file)
-    }
-  }
-}
+type Task = replay(Stretch) | reproduction(leak: Size, file: Int)
 
-// Returns each machine's steps among the first `count` events, in order.
-fn steps_by_machine(history: History, count: Int) -> Map<Text, List<Step>> {
-  claim every machine, steps in result { are_steps_of(history, machine, steps) }
-
-  var found = Map<Text, List<Step>>()
-  for number in 0..count {
-    invariant every machine: Text {
-      steps = found.get(machine) else []
-      are_steps_of(history, machine, steps)
-        and has_downloads(history, machine, steps, steps.size, number)
-    }
-
-    event = history.get(number) else panic("events are numbered with no gaps")
-    match event.action {
-      :upload(upload) => {
-        step = Step { number, file: number, time: upload.started }
-        found.get_or_insert(upload.machine, []).push(step)
-      }
-      :download(download) => {
-        if download.file >= number { panic("a file is uploaded before it's downloaded") }
-        step = Step { number, file: download.file, time: event.at }
-        found.get_or_insert(download.machine, []).push(step)
-      }
-      :inspection(_) | :ruling(_) => {}
-    }
-  }
-
-  found
-}
-
-// Follows a machine under one leak, from one of its rebuilds or else from the start. It has passed
-// the steps before `next`, and those from `end` on are left to other replays.
-data Replay { leak: Size, machine: Text, rebuilt: Moment?, next: Size = 0, end: Size }
-
-spec fn Replay.is_planned(self, leaks: [Findings]) -> Bool {
-  @leak < leaks.size
-    and if @rebuilt is some(time) {
-      leaks[@leak].rebuilds.get(@machine) is some(times) and times.has(time)
-    }
-}
-
-// Returns enough replays that each upload has one from the last rebuild before it started.
-fn plan_replays(leaks: [Findings], steps: Map<Text, List<Step>>) -> List<Replay> {
-  claim every replay in result { replay.is_planned(leaks) and replay.next == 0 }
-
-  var replays = List<Replay>()
-  for leak, findings in leaks {
-    for machine, own in steps {
-      rebuilds = findings.rebuilds.get(machine) else []
-      var ends = Map<Moment?, Size>()
-      for i, step in own {
-        invariant every rebuilt, _ in ends {
-          if rebuilt is some(time) { rebuilds.has(time) }
-        }
-
-        if step.is_upload() {
-          ends[rebuilds.filter(time => time < step.time).max()] = i + 1
-        }
-      }
-
-      for rebuilt, end in ends { replays.push(Replay { leak, machine, rebuilt, end }) }
-    }
-  }
-
-  replays
-}
-
-type Task = replay(index: Size) | reproduction(leak: Size, file: Int)
-
-// A leak is known by its place in the list. `free` has the files that each is known not to hold.
+// It looks at the events before `end`. `counted` is the number of files in `reproduced`, and
+// `waiting` has the tasks that need a leak to let go of a file.
 type Search {
-  free: Set<(Size, Int)> = Set(),
+  end: Int,
+  steps: Steps,
+  reproduced: List<Set<Int>>,
+  counted: Int = 0,
+  replays: Map<Stretch, Replay> = Map(),
   ready: List<Task> = [],
   waiting: Map<(Size, Int), List<Task>> = Map(),
 }
 
-// At first only the cleared files are known to be free.
-fn Search.start(leaks: [Findings]) -> Search {
-  claim every leak: Size, file: Int {
-    if result.free.has((leak, file)) and leak < leaks.size { leaks[leak].cleared.has(file) }
+// Was each of the machine's downloads before event `next` wiped, or of a file that's free?
+spec fn Stretch.is_clean(
+  self,
+  history: History,
+  findings: Findings,
+  reproduced: Set<Int>,
+  next: Int,
+) -> Bool {
+  every number in 0..next {
+    if history.row(number) is some(event)
+        and event.action is :download(download)
+        and download.machine == @machine
+        and is_suspect(history, findings, reproduced, download.file) {
+      @rebuilt is some(time) and event.at < time
+    }
   }
-
-  var search = Search {}
-  for leak, findings in leaks {
-    for file in findings.cleared { search.free.add((leak, file)) }
-    for file, _ in findings.reproductions { search.ready.push(:reproduction(leak, file)) }
-  }
-
-  search
 }
 
-fn Search.set_free(edit self, leak: Size, file: Int) {
-  claim has_added(@free, old @free, leak, file)
-
-  @free.add((leak, file))
-  if @waiting.swap_remove((leak, file)) is some(woken) { @ready.append(woken) }
+spec fn Search.is_sound(self, history: History, leaks: [Findings]) -> Bool {
+  @steps.cover(history, leaks, @end)
+    and is_in_order(history, @end)
+    and @reproduced.size == leaks.size
+    and every stretch, replay in @replays {
+      stretch.leak < leaks.size
+        and replay.next <= @end
+        and stretch.is_clean(history, leaks[stretch.leak], @reproduced[stretch.leak], replay.next)
+    }
 }
 
-fn Search.wait_for(edit self, leak: Size, file: Int, task: Task) {
+spec fn Search.counts_as(self, other: Search) -> Bool {
+  identical(@reproduced, other.reproduced) and @counted == other.counted
+}
+
+// Is the file known to be free under this leak? If not, this starts the replay that may show it.
+fn Search.ask(edit self, history: History, leaks: [Findings], leak: Size, file: Int) -> Bool {
+  claim @counts_as(old self)
+  claim if (old self).is_sound(history, leaks) { @is_sound(history, leaks) }
+  claim if (old self).is_sound(history, leaks) and result {
+    leak < leaks.size and not is_suspect(history, leaks[leak], @reproduced[leak], file)
+  }
+
+  findings = leaks[leak]
+  if findings.cleared.has(file) or @reproduced[leak].has(file) { return true }
+  if file >= @end { panic("nothing after the last copy is asked about") }
+  event = history.get(file) else return true
+  :upload(upload) = event.action else return true
+  if upload.token == findings.token and event.at >= findings.since { return false }
+  if not @steps.has_before(upload.machine, file) { return true }
+
+  rebuilt = findings.rebuilds.get(upload.machine)?.filter(time => time < upload.started).max()
+  stretch = Stretch { leak, machine: upload.machine, rebuilt }
+  replay = @replays.get(stretch) else @new_replay(history, leaks, stretch)
+  if replay.next < file and replay.is_idle() { @ready.push(:replay(stretch)) }
+  until = if replay.next < file { max(replay.until, file) } else { replay.until }
+  @replays[stretch] = Replay { ..replay, until }
+  replay.next >= file
+}
+
+fn Search.new_replay(self, history: History, leaks: [Findings], stretch: Stretch) -> Replay {
+  claim if @is_sound(history, leaks) and stretch.leak < leaks.size {
+    result.next <= @end
+      and stretch.is_clean(history, leaks[stretch.leak], @reproduced[stretch.leak], result.next)
+  }
+
+  wiped = if stretch.rebuilt is some(time) { count_before(history, @end, time) } else { 0 }
+  Replay { next: @step_from(stretch.machine, wiped) }
+}
+
+fn Search.step_from(self, machine: Str, start: Int) -> Int {
+  min(@steps.first_from(machine, start) else @end, @end)
+}
+
+// Goes on with a replay, as far as it's needed or until it has to wait.
+fn Search.advance(edit self, history: History, leaks: [Findings], stretch: Stretch) {
+  claim @counts_as(old self)
+  claim if (old self).is_sound(history, leaks) { @is_sound(history, leaks) }
+
+  while not @replays[stretch].is_idle() {
+    invariant @counts_as(old self)
+    invariant if (old self).is_sound(history, leaks) { @is_sound(history, leaks) }
+
+    number = @replays[stretch].next
+    if history.get(number)?.action is some(:download(download)) {
+      if not @ask(history, leaks, stretch.leak, download.file) {
+        return @wait_for(stretch.leak, download.file, :replay(stretch))
+      }
+    } else {
+      @wake(stretch.leak, number)
+    }
+
+    @replays[stretch].next = @step_from(stretch.machine, number + 1)
+  }
+}
+
+fn Search.wait_for(edit self, leak: Size, file: Int, take task: Task) {
   @waiting.get_or_insert((leak, file), []).push(task)
 }
 
-// Returns a leak that isn't yet known to have let go of this file.
-fn Search.first_holder(self, leak_count: Size, file: Int) -> Size? {
-  claim if result is none {
-    every leak in 0..leak_count { @free.has((leak, file)) }
+// The file may have been freed, so the tasks that were waiting for that ask again.
+fn Search.wake(edit self, leak: Size, file: Int) {
+  if @waiting.swap_remove((leak, file)) is some(woken) { @ready.append(woken) }
+}
+
+// Returns a leak that isn't yet known to have let go of this file. It asks all of them, so that
+// their replays are done by the time that the first one's is.
+fn Search.first_holder(edit self, history: History, leaks: [Findings], file: Int) -> Size? {
+  claim @counts_as(old self)
+  claim if (old self).is_sound(history, leaks) { @is_sound(history, leaks) }
+  claim if (old self).is_sound(history, leaks) and result is none {
+    every leak, findings in leaks { not is_suspect(history, findings, @reproduced[leak], file) }
   }
 
-  for leak in 0..leak_count {
-    if not @free.has((leak, file)) { return leak }
+  var holder: Size? = none
+  for leak in 0..leaks.size {
+    invariant @counts_as(old self)
+    invariant if (old self).is_sound(history, leaks) { @is_sound(history, leaks) }
+    invariant if (old self).is_sound(history, leaks) and holder is none {
+      every asked in 0..leak {
+        not is_suspect(history, leaks[asked], @reproduced[asked], file)
+      }
+    }
+
+    if not @ask(history, leaks, leak, file) and holder is none { holder = leak }
   }
 
-  none
+  holder
 }
 
-fn is_planted(history: History, findings: Findings, file: Int) -> Bool {
-  history.get(file) is some(event)
-    and event.action is :upload(upload)
-    and upload.token == findings.token
-    and event.at >= findings.since
+// Each reproduction that's counted takes at most one more round of counting.
+spec fn Search.is_grounded(self, history: History, all: [Findings], leaks: [Findings]) -> Bool {
+  @is_sound(history, leaks)
+    and @counted >= 0
+    and (every findings in leaks { vouching.has_copies_in(history, findings) })
+    and every leak, files in @reproduced {
+      every file in files { counts_after(history, all, @counted, leaks[leak], file) }
+    }
 }
 
-// Has the replay only passed downloads that were wiped, or whose files are free?
-spec fn Replay.is_clean(self, steps: [Step], free: Set<(Size, Int)>) -> Bool {
-  every i, step in steps {
-    i >= @next or step.is_upload() or @has_wiped(step) or free.has((@leak, step.file))
+// Does the tasks that are ready, and those that they start or wake.
+fn Search.run(edit self, history: History, leaks: [Findings], others: [Trace]) {
+  spec all = findings_of_all(leaks, others)
+  spec is_usable = (old self).is_grounded(history, all, leaks) and are_usable(history, others)
+
+  claim @reproduced.size == (old @reproduced).size
+  claim if is_usable { @is_grounded(history, all, leaks) }
+
+  while @ready.pop() is some(task) {
+    invariant @reproduced.size == (old @reproduced).size
+    invariant if is_usable { @is_grounded(history, all, leaks) }
+
+    match task {
+      :replay(stretch) => @advance(history, leaks, stretch)
+      :reproduction(leak, file) => {
+        copy_id = leaks[leak].reproductions[file]
+        if tracing.any_holds(others, history, copy_id) { continue }
+        if @first_holder(history, leaks, copy_id) is some(holder) {
+          @wait_for(holder, copy_id, task)
+          continue
+        }
+
+        spec before = self
+        @reproduced[leak].add(file)
+        @counted += 1
+        proof if is_usable {
+          free_copy_counts(history, leaks, others, before, leak, file)
+          stays_grounded(history, all, leaks, before, self, leak, file)
+        }
+
+        @wake(leak, file)
+      }
+    }
   }
 }
 
-fn Replay.has_wiped(self, download: Step) -> Bool {
-  @rebuilt is some(time) and download.time < time
-}
-
-// Skips the downloads that do no harm, and returns the next step, which is an upload or a download
-// to wait at. Returns none at its end.
-fn Replay.advance(edit self, steps: [Step], free: Set<(Size, Int)>) -> Step? {
-  claim self == Replay { ..old self, next: @next }
-  claim if (old self).is_clean(steps, free) { @is_clean(steps, free) }
-  claim result is none or result == steps.get(@next)
-
-  while @next < @end {
-    step = steps[@next]
-    if step.is_upload() or not (@has_wiped(step) or free.has((@leak, step.file))) { return step }
-    @next += 1
+spec fn are_usable(history: History, others: [Trace]) -> Bool {
+  every other in others {
+    tracing.is_exact(history, other, history.size()) and other.reproduced.is_empty()
   }
-
-  none
-}
-
-// Is an upload that this replay has come to free under its leak?
-fn Replay.frees(self, history: History, findings: Findings, upload: Step) -> Bool {
-  is_after_rebuild = not (@rebuilt is some(time) and upload.time <= time)
-  is_after_rebuild and not is_planted(history, findings, upload.file)
 }
 
 // Returns the files whose reproductions count under each of `leaks`. `others` has the traces of
 // the rest, which have no reproductions, and so hold the same files whatever counts.
 pub fn find_reproduced(history: History, leaks: [Findings], others: [Trace]) -> List<Set<Int>> {
   spec all = findings_of_all(leaks, others)
-  spec is_usable = every other in others {
-    tracing.is_exact(history, other, history.size()) and other.reproduced.is_empty()
-  }
 
   claim result.size == leaks.size
   claim every findings in leaks { vouching.has_copies_in(history, findings) }
-  claim if is_usable {
+  claim if are_usable(history, others) {
     every leak, files in result {
       every file in files { counts(history, all, leaks[leak], file) }
     }
   }
 
-  var search = Search.start(leaks)
-  steps = steps_by_machine(history, events_needed(history, leaks))
-  var replays = plan_replays(leaks, steps)
-  for index in 0..replays.size {
-    invariant is_grounded(history, all, leaks, search.free)
+  end = events_needed(history, leaks)
+  reproduced = List.filled(leaks.size, Set<Int>())
+  var search = Search { end, steps: steps.find(history, leaks, end), reproduced }
+  for leak, findings in leaks {
+    invariant search.reproduced.size == leaks.size
+    invariant if are_usable(history, others) { search.is_grounded(history, all, leaks) }
 
-    search.ready.push(:replay(index))
-  }
+    for file, _ in findings.reproductions {
+      invariant search.reproduced.size == leaks.size
+      invariant if are_usable(history, others) { search.is_grounded(history, all, leaks) }
 
-  var reproduced = List.filled(leaks.size, Set<Int>())
-  while search.ready.pop() is some(task) {
-    invariant reproduced.size == leaks.size
-    invariant every replay in replays {
-      replay.is_planned(leaks)
-        and if steps.get(replay.machine) is some(own) { replay.is_clean(own, search.free) }
-    }
-
-    invariant if is_usable { is_grounded(history, all, leaks, search.free) }
-    invariant if is_usable {
-      every leak, files in reproduced {
-        every file in files { counts(history, all, leaks[leak], file) }
-      }
-    }
-
-    spec before = search.free
-    match task {
-      :replay(index) => {
-        edit replay = replays[index]
-        step = replay.advance(steps[replay.machine], search.free) else continue
-        if not step.is_upload() {
-          search.wait_for(replay.leak, step.file, task)
-          continue
-        }
-
-        if replay.frees(history, leaks[replay.leak], step) {
-          search.set_free(replay.leak, step.file)
-          proof if is_usable {
-            clean_upload_is_free(history, all, leaks, before, steps[replay.machine], replay)
-            stays_grounded(history, all, leaks, before, search.free, replay.leak, step.file)
-          }
-        }
-
-        replay.next += 1
-        search.ready.push(task)
-      }
-      :reproduction(leak, file) => {
-        copy_id = leaks[leak].reproductions[file]
-        if search.first_holder(leaks.size, copy_id) is some(holder) {
-          search.wait_for(holder, copy_id, task)
-        } else if not tracing.any_holds(others, history, copy_id) {
-          reproduced[leak].add(file)
-          search.set_free(leak, file)
-          proof if is_usable {
-            prove every other in others {
-              not is_held_after(history, all, before.size, other.findings, copy_id)
-            } by {
-              vouching.held_are_suspect(
-                history, all, before.size, other.findings, other.reproduced, copy_id,
-              )
-            }
-
-            prove vouching.counts_after(history, all, before.size + 1, leaks[leak], file)
-            stays_grounded(history, all, leaks, before, search.free, leak, file)
-          }
-        }
-      }
+      search.ready.push(:reproduction(leak, file))
+      search.run(history, leaks, others)
     }
   }
 
-  reproduced
+  take search.reproduced
 }
 
 // Nothing after the last copy has any bearing on which reproductions count.
@@ -311,80 +271,97 @@ pub spec fn findings_of_all(leaks: [Findings], others: [Trace]) -> [Findings] {
     any listed in result { identical(listed, other.findings) }
   }
 
+  claim every listed in result {
+    (any findings in leaks { identical(listed, findings) })
+      or any other in others { identical(listed, other.findings) }
+  }
+
   leaks + others.map(other => other.findings)
 }
 
-// Each file that's found to be free takes at most one more round of counting.
-spec fn is_grounded(
+proof fn free_copy_counts(
   history: History,
-  all: [Findings],
   leaks: [Findings],
-  free: Set<(Size, Int)>,
-) -> Bool {
-  every leak: Size, file: Int {
-    if free.has((leak, file)) and leak < leaks.size {
-      not is_held_after(history, all, free.size, leaks[leak], file)
-    }
-  }
-}
-
-spec fn has_added(
-  after: Set<(Size, Int)>,
-  before: Set<(Size, Int)>,
+  others: [Trace],
+  search: Search,
   leak: Size,
   file: Int,
-) -> Bool {
-  after.size == before.size + (if before.has((leak, file)) { 0 } else { 1 })
-    and every key: (Size, Int) { after.has(key) == (before.has(key) or key == (leak, file)) }
+) {
+  spec all = findings_of_all(leaks, others)
+
+  require search.is_grounded(history, all, leaks), are_usable(history, others), leak < leaks.size
+  require leaks[leak].reproductions.get(file) is some(copy_id)
+    and (every i, findings in leaks {
+      not is_suspect(history, findings, search.reproduced[i], copy_id)
+    })
+    and every other in others {
+      not is_suspect(history, other.findings, other.reproduced, copy_id)
+    }
+
+  claim counts_after(history, all, search.counted + 1, leaks[leak], file)
+
+  (copy_id, rounds) = (leaks[leak].reproductions[file], search.counted)
+  prove every i, findings in leaks {
+    not is_held_after(history, all, rounds, findings, copy_id)
+  } by {
+    vouching.held_are_suspect(history, all, rounds, findings, search.reproduced[i], copy_id)
+  }
+
+  prove every other in others {
+    not is_held_after(history, all, rounds, other.findings, copy_id)
+  } by {
+    vouching.held_are_suspect(history, all, rounds, other.findings, other.reproduced, copy_id)
+  }
 }
 
 proof fn stays_grounded(
   history: History,
   all: [Findings],
   leaks: [Findings],
-  before: Set<(Size, Int)>,
-  after: Set<(Size, Int)>,
+  before: Search,
+  after: Search,
   leak: Size,
   file: Int,
 ) {
-  require leak < leaks.size, has_added(after, before, leak, file)
-  require is_grounded(history, all, leaks, before)
-  require not is_held_after(history, all, before.size + 1, leaks[leak], file)
-  claim is_grounded(history, all, leaks, after)
+  require before.is_grounded(history, all, leaks), leak < leaks.size
+  require identical(after, Search {
+    ..before,
+    reproduced: after.reproduced,
+    counted: after.counted,
+  })
 
-  prove every other: Size, known: Int {
-    if before.has((other, known)) and other < leaks.size {
-      not is_held_after(history, all, after.size, leaks[other], known)
+  require after.counted == before.counted + 1, after.reproduced.size == leaks.size
+  require every i, files in after.reproduced {
+    every other: Int {
+      files.has(other) == (before.reproduced[i].has(other) or (i == leak and other == file))
+    }
+  }
+
+  require counts_after(history, all, after.counted, leaks[leak], file)
+  claim after.is_grounded(history, all, leaks)
+
+  prove every i, files in before.reproduced {
+    every other in files { counts_after(history, all, after.counted, leaks[i], other) }
+  } by {
+    vouching.counts_next_round(history, all, before.counted, leaks[i], other)
+  }
+
+  prove every i, findings in leaks {
+    every other: Int {
+      if is_suspect(history, findings, after.reproduced[i], other) {
+        is_suspect(history, findings, before.reproduced[i], other)
+      }
     }
   } by {
-    vouching.more_rounds_only_free(history, all, before.size, after.size, leaks[other], known)
+    suspicion.findings_only_shrink_it(
+      history,
+      findings,
+      before.reproduced[i],
+      findings,
+      after.reproduced[i],
+      other,
+    )
   }
-}
-
-proof fn clean_upload_is_free(
-  history: History,
-  all: [Findings],
-  leaks: [Findings],
-  free: Set<(Size, Int)>,
-  steps: [Step],
-  replay: Replay,
-) {
-  require replay.is_planned(leaks), replay.is_clean(steps, free), replay.next < steps.size
-  require are_steps_of(history, replay.machine, steps), is_grounded(history, all, leaks, free)
-  require steps[replay.next].is_upload(),
-    replay.frees(history, leaks[replay.leak], steps[replay.next])
-  claim not is_held_after(history, all, free.size + 1, leaks[replay.leak], steps[replay.next].file)
-
-  (findings, file) = (leaks[replay.leak], steps[replay.next].file)
-
-  // The replay has passed every download that could have gone into this file.
-  prove every number in 0..file {
-    if suspicion.feeds(history, findings, number, file) {
-      free.has((replay.leak, suspicion.file_fetched(history, number)))
-    }
-  }
-
-  vouching.more_rounds_only_free(history, all, free.size, free.size + 1, findings, file)
 }
 
 // Does the trace have just the reproductions that count?

@@ -36,6 +36,38 @@ pub spec fn begins_with(history: History, earlier: History) -> Bool {
   }
 }
 
+// Do the times of the first `count` events never go back?
+pub spec fn is_in_order(history: History, count: Int) -> Bool {
+  every later in 0..count {
+    every earlier in 0..later {
+      history.row(earlier) is some(first)
+        and history.row(later) is some(second)
+        and first.at <= second.at
+    }
+  }
+}
+
+// Returns how many of the first `count` events came before this time.
+pub fn count_before(history: History, count: Int, time: Moment) -> Int {
+  claim if is_in_order(history, count) {
+    every number in 0..result { history.row(number) is some(event) and event.at < time }
+  }
+
+  var low = 0, high = count
+  while low < high {
+    invariant low >= 0 and high <= count
+    invariant if is_in_order(history, count) {
+      every number in 0..low { history.row(number) is some(event) and event.at < time }
+    }
+
+    middle = (low + high) / 2
+    event = history.get(middle) else panic("events are numbered with no gaps")
+    if event.at < time { low = middle + 1 } else { high = middle }
+  }
+
+  low
+}
+
 // Is `file` recorded as a promotion is? Its upload comes right after its machine's download of none
 // of the source's bytes, and had started by then.
 pub spec fn is_promotion(history: History, source: Int, file: Int) -> Bool {

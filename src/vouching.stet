@@ -130,6 +130,28 @@ pub proof fn more_rounds_only_free(
   more_only_frees(history, all, rounds, findings, all, more, findings, file)
 }
 
+// A reproduction goes on counting in the next round.
+pub proof fn counts_next_round(
+  history: History,
+  all: [Findings],
+  rounds: Int,
+  findings: Findings,
+  file: Int,
+) {
+  claim if counts_after(history, all, rounds, findings, file) {
+    counts_after(history, all, rounds + 1, findings, file)
+  }
+
+  copy_id = findings.reproductions.get(file) else return
+  prove every other in all {
+    if is_held_after(history, all, rounds, other, copy_id) {
+      is_held_after(history, all, rounds - 1, other, copy_id)
+    }
+  } by {
+    more_rounds_only_free(history, all, rounds - 1, rounds, other, copy_id)
+  }
+}
+
 // A reproduction goes on counting when more is said about any leak.
 pub proof fn keeps_counting(
   history: History,
@@ -250,7 +272,7 @@ pub proof fn suspects_are_held(
   }
 }
 
-// With no reproductions counted, a leak holds all that it holds in any round.
+// If all of `reproduced` count after some round, it leaves every file suspect that's held then.
 pub proof fn held_are_suspect(
   history: History,
   all: [Findings],
@@ -259,7 +281,7 @@ pub proof fn held_are_suspect(
   reproduced: Set<Int>,
   file: Int,
 ) {
-  require reproduced.is_empty()
+  require every other in reproduced { counts_after(history, all, rounds, findings, other) }
   claim if is_held_after(history, all, rounds, findings, file) {
     is_suspect(history, findings, reproduced, file)
   }
