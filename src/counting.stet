@@ -11,6 +11,7 @@
 import ./history { History, count_before, is_in_order }
 import ./steps { Steps }
 import ./suspicion { Findings, is_suspect }
+import ./tally { Tally }
 import ./tracing { Trace }
 import ./vouching { counts, counts_after, is_held_after }
 
@@ -25,13 +26,15 @@ fn Replay.is_idle(self) -> Bool { @next > @until }
 
 type Task = replay(Stretch) | reproduction(leak: Size, file: Int)
 
-// It looks at the events before `end`. `counted` is the number of files in `reproduced`, and
-// `waiting` has the tasks that need a leak to let go of a file.
+// It looks at the events before `end`. `tallies` has one for each leak with reproductions, and
+// `waiting` has the tasks that need one of those to let go of a file. Each reproduction that's
+// counted takes at most one more of the `rounds` by which vouching.stet defines them.
 type Search {
+  all: ProofOnly<List<Findings>>,
   end: Int,
   steps: Steps,
-  reproduced: List<Set<Int>>,
-  counted: Int = 0,
+  tallies: List<Tally>,
+  rounds: Int = 0,
   replays: Map<Stretch, Replay> = Map(),
   ready: List<Task> = [],
   waiting: Map<(Size, Int), List<Task>> = Map(),
@@ -41,33 +44,41 @@ type Search {
 spec fn Stretch.is_clean(
   self,
   history: History,
+  all: [Findings],
+  rounds: Int,
   findings: Findings,
-  reproduced: Set<Int>,
   next: Int,
 ) -> Bool {
   every number in 0..next {
     if history.row(number) is some(event)
         and event.action is :download(download)
         and download.machine == @machine
-        and is_suspect(history, findings, reproduced, download.file) {
+        and is_held_after(history, all, rounds, findings, download.file) {
       @rebuilt is some(time) and event.at < time
     }
   }
 }
 
 spec fn Search.is_sound(self, history: History, leaks: [Findings]) -> Bool {
-  @steps.cover(history, leaks, @end)
+  @steps.cover(history, @all, leaks, @end)
     and is_in_order(history, @end)
-    and @reproduced.size == leaks.size
+    and @tallies.size == leaks.size
+    and (every leak, findings in leaks {
+      every file: Int {
+        if @tallies[leak].has(findings, file) {
+          counts_after(history, @all, @rounds, findings, file)
+        }
+      }
+    })
     and every stretch, replay in @replays {
       stretch.leak < leaks.size
         and replay.next <= @end
-        and stretch.is_clean(history, leaks[stretch.leak], @reproduced[stretch.leak], replay.next)
+        and stretch.is_clean(history, @all, @rounds, leaks[stretch.leak], replay.next)
     }
 }
 
 spec fn Search.counts_as(self, other: Search) -> Bool {
-  identical(@reproduced, other.reproduced) and @counted == other.counted
+  identical(@all, other.all) and identical(@tallies, other.tallies) and @rounds == other.rounds
 }
 
 // Is the file known to be free under this leak? If not, this starts the replay that may show it.
@@ -75,11 +86,11 @@ fn Search.ask(edit self, history: History, leaks: [Findings], leak: Size, file: 
   claim @counts_as(old self)
   claim if (old self).is_sound(history, leaks) { @is_sound(history, leaks) }
   claim if (old self).is_sound(history, leaks) and result {
-    leak < leaks.size and not is_suspect(history, leaks[leak], @reproduced[leak], file)
+    leak < leaks.size and not is_held_after(history, @all, @rounds, leaks[leak], file)
   }
 
   findings = leaks[leak]
-  if findings.cleared.has(file) or @reproduced[leak].has(file) { return true }
+  if findings.cleared.has(file) or @tallies[leak].has(findings, file) { return true }
   if file >= @end { panic("nothing after the last copy is asked about") }
   event = history.get(file) else return true
   :upload(upload) = event.action else return true
@@ -98,7 +109,7 @@ fn Search.ask(edit self, history: History, leaks: [Findings], leak: Size, file: 
 fn Search.new_replay(self, history: History, leaks: [Findings], stretch: Stretch) -> Replay {
   claim if @is_sound(history, leaks) and stretch.leak < leaks.size {
     result.next <= @end
-      and stretch.is_clean(history, leaks[stretch.leak], @reproduced[stretch.leak], result.next)
+      and stretch.is_clean(history, @all, @rounds, leaks[stretch.leak], result.next)
   }
 
   wiped = if stretch.rebuilt is some(time) { count_before(history, @end, time) } else { 0 }
@@ -146,7 +157,7 @@ fn Search.first_holder(edit self, history: History, leaks: [Findings], file: Int
   claim @counts_as(old self)
   claim if (old self).is_sound(history, leaks) { @is_sound(history, leaks) }
   claim if (old self).is_sound(history, leaks) and result is none {
-    every leak, findings in leaks { not is_suspect(history, findings, @reproduced[leak], file) }
+    every findings in leaks { not is_held_after(history, @all, @rounds, findings, file) }
   }
 
   var holder: Size? = none
@@ -155,7 +166,7 @@ fn Search.first_holder(edit self, history: History, leaks: [Findings], file: Int
     invariant if (old self).is_sound(history, leaks) { @is_sound(history, leaks) }
     invariant if (old self).is_sound(history, leaks) and holder is none {
       every asked in 0..leak {
-        not is_suspect(history, leaks[asked], @reproduced[asked], file)
+        not is_held_after(history, @all, @rounds, leaks[asked], file)
       }
     }
 
@@ -165,27 +176,22 @@ fn Search.first_holder(edit self, history: History, leaks: [Findings], file: Int
   holder
 }
 
-// Each reproduction that's counted takes at most one more round of counting.
-spec fn Search.is_grounded(self, history: History, all: [Findings], leaks: [Findings]) -> Bool {
+spec fn Search.is_sound_beside(self, history: History, leaks: [Findings], others: [Trace]) -> Bool {
   @is_sound(history, leaks)
-    and @counted >= 0
-    and (every findings in leaks { vouching.has_copies_in(history, findings) })
-    and every leak, files in @reproduced {
-      every file in files { counts_after(history, all, @counted, leaks[leak], file) }
-    }
+    and @rounds >= 0
+    and identical(@all, findings_of_all(leaks, others))
+    and are_usable(history, others)
+    and every findings in leaks { vouching.has_copies_in(history, findings) }
 }
 
 // Does the tasks that are ready, and those that they start or wake.
 fn Search.run(edit self, history: History, leaks: [Findings], others: [Trace]) {
-  spec all = findings_of_all(leaks, others)
-  spec is_usable = (old self).is_grounded(history, all, leaks) and are_usable(history, others)
+  spec was_sound = (old self).is_sound_beside(history, leaks, others)
 
-  claim @reproduced.size == (old @reproduced).size
-  claim if is_usable { @is_grounded(history, all, leaks) }
+  claim if was_sound { @is_sound_beside(history, leaks, others) }
 
   while @ready.pop() is some(task) {
-    invariant @reproduced.size == (old @reproduced).size
-    invariant if is_usable { @is_grounded(history, all, leaks) }
+    invariant if was_sound { @is_sound_beside(history, leaks, others) }
 
     match task {
       :replay(stretch) => @advance(history, leaks, stretch)
@@ -197,17 +203,41 @@ fn Search.run(edit self, history: History, leaks: [Findings], others: [Trace]) {
           continue
         }
 
-        spec before = self
-        @reproduced[leak].add(file)
-        @counted += 1
-        proof if is_usable {
-          free_copy_counts(history, leaks, others, before, leak, file)
-          stays_grounded(history, all, leaks, before, self, leak, file)
+        proof if was_sound {
+          free_copy_counts(history, leaks, others, @rounds, leak, file)
         }
 
-        @wake(leak, file)
+        @count(history, leaks, leak, file)
       }
     }
+  }
+}
+
+fn Search.count(edit self, history: History, leaks: [Findings], leak: Size, file: Int) {
+  spec was = old self
+
+  claim identical(@all, was.all) and @rounds == was.rounds + 1
+  claim if was.is_sound(history, leaks)
+      and leak < leaks.size
+      and counts_after(history, @all, @rounds, leaks[leak], file) {
+    @is_sound(history, leaks)
+  }
+
+  @tallies[leak].add(leaks[leak], file)
+  @rounds += 1
+  @wake(leak, file)
+  prove every findings in leaks {
+    every other: Int {
+      (if counts_after(history, @all, was.rounds, findings, other) {
+        counts_after(history, @all, @rounds, findings, other)
+      })
+        and if is_held_after(history, @all, @rounds, findings, other) {
+          is_held_after(history, @all, was.rounds, findings, other)
+        }
+    }
+  } by {
+    vouching.counts_next_round(history, @all, was.rounds, findings, other)
+    vouching.more_rounds_only_free(history, @all, was.rounds, @rounds, findings, other)
   }
 }
 
@@ -218,8 +248,14 @@ spec fn are_usable(history: History, others: [Trace]) -> Bool {
 }
 
 // Returns the files whose reproductions count under each of `leaks`. `others` has the traces of
-// the rest, which have no reproductions, and so hold the same files whatever counts.
-pub fn find_reproduced(history: History, leaks: [Findings], others: [Trace]) -> List<Set<Int>> {
+// the rest, which have no reproductions, and so hold the same files whatever counts. `before` has
+// the files that counted until now, and only saves memory.
+pub fn find_reproduced(
+  history: History,
+  leaks: [Findings],
+  others: [Trace],
+  before: [Frozen<Set<Int>>],
+) -> List<Frozen<Set<Int>>> {
   spec all = findings_of_all(leaks, others)
 
   claim result.size == leaks.size
@@ -231,22 +267,21 @@ pub fn find_reproduced(history: History, leaks: [Findings], others: [Trace]) -> 
   }
 
   end = events_needed(history, leaks)
-  reproduced = List.filled(leaks.size, Set<Int>())
-  var search = Search { end, steps: steps.find(history, leaks, end), reproduced }
+  tallies = leaks.map(findings => Tally(findings))
+  found = steps.find(history, proof_only(all), leaks, end)
+  var search = Search { all: proof_only(all), end, steps: found, tallies }
   for leak, findings in leaks {
-    invariant search.reproduced.size == leaks.size
-    invariant if are_usable(history, others) { search.is_grounded(history, all, leaks) }
+    invariant if are_usable(history, others) { search.is_sound_beside(history, leaks, others) }
 
     for file, _ in findings.reproductions {
-      invariant search.reproduced.size == leaks.size
-      invariant if are_usable(history, others) { search.is_grounded(history, all, leaks) }
+      invariant if are_usable(history, others) { search.is_sound_beside(history, leaks, others) }
 
       search.ready.push(:reproduction(leak, file))
       search.run(history, leaks, others)
     }
   }
 
-  take search.reproduced
+  List.filled_by(leaks.size, leak => search.tallies[leak].to_set(leaks[leak], before[leak]))
 }
 
 // Nothing after the last copy has any bearing on which reproductions count.
@@ -283,84 +318,26 @@ proof fn free_copy_counts(
   history: History,
   leaks: [Findings],
   others: [Trace],
-  search: Search,
+  rounds: Int,
   leak: Size,
   file: Int,
 ) {
   spec all = findings_of_all(leaks, others)
 
-  require search.is_grounded(history, all, leaks), are_usable(history, others), leak < leaks.size
+  require are_usable(history, others), leak < leaks.size, rounds >= 0
   require leaks[leak].reproductions.get(file) is some(copy_id)
-    and (every i, findings in leaks {
-      not is_suspect(history, findings, search.reproduced[i], copy_id)
-    })
+    and (every findings in leaks { not is_held_after(history, all, rounds, findings, copy_id) })
     and every other in others {
       not is_suspect(history, other.findings, other.reproduced, copy_id)
     }
 
-  claim counts_after(history, all, search.counted + 1, leaks[leak], file)
+  claim counts_after(history, all, rounds + 1, leaks[leak], file)
 
-  (copy_id, rounds) = (leaks[leak].reproductions[file], search.counted)
-  prove every i, findings in leaks {
-    not is_held_after(history, all, rounds, findings, copy_id)
-  } by {
-    vouching.held_are_suspect(history, all, rounds, findings, search.reproduced[i], copy_id)
-  }
-
+  copy_id = leaks[leak].reproductions[file]
   prove every other in others {
     not is_held_after(history, all, rounds, other.findings, copy_id)
   } by {
     vouching.held_are_suspect(history, all, rounds, other.findings, other.reproduced, copy_id)
-  }
-}
-
-proof fn stays_grounded(
-  history: History,
-  all: [Findings],
-  leaks: [Findings],
-  before: Search,
-  after: Search,
-  leak: Size,
-  file: Int,
-) {
-  require before.is_grounded(history, all, leaks), leak < leaks.size
-  require identical(after, Search {
-    ..before,
-    reproduced: after.reproduced,
-    counted: after.counted,
-  })
-
-  require after.counted == before.counted + 1, after.reproduced.size == leaks.size
-  require every i, files in after.reproduced {
-    every other: Int {
-      files.has(other) == (before.reproduced[i].has(other) or (i == leak and other == file))
-    }
-  }
-
-  require counts_after(history, all, after.counted, leaks[leak], file)
-  claim after.is_grounded(history, all, leaks)
-
-  prove every i, files in before.reproduced {
-    every other in files { counts_after(history, all, after.counted, leaks[i], other) }
-  } by {
-    vouching.counts_next_round(history, all, before.counted, leaks[i], other)
-  }
-
-  prove every i, findings in leaks {
-    every other: Int {
-      if is_suspect(history, findings, after.reproduced[i], other) {
-        is_suspect(history, findings, before.reproduced[i], other)
-      }
-    }
-  } by {
-    suspicion.findings_only_shrink_it(
-      history,
-      findings,
-      before.reproduced[i],
-      findings,
-      after.reproduced[i],
-      other,
-    )
   }
 }
 

@@ -17,12 +17,20 @@ fn download(edit events: History, machine: Str, file: Int, seconds: Int = 0) {
 }
 
 fn leak(token: Str, pairs: [(Int, Int)] = []) -> Findings {
-  Findings { token, since: at(0), reproductions: Map.of_pairs(pairs) }
+  Findings { token, since: at(0), reproductions: Frozen.of(Map.of_pairs(pairs)) }
 }
 
 fn counted(events: History, leaks: [Findings], others: [Findings] = []) -> List<List<Int>> {
   traces = others.map(findings => tracing.follow(events, findings))
-  find_reproduced(events, leaks, traces).map(files => files.keys().sorted())
+  found = find_reproduced(events, leaks, traces, leaks.map(_ => Frozen.of(Set<Int>())))
+
+  // What counted before makes no difference, even if it was as many files.
+  for shift in [0, 1] {
+    before = found.map(files => Frozen.of(Set.of(files.keys().map(file => file + shift))))
+    expect find_reproduced(events, leaks, traces, before) == found
+  }
+
+  found.map(files => files.keys().sorted())
 }
 
 expect counted(store.Table(), []) == []
@@ -76,7 +84,8 @@ test "each of a long line of reproductions counts, whichever way it runs in the 
 fn counted_in_rounds(events: History, leaks: [Findings]) -> List<List<Int>> {
   var found = leaks.map(_ => List<Int>())
   loop {
-    traces = List.filled_by(leaks.size, i => tracing.follow(events, leaks[i], Set.of(found[i])))
+    traces =
+      List.filled_by(leaks.size, i => tracing.follow(events, leaks[i], Frozen.of(Set.of(found[i]))))
     next = leaks.map(findings => findings.reproductions.keys().sorted().filter(file => {
       traces.all(each_trace => each_trace.link_of(events, findings.reproductions[file]) is none)
     }))
@@ -111,7 +120,9 @@ test "the same ones count as when every round is traced" {
       for place, file in files {
         if rng.below(12) == 0 { findings.cleared.add(file) }
         later = rng.choice(files[place + 1..]) else continue
-        if i < 2 and rng.below(2) == 0 { findings.reproductions[file] = later }
+        if i < 2 and rng.below(2) == 0 {
+          findings.reproductions.edit_value(pairs => { pairs[file] = later })
+        }
       }
 
       findings

@@ -40,9 +40,12 @@ pub fn apply(take findings: Findings, decision: Decision) -> Findings {
     :withdraw_rebuild(machine, time) => {
       if edit revised.rebuilds.get(machine) is some(times) { times.retain(other => other != time) }
     }
-    :record_reproduction(file, copy_id) => revised.reproductions[file] = copy_id
+    :record_reproduction(file, copy_id) =>
+      revised.reproductions.edit_value(pairs => { pairs[file] = copy_id })
     :withdraw_reproduction(file, copy_id) => {
-      if revised.reproductions.get(file) == copy_id { _ = revised.reproductions.swap_remove(file) }
+      if revised.reproductions.get(file) == copy_id {
+        _ = revised.reproductions.edit_value(pairs => pairs.swap_remove(file))
+      }
     }
   }
 
@@ -70,19 +73,38 @@ fn apply_all(findings: Findings, decided: [Decision]) -> Findings {
     has_reproduced(result, findings, decided)
   }
 
+  if decided.size > 1 and decided.all(decision => decision is :record_reproduction(_, _)) {
+    return record_reproductions(findings, decided)
+  }
+
   var revised = copy findings
   for done, decision in decided {
     invariant revised.token == findings.token
     invariant if done == 0 { identical(revised, findings) }
     invariant if done == 1 { identical(revised, apply(findings, decided[0])) }
-    invariant if every other in decided { other is :record_reproduction(_, _) } {
-      has_reproduced(revised, findings, decided[..done])
-    }
 
     revised = apply(revised, decision)
   }
 
   revised
+}
+
+// A request can have a million of these, and `apply` would copy the leak's pairs for each.
+fn record_reproductions(findings: Findings, decided: [Decision]) -> Findings {
+  claim has_reproduced(result, findings, decided)
+
+  var pairs = copy findings.reproductions.value
+  for done, decision in decided {
+    invariant has_reproduced(
+      Findings { ..findings, reproductions: Frozen.of(pairs) },
+      findings,
+      decided[..done],
+    )
+
+    if decision is :record_reproduction(file, copy_id) { pairs[file] = copy_id }
+  }
+
+  Findings { ..findings, reproductions: Frozen.of(pairs) }
 }
 
 // Returns a leak's findings after some decisions. `current` is none until the leak is reported,

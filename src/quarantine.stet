@@ -276,12 +276,13 @@ pub fn retrace(events: History, leaks: Leaks, at_stake: Map<Text, Findings>) -> 
   claim if are_traced(events, leaks) { are_right(events, result) }
 
   var traces = Map<Text, Trace>()
+  nothing = Frozen.of(Set<Int>())
   ids = at_stake.keys().filter(id => not at_stake[id].reproductions.is_empty())
   for id, findings in at_stake {
     invariant every done, leak in traces {
       at_stake.get(done) is some(its)
         and its.reproductions.is_empty()
-        and is_trace_of(events, leaks, leak, its, Set())
+        and is_trace_of(events, leaks, leak, its, nothing)
     }
 
     invariant every done, its in at_stake {
@@ -289,13 +290,14 @@ pub fn retrace(events: History, leaks: Leaks, at_stake: Map<Text, Findings>) -> 
     }
 
     if findings.reproductions.is_empty() {
-      traces[id] = trace_of(events, leaks, id, findings, Set())
+      traces[id] = trace_of(events, leaks, id, findings, nothing)
     }
   }
 
   spec first = traces
   (vouched, others) = (ids.map(id => at_stake[id]), traces.values())
-  reproduced = counting.find_reproduced(events, vouched, others)
+  saved = ids.map(id => leaks.read(id, leak => leak.reproduced) else nothing)
+  reproduced = counting.find_reproduced(events, vouched, others, saved)
   spec searched = counting.findings_of_all(vouched, others)
   prove every _, leak in traces {
     any other in others { identical(other, leak) }
@@ -385,7 +387,7 @@ proof fn search_is_right(events: History, searched: [Findings], traces: Map<Text
   }
 }
 
-fn is_saved(leaks: Leaks, id: Str, findings: Findings, reproduced: Set<Int>) -> Bool {
+fn is_saved(leaks: Leaks, id: Str, findings: Findings, reproduced: Frozen<Set<Int>>) -> Bool {
   leaks.read(id, leak => leak.findings == findings and leak.reproduced == reproduced) == true
 }
 
@@ -394,7 +396,7 @@ spec fn is_trace_of(
   leaks: Leaks,
   leak: Trace,
   findings: Findings,
-  reproduced: Set<Int>,
+  reproduced: Frozen<Set<Int>>,
 ) -> Bool {
   leak.findings == findings
     and leak.reproduced == reproduced
@@ -408,7 +410,7 @@ fn trace_of(
   leaks: Leaks,
   id: Str,
   findings: Findings,
-  reproduced: Set<Int>,
+  reproduced: Frozen<Set<Int>>,
 ) -> Trace {
   claim is_trace_of(events, leaks, result, findings, reproduced)
 

@@ -268,7 +268,10 @@ test "a reproduction's copy is a later upload with the same name and hash" {
   )
 
   broken = broken_rule("rita", responder_role, state => {
-    _ = state.leaks.update("live", leak => { leak.findings.reproductions[file] = copy_id })
+    _ = state.leaks.update("live", leak => leak.findings.reproductions.edit_value(pairs => {
+      pairs[file] = copy_id
+    }))
+
     state.append(:ruling(ruling_on("live", :record_reproduction(file, copy_id))))
   }, before: copied_state(stored))
 

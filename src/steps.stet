@@ -2,14 +2,16 @@
 // downloads of files that a leak may have reached, and its uploads since the first of them.
 import ./history { History, is_in_order }
 import ./numbers { Numbers }
-import ./suspicion { Findings, is_suspect }
+import ./suspicion { Findings }
+import ./vouching { is_held_after }
 
 pub type Steps { by_machine: Map<Text, Numbers> = Map() }
 
-// Could one of the leaks hold this file, depending on which reproductions count?
-spec fn is_in_doubt(events: History, leaks: [Findings], file: Int) -> Bool {
+// Could one of `leaks` hold this file, depending on which reproductions count? `all` has the
+// findings of every leak.
+spec fn is_in_doubt(events: History, all: [Findings], leaks: [Findings], file: Int) -> Bool {
   any findings in leaks {
-    any reproduced: Set<Int> { is_suspect(events, findings, reproduced, file) }
+    any rounds: Int { is_held_after(events, all, rounds, findings, file) }
   }
 }
 
@@ -18,23 +20,34 @@ pub spec fn Steps.has(self, machine: Str, number: Int) -> Bool {
 }
 
 // Is each download of a file that's in doubt a step, among the first `count` events?
-pub spec fn Steps.cover(self, events: History, leaks: [Findings], count: Int) -> Bool {
+pub spec fn Steps.cover(
+  self,
+  events: History,
+  all: [Findings],
+  leaks: [Findings],
+  count: Int,
+) -> Bool {
   every number in 0..count {
     if events.row(number)?.action is some(:download(download))
-        and is_in_doubt(events, leaks, download.file) {
+        and is_in_doubt(events, all, leaks, download.file) {
       @has(download.machine, number)
     }
   }
 }
 
 // Returns the steps among the first `count` events.
-pub fn find(events: History, leaks: [Findings], count: Int) -> Steps {
-  claim result.cover(events, leaks, count) and is_in_order(events, count)
+pub fn find(
+  events: History,
+  all: ProofOnly<List<Findings>>,
+  leaks: [Findings],
+  count: Int,
+) -> Steps {
+  claim result.cover(events, all, leaks, count) and is_in_order(events, count)
 
   leaked = Set.of(leaks.map(findings => findings.token))
   var steps = Steps {}, latest: Moment? = none
   for number in 0..count {
-    invariant steps.cover(events, leaks, number) and is_in_order(events, number)
+    invariant steps.cover(events, all, leaks, number) and is_in_order(events, number)
     invariant every earlier in 0..number {
       events.row(earlier) is some(event) and latest is some(time) and event.at <= time
     }

@@ -7,12 +7,13 @@ import ./history { History, begins_with, is_promotion }
 
 // What responders have said about one leak. `rebuilds` has the times when each machine was wiped,
 // and `reproductions` has the copy that's recorded for each file, whether or not it counts.
+// A decision copies every leak's findings, and a full server has no room to copy their pairs too.
 pub data Findings {
   token: Text,
   since: Moment,
   cleared: Set<Int> = Set(),
   rebuilds: Map<Text, List<Moment>> = Map(),
-  reproductions: Map<Int, Int> = Map(),
+  reproductions: Frozen<Map<Int, Int>> = Frozen.of(Map()),
 }
 
 // Why a file is suspect: the number of a suspect download that its machine had made, or none if the

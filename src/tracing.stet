@@ -10,12 +10,12 @@ pub data Fetch { number: Int, at: Moment }
 
 // `fetches` has each machine's first suspect download, and its first after each rebuild. The others
 // add nothing. `events_seen` is how much of the history it was worked out from, and `reproduced`
-// has the files whose reproductions count.
+// has the files whose reproductions count, which a trace's copies share.
 pub data Trace {
   findings: Findings,
   fetches: Map<Text, List<Fetch>> = Map(),
   events_seen: Size = 0,
-  reproduced: Set<Int> = Set(),
+  reproduced: Frozen<Set<Int>> = Frozen.of(Set()),
 }
 
 // Is this a recorded download of a suspect file, by this machine?
@@ -202,7 +202,7 @@ pub fn Trace.catch_up(edit self, history: History) {
 pub fn follow(
   history: History,
   take findings: Findings,
-  take reproduced: Set<Int> = Set(),
+  take reproduced: Frozen<Set<Int>> = Frozen.of(Set()),
 ) -> Trace {
   claim identical(result.findings, findings) and is_exact(history, result, history.size())
   claim identical(result.reproduced, reproduced) and result.events_seen == history.size()

@@ -25,7 +25,7 @@ fn leak(cleared: [Int] = [], rebuilds: [(Text, Int)] = []) -> Findings {
 }
 
 fn suspects(events: History, findings: Findings, reproduced: [Int] = []) -> List<Int> {
-  found = follow(events, findings, Set.of(reproduced))
+  found = follow(events, findings, Frozen.of(Set.of(reproduced)))
   events.all().keys().filter(file => found.link_of(events, file) is not none)
 }
 

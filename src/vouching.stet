@@ -272,7 +272,7 @@ pub proof fn suspects_are_held(
   }
 }
 
-// If all of `reproduced` count after some round, it leaves every file suspect that's held then.
+// With no reproductions counted, a leak holds all that it holds in any round.
 pub proof fn held_are_suspect(
   history: History,
   all: [Findings],
@@ -281,7 +281,7 @@ pub proof fn held_are_suspect(
   reproduced: Set<Int>,
   file: Int,
 ) {
-  require every other in reproduced { counts_after(history, all, rounds, findings, other) }
+  require reproduced.is_empty()
   claim if is_held_after(history, all, rounds, findings, file) {
     is_suspect(history, findings, reproduced, file)
   }

@@ -34,11 +34,14 @@ def many_files_and_leaks(server, b, clean, planted):
 
 
 def many_pairs(server, b, clean, planted):
-    stolen, source = server.new_token("desktop"), server.upload(b, "tool")
-    assert server.flood(itertools.repeat(request(stolen, "POST", f"/files/{source}/promote?name=tool"), 20_000)) == 20_000
-    server.upload(clean, "tool")
-    assert server.report(stolen) == 201
-    assert len(server.reproduce(stolen, clean)) == 20_000
+    """The decisions below change whether the smaller leak's pairs count."""
+    for builder, count in [(server.new_token("builder"), 20_000), (clean, 2000)]:
+        stolen, source = server.new_token(f"desktop{count}"), server.upload(b, "tool")
+        promotion = request(stolen, "POST", f"/files/{source}/promote?name=tool")
+        assert server.flood(itertools.repeat(promotion, count)) == count
+        server.upload(builder, "tool")
+        assert server.report(stolen) == 201
+        assert len(server.reproduce(stolen, builder)) == count
 
 
 def check(add_history):
