@@ -44,6 +44,12 @@ def many_pairs(server, b, clean, planted):
         assert len(server.reproduce(stolen, builder)) == count
 
 
+def many_machines(server, b, clean, planted):
+    """The leak's trace has to list them all once its file is held again."""
+    for i in range(800):
+        assert server.fetch(server.new_token(f"m{i}"), planted[0]) == 200
+
+
 def check(add_history):
     print(add_history.__name__.replace("_", " "), flush=True)
     with Server(MEMORY) as server:
@@ -56,14 +62,22 @@ def check(add_history):
         copy = server.upload(clean, "z")
         assert server.reproduce(old, clean) == [(z, copy)]
 
-        lib = server.upload(laptop, "lib")
-        server.flood(itertools.repeat(request(laptop, "POST", f"/files/{lib}/promote?name={'n' * 1024}")))
+        lib, filler = server.upload(laptop, "lib"), server.new_token("filler")
+        promotion = f"/files/{server.upload(filler, 'filler')}/promote?name={'n' * 1024}"
+        server.flood(itertools.repeat(request(filler, "POST", promotion)))
+
+        def top_up():
+            """A 507 can come early, while something else is holding memory for a moment."""
+            while server.call("POST", promotion, secret=filler.secret).status == 201:
+                pass
 
         # A report's reply has its totals, which may not fit.
+        top_up()
         server.report(laptop)
         assert server.fetch(laptop, lib) == 401 and server.fetch(b, lib) == 423
         assert server.is_held("z") == [False, False]
 
+        top_up()
         server.report(clean)
         assert server.fetch(clean, lib) == 401 and server.is_held("z") == [True, True]
 
@@ -78,9 +92,10 @@ def check(add_history):
             (204, "PUT", f"/leaks/{old.id}/cleared/{z}", None, [False, True]),
             (204, "DELETE", f"/leaks/{old.id}/cleared/{z}", None, [True, True]),
         ]:
+            top_up()
             server.expect(status, method, path, body)
             assert server.is_held("z") == is_held, (method, path)
 
 
-for history in [many_downloads, many_files_and_leaks, many_pairs]:
+for history in [many_downloads, many_files_and_leaks, many_pairs, many_machines]:
     check(history)
