@@ -29,6 +29,8 @@ None.
 18. A promotion is no way out of the quarantine. A leak that holds a file also holds what was promoted
     from it, unless that has itself been cleared or reproduced. No rebuild separates the two.
 19. Promoting a suspect file makes the machine suspect, though it got no bytes.
+20. A report revokes its token and quarantines what it reached, even when a thief has filled the
+    memory and leaks have reproductions.
 
 ## Other rules
 - A rebuild means that a machine was wiped. A file that's built again is just a new upload, and
@@ -90,6 +92,8 @@ None.
 - Nothing is ever deleted. A machine may store 1 TiB in a million files, and then gets 409. An
   upload gets 507 as soon as it leaves under 64 MiB of the disk free, even partway through. A
   promotion only needs room for its records, as a download does.
+- Machines' uploads, promotions and downloads get 507 once 73% of the memory is in use. The store
+  refuses large changes from 75%, so that leaves room for responders' decisions.
 - A start removes unfinished uploads from DATA/files. Anything else there that the store has no
   record of is kept, and the log names some. A crash can leave a whole upload that way.
 - A backup of the store alone has none of the files' bytes, so back up and restore DATA as a whole.

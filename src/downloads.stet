@@ -7,6 +7,7 @@ import server/saved_state
 import server/verbs { Verbs }
 import ./contents as stored
 import ./history
+import ./room
 import ./spans { Span }
 import ./state { database, in_quarantine }
 
@@ -70,6 +71,7 @@ fn download(by: MaybeStaff<Text>, edit out: http.Stream, request: Request, id: I
 fn record(by: MaybeStaff<Text>, file: Int, span: Span) {
   claim if succeeds { saved_state.Database.change returned _ }
 
+  memory = room.for_machines()
   database.change(rules.caller(by.caller), (state, tx) => {
     action: history.Action = if by.staff is not none {
       :inspection(history.Inspection { responder: tx.user_id, file, span })
@@ -79,6 +81,7 @@ fn record(by: MaybeStaff<Text>, file: Int, span: Span) {
     }
 
     _ = state.record(action, tx.now)
+    if by.staff is none { memory.check() }
   })
 }
 

@@ -6,6 +6,7 @@ import server/verbs { Verbs }
 import ./contents
 import ./history
 import ./paging
+import ./room
 import ./state { database, FileName, State, StoredFile }
 
 const max_file_bytes = 4 << 30
@@ -49,12 +50,14 @@ fn upload(caller: SignedIn<Text>, edit out: http.Stream, request: Request, new: 
   started = history.to_recorded_time(Clock.now())
   _ = database.state().machine_of_caller(caller.id)  // This refuses a responder before the body.
   received = contents.receive(request, edit out)
+  memory = room.for_machines()
 
   // The hash stands for the body, so that an idempotency key can't be used again for other bytes.
   response = database.write(request.with_body(received.sha256), caller, (state, tx) => {
     machine = state.machine_of_caller(tx.user_id)
     file = StoredFile { name: new.name, machine, contents: received }
     id = state.add_file(history.Upload { token: tx.user_id, machine, started }, file, tx.now)
+    memory.check()
     http.json_of(201, view_of(state, id, file))
   }) catch failure {
     // After any other failure, the row may have been saved.
@@ -71,9 +74,11 @@ fn promote(caller: SignedIn<Text>, request: Request, id: Int, new: NewFile) -> R
   claim never uses files except [saved_state.Database.write]
 
   started = history.to_recorded_time(Clock.now())
+  memory = room.for_machines()
   database.write(request, caller, (state, tx) => {
     by = history.Upload { token: tx.user_id, machine: state.machine_of_caller(tx.user_id), started }
     promoted = state.promote(id, new.name, by, tx.now)
+    memory.check()
     file = state.files.get(promoted) else panic("it was just added")
     http.json_of(201, view_of(state, promoted, file))
   })
