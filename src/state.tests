@@ -1,5 +1,8 @@
 // These break each rule in `State.rules` on purpose. The routes never do, so nothing else would
 // notice if a rule were weakened.
+import random
+import ./copies
+import ./reports
 
 const time = Moment.from_seconds(1000)
 
@@ -347,3 +350,53 @@ test "no rebuild separates a promotion from its source, even if the clock is set
   state.rule_on("live", :record_rebuild("builder", time + 1s))
   expect state.is_quarantined(promoted)
 }
+
+const job_count = 30_000
+
+// The machine "ci" is wiped after each job, and every second job downloads the leaked file 0. Each
+// builds the same bytes under a name that it shares with the next, and "tester" downloads them.
+fn runner_state(is_shuffled: Bool) -> State {
+  var state = leaked_state(), wipes = List<Moment>(), rng = random.new(1)
+  state.tokens.insert("ci", Token { machine: "ci", hash: "4", issued: time })
+  for job in 0..job_count {
+    (at, by) = (time + 1s * job, Download { ..sample_download(), token: "ci", machine: "ci" })
+    if job % 2 == 0 { state.append(:download(by), at) }
+    built = state.history.size()
+    state.append(:upload(Upload { token: "ci", machine: "ci", started: at }), at)
+    state.files.insert(built, StoredFile { ..sample_file(), name: "app{job / 2}", machine: "ci" })
+    state.append(:download(Download { ..by, token: "tester", machine: "tester", file: built }), at)
+    wipes.push(at + 500ms)
+  }
+
+  if is_shuffled { rng.shuffle(edit wipes) }
+  findings = Findings { token: "live", since: time, rebuilds: Map.of_pairs([("ci", wipes)]) }
+  state.leaks.put("live", tracing.follow(state.history, findings))
+  state
+}
+
+// A test's steps are limited. Work that grows with the rebuilds for each event, file or pair needs
+// billions of comparisons here, which is too many.
+test "no kind of decision slows down with the number of rebuilds" {
+  var state = runner_state(is_shuffled: each(false, true))
+  (first, half) = (3, job_count / 2)
+  expect held_count(state) == 1 + half
+
+  pairs = copies.find_pairs(state, error.found(state.leaks.get("live")), "ci")
+  decided = pairs.map(pair => Decision.record_reproduction(pair.file, pair.copy_id))
+  draft = state.draft("live", decided) else panic("they change something")
+  expect state.decide("rita", "live", decided, draft, time) and held_count(state) == 1
+
+  for (decision, held) in [
+    (Decision.withdraw_reproduction(first, pairs[0].copy_id), 2),
+    (:clear(first), 1),
+    (:withdraw_clearance(first), 2),
+    (:withdraw_rebuild("ci", time + 2500ms), 4),
+    (:record_rebuild("ci", time + 2500ms), 2),
+    (:set_start(time + 1s), 0),
+  ] {
+    state.rule_on("live", decision)
+    expect held_count(state) == held
+  }
+}
+
+fn held_count(state: State) -> Int { reports.summary_of(state, "live").quarantined_files }
