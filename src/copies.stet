@@ -1,5 +1,6 @@
 // Matches the files that a leak holds with the copies that a token has uploaded.
 import json { Json }
+import ./rebuilds
 import ./state { State, StoredFile }
 import ./tracing { Trace }
 
@@ -21,17 +22,19 @@ fn is_uploaded_by(state: State, file: Int, token: Str) -> Bool {
 // Pairs each file that the leak holds with the token's newest copy that no leak holds, if it has
 // one. The pairs are in order of file.
 pub fn find_pairs(state: State, leak: Trace, token: Str) -> List<Pair> {
-  held = state.files.all().keys().filter(file => leak.link_of(state.history, file) is not none)
+  timeline = rebuilds.sorted(leak.findings)
+  held =
+    state.files.all().keys().filter(file => leak.link_of(state.history, file, timeline) is not none)
   wanted = Set.of(held.map(file => likeness_of(state, file)))
 
   var newest = Map<Likeness, Int>()
   leaks = state.leaks.all().values()
+  holders = tracing.Holders(leaks)
   uploads = state.files.all_with_key(it => it.machine, state.machine_of(token)).keys()
   for upload in reverse uploads {
     likeness = likeness_of(state, upload)
     if not wanted.has(likeness) or newest.has(likeness) { continue }
-    if is_uploaded_by(state, upload, token)
-        and not tracing.any_holds(leaks, state.history, upload) {
+    if is_uploaded_by(state, upload, token) and not holders.hold(state.history, upload) {
       newest[likeness] = upload
     }
   }

@@ -9,10 +9,11 @@
 // A thief decides how many files there are, and how little memory is left for this. So it doesn't
 // list the free files, but keeps how far each replay has got, and only starts those that it needs.
 import ./history { History, count_before, is_in_order }
+import ./rebuilds { Timeline }
 import ./steps { Steps }
 import ./suspicion { Findings, is_suspect }
 import ./tally { Tally }
-import ./tracing { Trace }
+import ./tracing { Holders, Trace }
 import ./vouching { counts, counts_after, is_held_after }
 
 // A machine's life under one leak, from one of its rebuilds or else from the start. A leak is known
@@ -26,14 +27,15 @@ fn Replay.is_idle(self) -> Bool { @next > @until }
 
 type Task = replay(Stretch) | reproduction(leak: Size, file: Int)
 
-// It looks at the events before `end`. `tallies` has one for each leak with reproductions, and
-// `waiting` has the tasks that need one of those to let go of a file. Each reproduction that's
+// It looks at the events before `end`. `tallies` and `timelines` are by leak, and
+// `waiting` has the tasks that need a leak to let go of a file. Each reproduction that's
 // counted takes at most one more of the `rounds` by which vouching.stet defines them.
 type Search {
   all: ProofOnly<List<Findings>>,
   end: Int,
   steps: Steps,
   tallies: List<Tally>,
+  timelines: List<Timeline>,
   rounds: Int = 0,
   replays: Map<Stretch, Replay> = Map(),
   ready: List<Task> = [],
@@ -63,6 +65,8 @@ spec fn Search.is_sound(self, history: History, leaks: [Findings]) -> Bool {
   @steps.cover(history, @all, leaks, @end)
     and is_in_order(history, @end)
     and @tallies.size == leaks.size
+    and @timelines.size == leaks.size
+    and (every leak, findings in leaks { @timelines[leak].is_of(findings) })
     and (every leak, findings in leaks {
       every file: Int {
         if @tallies[leak].has(findings, file) {
@@ -97,7 +101,7 @@ fn Search.ask(edit self, history: History, leaks: [Findings], leak: Size, file: 
   if upload.token == findings.token and event.at >= findings.since { return false }
   if not @steps.has_before(upload.machine, file) { return true }
 
-  rebuilt = findings.rebuilds.get(upload.machine)?.filter(time => time < upload.started).max()
+  rebuilt = @timelines[leak].last_before(findings, upload.machine, upload.started)
   stretch = Stretch { leak, machine: upload.machine, rebuilt }
   replay = @replays.get(stretch) else @new_replay(history, leaks, stretch)
   if replay.next < file and replay.is_idle() { @ready.push(:replay(stretch)) }
@@ -185,7 +189,8 @@ spec fn Search.is_sound_beside(self, history: History, leaks: [Findings], others
 }
 
 // Does the tasks that are ready, and those that they start or wake.
-fn Search.run(edit self, history: History, leaks: [Findings], others: [Trace]) {
+fn Search.run(edit self, history: History, leaks: [Findings], holders: Holders) {
+  spec others = holders.leaks
   spec was_sound = (old self).is_sound_beside(history, leaks, others)
 
   claim if was_sound { @is_sound_beside(history, leaks, others) }
@@ -197,7 +202,7 @@ fn Search.run(edit self, history: History, leaks: [Findings], others: [Trace]) {
       :replay(stretch) => @advance(history, leaks, stretch)
       :reproduction(leak, file) => {
         copy_id = leaks[leak].reproductions[file]
-        if tracing.any_holds(others, history, copy_id) { continue }
+        if holders.hold(history, copy_id) { continue }
         if @first_holder(history, leaks, copy_id) is some(holder) {
           @wait_for(holder, copy_id, task)
           continue
@@ -269,7 +274,9 @@ pub fn find_reproduced(
   end = events_needed(history, leaks)
   tallies = leaks.map(findings => Tally(findings))
   found = steps.find(history, proof_only(all), leaks, end)
-  var search = Search { all: proof_only(all), end, steps: found, tallies }
+  timelines = leaks.map(findings => rebuilds.sorted(findings))
+  var search = Search { all: proof_only(all), end, steps: found, tallies, timelines }
+  holders = Holders(others)
   for leak, findings in leaks {
     invariant if are_usable(history, others) { search.is_sound_beside(history, leaks, others) }
 
@@ -277,7 +284,7 @@ pub fn find_reproduced(
       invariant if are_usable(history, others) { search.is_sound_beside(history, leaks, others) }
 
       search.ready.push(:reproduction(leak, file))
-      search.run(history, leaks, others)
+      search.run(history, leaks, holders)
     }
   }
 
@@ -368,8 +375,9 @@ pub fn check_none_missed(history: History, leaks: [Trace]) {
     misses_none(history, leaks)
   }
 
+  holders = Holders(leaks)
   is_complete = leaks.all(leak => leak.findings.reproductions.all((file, copy_id) => {
-    leak.reproduced.has(file) or tracing.any_holds(leaks, history, copy_id)
+    leak.reproduced.has(file) or holders.hold(history, copy_id)
   }))
 
   if not is_complete { panic("a reproduction counts if no leak holds its copy") }

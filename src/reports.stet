@@ -8,6 +8,7 @@ import ./events { EventView }
 import ./exposure
 import ./history
 import ./paging
+import ./rebuilds
 import ./spans { Span }
 import ./state { database, State }
 import ./suspicion { Link }
@@ -64,6 +65,7 @@ pub Summary is Json
 pub fn summary_of(state: State, id: Str) -> Summary {
   leak = leak_of(state, id)
   read = exposure.spans_read(state.history, leak.findings)
+  timeline = rebuilds.sorted(leak.findings)
   Summary {
     id,
     machine: state.machine_of(id),
@@ -72,7 +74,7 @@ pub fn summary_of(state: State, id: Str) -> Summary {
     exposed_bytes: read.map((_, ranges) => spans.coverage_of(ranges).bytes).sum(),
     quarantined_files: state.files.all()
       .keys()
-      .count(file => leak.link_of(state.history, file) is not none),
+      .count(file => leak.link_of(state.history, file, timeline) is not none),
     cleared: leak.findings.cleared.keys().sorted(),
     rebuilds: leak.findings.rebuilds.entry_list().flat_map(entry => {
       entry.value.map(at => RebuildView { machine: entry.key, at })
@@ -141,8 +143,9 @@ fn list_quarantine(
 ) -> QuarantinePage {
   database.read(request, state => {
     leak = leak_of(state, id)
+    timeline = rebuilds.sorted(leak.findings)
     page = state.files.all().page(wanted.from, wanted.limit, (file, _) => {
-      leak.link_of(state.history, file).map(link => link_view(state, link))
+      leak.link_of(state.history, file, timeline).map(link => link_view(state, link))
     })
 
     QuarantinePage { files: page.items, next: page.next }

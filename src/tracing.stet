@@ -1,8 +1,10 @@
 // Follows a leak through the history. A Trace doesn't list the suspect files. It keeps just the
 // downloads that made each machine suspect, from which one lookup decides about any file.
 import ./history { Event, History, begins_with }
+import ./rebuilds { Timeline }
 import ./suspicion {
-  Findings, Link, file_fetched, is_chain, is_link, is_suspect, needs_rebuild, taints,
+  Findings, Link, file_fetched, is_chain, is_link, is_rebuilt_between, is_suspect, needs_rebuild,
+  taints,
 }
 
 // A download of a suspect file.
@@ -39,11 +41,20 @@ spec fn is_wiped_by(findings: Findings, machine: Str, after: Moment, until: Mome
   findings.rebuilds.get(machine) is some(times) and any time in times { after < time <= until }
 }
 
+spec fn are_in_order(fetches: [Fetch]) -> Bool {
+  every later in 0..fetches.size {
+    every earlier in 0..later {
+      fetches[earlier].number <= fetches[later].number and fetches[earlier].at <= fetches[later].at
+    }
+  }
+}
+
 // Does the trace account for every suspect download among the first `count` events, and hold no
 // other?
 pub spec fn is_exact(history: History, trace: Trace, count: Int) -> Bool {
   (every machine, fetches in trace.fetches {
-    every fetch in fetches { is_suspect_fetch(history, trace, machine, fetch) }
+    are_in_order(fetches)
+      and every fetch in fetches { is_suspect_fetch(history, trace, machine, fetch) }
   })
     and every number in 0..count {
       if history.row(number) is some(event)
@@ -55,17 +66,38 @@ pub spec fn is_exact(history: History, trace: Trace, count: Int) -> Bool {
     }
 }
 
-fn has_rebuild(findings: Findings, machine: Str, test: fn(Moment) -> Bool) -> Bool {
-  findings.rebuilds.get(machine) is some(times) and times.any(test)
+// Returns the download that makes an upload suspect, if that machine starts it at `started` and it
+// becomes event `number`. That's the first since the machine's last rebuild.
+fn Trace.fetch_behind(
+  self,
+  timeline: Timeline,
+  machine: Str,
+  started: Moment,
+  number: Int,
+) -> Fetch? {
+  claim if timeline.is_of(@findings) and result is some(fetch) {
+    @fetches.get(machine) is some(fetches)
+      and fetches.has(fetch)
+      and @reaches(machine, fetch, started, number)
+  }
+
+  claim if timeline.is_of(@findings)
+      and @fetches.get(machine) is some(fetches)
+      and are_in_order(fetches) {
+    every fetch in fetches {
+      if @reaches(machine, fetch, started, number) { result is not none }
+    }
+  }
+
+  fetches = try @fetches.get(machine)
+  rebuilt = timeline.last_before(@findings, machine, started)
+  wiped = fetches.partition_point(fetch => rebuilt is some(time) and fetch.at < time)
+  first = try fetches.get(wiped)
+  if first.number < number { first } else { none }
 }
 
-// Returns the download that makes an upload suspect, if that machine starts it at `started` and it
-// becomes event `number`.
-fn Trace.fetch_behind(self, machine: Str, started: Moment, number: Int) -> Fetch? {
-  fetches = try @fetches.get(machine)
-  fetches.first_where(fetch => {
-    fetch.number < number and not has_rebuild(@findings, machine, time => fetch.at < time < started)
-  })
+spec fn Trace.reaches(self, machine: Str, fetch: Fetch, started: Moment, number: Int) -> Bool {
+  fetch.number < number and not is_rebuilt_between(@findings, machine, fetch.at, started)
 }
 
 // A machine that needs a rebuild, and the number of a suspect download that it made.
@@ -118,16 +150,21 @@ fn Trace.tainting_download(self, history: History, machine: Str, now: Moment) ->
     }
   }
 
-  @fetch_behind(machine, now, history.size())?.number
+  @fetch_behind(rebuilds.unsorted(), machine, now, history.size())?.number
 }
 
-// Returns why the file is suspect, or none if it isn't.
-pub fn Trace.link_of(self, history: History, file: Int) -> Link? {
-  claim if is_exact(history, self, file) {
+// Returns why the file is suspect, or none if it isn't. To ask about many, pass a sorted timeline.
+pub fn Trace.link_of(
+  self,
+  history: History,
+  file: Int,
+  timeline: Timeline = rebuilds.unsorted(),
+) -> Link? {
+  claim if is_exact(history, self, file) and timeline.is_of(@findings) {
     (result is not none) == is_suspect(history, @findings, @reproduced, file)
   }
 
-  claim if is_exact(history, self, file) and result is some(link) {
+  claim if is_exact(history, self, file) and timeline.is_of(@findings) and result is some(link) {
     link.file == file
       and is_link(history, @findings, @reproduced, link)
       and if link.download is some(number) {
@@ -136,41 +173,58 @@ pub fn Trace.link_of(self, history: History, file: Int) -> Link? {
   }
 
   if @lets_off(file) { return none }
-  @link_behind(file, try history.get(file))
+  @link_behind(timeline, file, try history.get(file))
 }
 
-// Does any of these leaks hold the file? It reads the file's event once for all of them.
-pub fn any_holds(leaks: [Trace], history: History, file: Int) -> Bool {
-  claim if every leak in leaks { is_exact(history, leak, file) } {
-    result == any leak in leaks { is_suspect(history, leak.findings, leak.reproduced, file) }
+// Some leaks, ready to be asked about many files.
+pub type Holders { pub readonly leaks: [Trace], timelines: List<Timeline> }
+  claim @timelines.size == @leaks.size
+  claim every i, leak in @leaks { @timelines[i].is_of(leak.findings) }
+
+pub fn Holders.new(leaks: [Trace]) -> Holders {
+  claim identical(result.leaks, leaks)
+
+  Holders { leaks, timelines: leaks.map(leak => rebuilds.sorted(leak.findings)) }
+}
+
+// Does any of them hold the file? It reads the file's event once for all of them.
+pub fn Holders.hold(self, history: History, file: Int) -> Bool {
+  claim if every leak in @leaks { is_exact(history, leak, file) } {
+    result == any leak in @leaks { is_suspect(history, leak.findings, leak.reproduced, file) }
   }
 
   event = history.get(file) else return false
-  leaks.any(leak => leak.link_behind(file, event) is not none and not leak.lets_off(file))
+  for i, leak in @leaks {
+    if leak.link_behind(@timelines[i], file, event) is not none and not leak.lets_off(file) {
+      return true
+    }
+  }
+
+  false
 }
 
 fn Trace.lets_off(self, file: Int) -> Bool { @findings.cleared.has(file) or @reproduced.has(file) }
 
 // Returns why the file would be suspect if it weren't let off. `event` is its upload.
-fn Trace.link_behind(self, file: Int, event: Event) -> Link? {
+fn Trace.link_behind(self, timeline: Timeline, file: Int, event: Event) -> Link? {
   :upload(upload) = event.action else return none
   if upload.token == @findings.token and event.at >= @findings.since {
     return Link { file, download: none }
   }
 
-  fetch = try @fetch_behind(upload.machine, upload.started, file)
+  fetch = try @fetch_behind(timeline, upload.machine, upload.started, file)
   Link { file, download: fetch.number }
 }
 
-fn Trace.add_fetch(edit self, machine: Str, fetch: Fetch) {
+fn Trace.add_fetch(edit self, timeline: Timeline, machine: Str, fetch: Fetch) {
   claim identical(@findings, old @findings)
     and identical(@reproduced, old @reproduced)
     and @events_seen == old @events_seen
 
-  if @fetches.get(machine)?.last() is some(last)
-      and last.number <= fetch.number
-      and not has_rebuild(@findings, machine, time => last.at < time <= fetch.at) {
-    return
+  if @fetches.get(machine)?.last() is some(last) {
+    if last.number > fetch.number { panic("a trace follows the events in order") }
+    rebuilt = timeline.last_before(@findings, machine, fetch.at, included: true) else return
+    if rebuilt <= last.at { return }
   }
 
   @fetches.get_or_insert(machine, []).push(fetch)
@@ -184,6 +238,7 @@ pub fn Trace.catch_up(edit self, history: History) {
   claim if is_exact(history, old self, old @events_seen) { is_exact(history, self, history.size()) }
 
   spec was_exact = is_exact(history, self, @events_seen)
+  timeline = rebuilds.sorted(@findings)
   for number in @events_seen..history.size() {
     invariant identical(@findings, old @findings) and identical(@reproduced, old @reproduced)
     invariant if was_exact { is_exact(history, self, number) }
@@ -191,8 +246,8 @@ pub fn Trace.catch_up(edit self, history: History) {
     event = history.get(number) else panic("events are numbered with no gaps")
     :download(download) = event.action else continue
     if not (0 <= download.file < number) { panic("a file is uploaded before it's downloaded") }
-    if @link_of(history, download.file) is not none {
-      @add_fetch(download.machine, Fetch { number, at: event.at })
+    if @link_of(history, download.file, timeline) is not none {
+      @add_fetch(timeline, download.machine, Fetch { number, at: event.at })
     }
   }
 
@@ -222,7 +277,8 @@ pub fn Trace.chain_of(self, history: History, file: Int) -> List<Link>? {
     is_chain(history, @findings, @reproduced, links) and links[0].file == file
   }
 
-  var link = try @link_of(history, file)
+  timeline = rebuilds.sorted(@findings)
+  var link = try @link_of(history, file, timeline)
   var links = List<Link>()
   while link.download is some(number) {
     invariant if is_exact(history, self, file) {
@@ -237,7 +293,8 @@ pub fn Trace.chain_of(self, history: History, file: Int) -> List<Link>? {
     }
 
     links.push(link)
-    link = @link_of(history, downloaded_file(history, number)) else panic("a chain has no gaps")
+    link = @link_of(history, downloaded_file(history, number), timeline)
+      else panic("a chain has no gaps")
   }
 
   links.push(link)
