@@ -9,7 +9,8 @@ None.
 3. Suspicion travels only forward in time.
 4. Every quarantined file has a recorded chain that leads to the leak.
 5. Clearing one chain never frees a file that's reached by another.
-6. Overlapping downloads count each exposed byte once.
+6. Every byte that a leaked token read is reported under its original, which is the file that was
+   really sent, and counted once, however the downloads overlap.
 7. A token that's been reported can do nothing more, and only responders can change a quarantine.
 8. The history is only added to, and its times never go back. Each event names its caller, and a
    token's machine. A download's range lies inside its file.
@@ -66,8 +67,8 @@ None.
 - A promotion is recorded as a download of none of its source's bytes, and then an upload. So a
   quarantined file can't be promoted, and gets 423. A repeated idempotency key still gets the first
   reply, and records nothing.
-- A promoted file is a file of its own. Clearing it doesn't clear its source, a download of it counts
-  toward its own exposure and not its source's, and it can be a copy, as any upload can.
+- A promoted file is a file of its own. Clearing it doesn't clear its source, and it can be a copy,
+  as any upload can.
 - A download that's cut short counts as exposing all that it asked for. A request for several ranges
   gets the whole file, and counts as that.
 - An upload that's under way when its token is revoked isn't stored. It gets 401 when it ends, or

@@ -102,12 +102,15 @@ fn Model.is_held(self, file: Int) -> Bool {
   @leaks.any((leaked, leak) => @held_by(leaked, leak).has(file))
 }
 
-// Has a flag for each of the file's bytes.
-fn Model.exposed_bytes(self, leaked: Int, leak: Leak, file: Int) -> List<Bool> {
+// The file that was really sent.
+fn Model.original_of(self, file: Int) -> Int { @original_of(@sources.get(file) else return file) }
+
+// Has a flag for each byte, which says whether it was read from any of these files.
+fn Model.exposed_bytes(self, leaked: Int, leak: Leak, files: [Int]) -> List<Bool> {
   var is_exposed = List.filled(file_size, false)
   for event in @events {
     :download(token, fetched, from, to) = event.action else continue
-    if token == leaked and fetched == file and event.step >= leak.since {
+    if token == leaked and files.has(fetched) and event.step >= leak.since {
       for byte in from..=to { is_exposed[byte] = true }
     }
   }
@@ -352,6 +355,12 @@ fn Model.check_event(self, reply: Reply, path: Str, number: Int) {
     expect not reply.json_at(path).contains(`"started"`)
   }
 
+  if @sources.get(number) is some(source) {
+    expect reply.int_at("{path}.source") == source
+  } else {
+    expect not reply.json_at(path).contains(`"source"`)
+  }
+
   if event.pair is some(pair) {
     expect (reply.int_at("{path}.file"), reply.int_at("{path}.copy")) == pair
   } else {
@@ -393,12 +402,18 @@ fn Model.compare_exposure(self, leaked: Int, leak: Leak, summary: Reply) {
   reply = responder().get("{leak.path}/exposure")
   var file_count = 0, total = 0
   for file in @files {
-    is_exposed = @exposed_bytes(leaked, leak, file)
+    names = @files.filter(other => @original_of(other) == file)
+    is_exposed = @exposed_bytes(leaked, leak, names)
     bytes = is_exposed.count(flag => flag)
     if bytes == 0 { continue }
     expect reply.int_at("files.{file_count}.file") == file
     expect reply.int_at("files.{file_count}.exposed_bytes") == bytes
     expect reply.json_at("files.{file_count}.ranges") == ranges_json(is_exposed)
+    expect reply.text_at("files.{file_count}.name") == @stored[file].0
+    read_as = names
+      .filter(other => other != file and @exposed_bytes(leaked, leak, [other]).has(true))
+      .map(other => json.object().put("file", other).put("name", @stored[other].0).finish())
+    expect reply.json_at("files.{file_count}.read_as") == "[{read_as.join(",")}]"
     file_count += 1
     total += bytes
   }
