@@ -5,7 +5,7 @@ import server/verbs { Verbs }
 import ./history { Decision, Event }
 import ./paging
 import ./spans { Span }
-import ./state { database }
+import ./state { database, State }
 
 pub fn add_routes(edit router: http.Router<Text>) { router.read("GET /events", list) }
 
@@ -27,6 +27,7 @@ pub data EventView {
   kind: Kind,
   started: Moment? = none,
   file: Int? = none,
+  source: Int? = none,
   copy_id: Int? = none,
   token: Text? = none,
   machine: Text? = none,
@@ -39,7 +40,7 @@ pub data EventView {
 
 pub EventView is Json { copy_id as "copy" }
 
-pub fn view_of(number: Int, event: Event) -> EventView {
+pub fn view_of(state: State, number: Int, event: Event) -> EventView {
   at = event.at
   match event.action {
     :upload(upload) => EventView {
@@ -48,6 +49,7 @@ pub fn view_of(number: Int, event: Event) -> EventView {
       kind: :upload,
       started: upload.started,
       file: number,
+      source: state.source_of(number),
       token: upload.token,
       machine: upload.machine,
     }
@@ -116,8 +118,8 @@ data EventPage is Json { events: List<EventView>, next: Text? }
 
 fn list(_: Staff<Text>, request: Request, wanted: paging.Wanted) -> EventPage {
   database.read(request, state => {
-    page =
-      state.history.all().page(wanted.from, wanted.limit, (number, event) => view_of(number, event))
+    page = state.history.all()
+      .page(wanted.from, wanted.limit, (number, event) => view_of(state, number, event))
     EventPage { events: page.items, next: page.next }
   })
 }

@@ -34,6 +34,10 @@ pub fn add_routes(edit router: http.Router<Text>) {
 
 fn leak_of(state: State, id: Str) -> Trace { error.found(state.leaks.get(id)) }
 
+fn name_of(state: State, file: Int) -> Text {
+  state.files.get(file)?.name else panic("every upload has a file")
+}
+
 data LeakView is Json { id: Text, machine: Text, since: Moment }
 data LeakPage is Json { leaks: List<LeakView>, next: Text? }
 
@@ -64,7 +68,7 @@ pub Summary is Json
 
 pub fn summary_of(state: State, id: Str) -> Summary {
   leak = leak_of(state, id)
-  read = exposure.spans_read(state.history, leak.findings)
+  read = exposure.of(state, leak.findings).spans
   timeline = rebuilds.sorted(leak.findings)
   Summary {
     id,
@@ -86,12 +90,15 @@ fn show_summary(_: Staff<Text>, request: Request, id: Str) -> Summary {
   database.read(request, state => summary_of(state, id))
 }
 
+data PromotedFile is Json { file: Int, name: Text }
+
 data ExposedFile is Json {
   file: Int,
   name: Text,
   size: Int,
   exposed_bytes: Int,
   ranges: List<Span>,
+  read_as: List<PromotedFile>,
 }
 
 data ExposurePage is Json { files: List<ExposedFile>, next: Text? }
@@ -99,9 +106,10 @@ data ExposurePage is Json { files: List<ExposedFile>, next: Text? }
 // A file can have millions of ranges, so the JSON is written in the read, where it holds nobody up.
 fn list_exposure(_: Staff<Text>, request: Request, id: Str, wanted: paging.Wanted) -> Response {
   database.read(request, state => {
-    read = exposure.spans_read(state.history, leak_of(state, id).findings)
+    read = exposure.of(state, leak_of(state, id).findings)
     page = state.files.all().page(wanted.from, wanted.limit, (file, stored) => {
-      coverage = spans.coverage_of(try read.get(file))
+      coverage = spans.coverage_of(try read.spans.get(file))
+      read_as = (read.read_as.get(file)?.keys() else []).sorted()
       size = stored.contents.size
       ExposedFile {
         file,
@@ -109,6 +117,10 @@ fn list_exposure(_: Staff<Text>, request: Request, id: Str, wanted: paging.Wante
         size,
         exposed_bytes: coverage.bytes,
         ranges: coverage.ranges,
+        read_as: read_as.map(promoted => PromotedFile {
+          file: promoted,
+          name: name_of(state, promoted),
+        }),
       }
     })
 
@@ -117,17 +129,20 @@ fn list_exposure(_: Staff<Text>, request: Request, id: Str, wanted: paging.Wante
 }
 
 fn event_view(state: State, number: Int) -> EventView {
-  events.view_of(number, state.history.get(number) else panic("a trace only has recorded events"))
+  events.view_of(
+    state,
+    number,
+    state.history.get(number) else panic("a trace only has recorded events"),
+  )
 }
 
 // `after_download` is left out if the leaked token made the upload.
 data LinkView is Json { file: Int, name: Text, upload: EventView, after_download: EventView? }
 
 fn link_view(state: State, link: Link) -> LinkView {
-  stored = state.files.get(link.file) else panic("every upload has a file")
   LinkView {
     file: link.file,
-    name: stored.name,
+    name: name_of(state, link.file),
     upload: event_view(state, link.file),
     after_download: link.download.map(number => event_view(state, number)),
   }

@@ -160,6 +160,22 @@ pub fn State.add_file(edit self, take upload: Upload, take file: StoredFile, now
   id
 }
 
+// Returns the file that this one was promoted from, or none if it was sent. Only a promotion shares
+// another file's stored bytes, and the event before it names that file.
+pub fn State.source_of(self, file: Int) -> Int? {
+  claim if result is some(source) {
+    source < file
+      and @files.row(source) is some(first)
+      and @files.row(file) is some(later)
+      and first.contents == later.contents
+  }
+
+  if file <= 0 { return none }
+  some(:download(download)) = @history.get(file - 1)?.action else return none
+  is_shared = (try @files.get(file)).contents == (try @files.get(download.file)).contents
+  if is_shared and download.file < file { download.file } else { none }
+}
+
 // Adds a file that shares its source's stored bytes, and returns its id. Fails with 404 if there's
 // no such source, and with 423 if it's quarantined.
 pub fn State.promote(edit self, source: Int, take name: FileName, by: Upload, now: Moment) -> Int {
@@ -179,6 +195,7 @@ pub fn State.promote(edit self, source: Int, take name: FileName, by: Upload, no
     history.is_promotion(@history, source, result) and not @is_quarantined(source)
   }
 
+  claim if succeeds { @source_of(result) == source }
   claim if succeeds {
     history.begins_with(@history, old @history)
       and result == (old @history).size() + 1
