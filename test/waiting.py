@@ -1,8 +1,10 @@
 #!/usr/bin/env python3
-"""An upload that has to wait its turn mustn't be dated so late that a rebuild frees it."""
+"""Whatever holds up an upload or a promotion, it's dated within a second of when it was sent, or refused."""
 import datetime
+import itertools
 import multiprocessing.pool
 import resource
+import signal
 import sys
 import time
 
@@ -57,6 +59,69 @@ def rebuild_after_a_wait():
             other.close()
 
 
+def behind_uploads(server, ci, large, send):
+    others = hold_open(server, 420, request(ci, "POST", "/files?name=other", b"x", length=100))
+    return send(), others
+
+
+def behind_downloads(server, ci, large, send):
+    others = hold_open(server, 420, request(ci, "GET", f"/files/{large}"))
+    return send(), others
+
+
+def with_a_late_body(server, ci, large, send):
+    connection = send(length=2)
+    time.sleep(3)
+    connection.sendall(b"x")
+    return connection, []
+
+
+def in_a_stalled_server(server, ci, large, send):
+    server.process.send_signal(signal.SIGSTOP)
+    connection = send()
+    time.sleep(3)
+    server.process.send_signal(signal.SIGCONT)
+    return connection, []
+
+
+def after_a_quiet_time(server, ci, large, send):
+    time.sleep(3)
+    return send(), []
+
+
+def check_date(delay, is_promotion, reuses_connection):
+    with Server("128M") as server:
+        ci = server.new_token("ci")
+        large = server.expect(201, "POST", "/files?name=large", bytes(20 << 20), ci.secret)["id"]
+        path = f"/files/{large}/promote?name=app" if is_promotion else "/files?name=app"
+        earlier, sent = server.connect(), None
+        earlier.sendall(request(ci, "GET", "/healthz"))
+        assert status_on(earlier) == 200
+
+        def send(length=1):
+            nonlocal sent
+            connection, sent = earlier if reuses_connection else server.connect(), now()
+            connection.sendall(request(ci, "POST", path, b"x", length))
+            return connection
+
+        connection, others = delay(server, ci, large, send)
+        status = status_on(connection)
+        for other in others:
+            other.close()
+        try:
+            app = stored_app(server, sent, status)
+            assert app is not None or delay not in [with_a_late_body, after_a_quiet_time], "it was refused"
+        except AssertionError as failure:
+            return f"{path} {delay.__name__.replace('_', ' ')}: {failure}"
+
+
+def every_delay():
+    delays = [behind_uploads, behind_downloads, with_a_late_body, in_a_stalled_server, after_a_quiet_time]
+    with multiprocessing.pool.ThreadPool(4) as pool:
+        failures = pool.starmap(check_date, itertools.product(delays, [False, True], [False, True]), chunksize=1)
+    assert not any(failures), "\n".join(filter(None, failures))
+
+
 def ordinary_burst():
     with Server("512M") as server, multiprocessing.pool.ThreadPool(200) as pool:
         ci, body = server.new_token("ci"), bytes(1 << 20)
@@ -66,4 +131,5 @@ def ordinary_burst():
 _, most_files = resource.getrlimit(resource.RLIMIT_NOFILE)
 resource.setrlimit(resource.RLIMIT_NOFILE, (most_files, most_files))
 ordinary_burst()
+every_delay()
 rebuild_after_a_wait()
