@@ -32,6 +32,8 @@ None.
 19. Promoting a suspect file makes the machine suspect, though it got no bytes.
 20. A report revokes its token and quarantines what it reached, even when a thief has filled the
     memory and leaks have reproductions.
+21. A rebuild never separates a download from an upload that reached the server over a second before
+    the wipe, apart from the limit that README.md gives.
 
 ## Other rules
 - A rebuild means that a machine was wiped. A file that's built again is just a new upload, and
@@ -50,6 +52,10 @@ None.
 - A rebuild frees nothing that the leaked token uploaded.
 - A rebuild separates a download from an upload only if it's after the one and before the other
   began. If it's in the same millisecond as either, the file stays in quarantine.
+- A request has reached the server when the last of its headers has. An upload or a promotion that
+  then waits its turn keeps that time as its `started`.
+- If the server was stalled just before it read one, `started` is up to 0.9 s earlier than the read.
+  After a stall of nearly 2 s or more, it gets 503 and can be sent again.
 - An upload is placed in the history when it finishes, so a download during it counts.
 - Clearing a file says that its contents are safe. Under that leak, it frees the file whichever
   chains reach it, and what was suspect only through it. The machine that uploaded it stays suspect.

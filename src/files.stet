@@ -3,6 +3,7 @@ import json { Json }
 import server/http { Request, Response, SignedIn }
 import server/saved_state
 import server/verbs { Verbs }
+import ./arrivals
 import ./contents
 import ./history
 import ./paging
@@ -47,8 +48,8 @@ fn view_of(state: State, id: Int, file: StoredFile) -> FileView {
 data NewFile is http.Query { name: FileName }
 
 fn upload(caller: SignedIn<Text>, edit out: http.Stream, request: Request, new: NewFile) {
-  started = history.to_recorded_time(Clock.now())
   _ = database.state().machine_of_caller(caller.id)  // This refuses a responder before the body.
+  started = arrivals.started()
   received = contents.receive(request, edit out)
   memory = room.for_machines()
 
@@ -73,7 +74,7 @@ fn promote(caller: SignedIn<Text>, request: Request, id: Int, new: NewFile) -> R
   // The stored bytes are shared with the source, so they're never read, copied or discarded.
   claim never uses files except [saved_state.Database.write]
 
-  started = history.to_recorded_time(Clock.now())
+  started = arrivals.started()
   memory = room.for_machines()
   database.write(request, caller, (state, tx) => {
     by = history.Upload { token: tx.user_id, machine: state.machine_of_caller(tx.user_id), started }

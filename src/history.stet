@@ -9,7 +9,8 @@ pub data Event { at: Moment, action: Action }
 pub type Action = upload(Upload) | download(Download) | inspection(Inspection) | ruling(Ruling)
 
 // An upload takes its place in the history when its last byte has arrived, since the machine could
-// have put anything that it knew by then into the file. `started` is when its request came in.
+// have put anything that it knew by then into the file. `started` is when its request came in,
+// to within a second.
 pub data Upload { token: Text, machine: Text, started: Moment }
 
 pub data Download { token: Text, machine: Text, file: Int, span: Span }

@@ -1,11 +1,14 @@
 // An artifact store that traces what a leaked token read and wrote. NOTES.md has the rules that
 // must always hold, and README.md says what checks each of them.
 import cores
+import net
 import settings
 import system
+import tasks
 import server/config
 import server/http
 import server/saved_state
+import ./arrivals { Pulse }
 import ./contents
 import ./downloads
 import ./events
@@ -53,16 +56,29 @@ fn main() {
     contents.prepare_folder(
       Set.of(database.state().files.all().map(row => row.value().contents.key))
     )
-    cores.each(config.core_count(port), _ => {
-      http.serve(
-        host,
-        port,
-        http_config,
-        request => tokens.sign_in(responders, request),
-        http.coded_errors,
-        add_routes,
-        store: database.upkeep(),
+    cores.each(config.core_count(port), _ => serve_on_core(host, port, http_config, responders))
+  }
+}
+
+fn serve_on_core(host: Host, port: net.Port, http_config: http.Config, responders: config.Tokens) {
+  // allow(per-core-state): a core can be stalled while the others aren't.
+  with Pulse = arrivals.Beats(Clock.monotonic()) {
+    with Net = arrivals.Dated {} {
+      tasks.cancel_when(
+        () => http.serve(
+          host,
+          port,
+          http_config,
+          request => {
+            arrivals.note_request(request)
+            tokens.sign_in(responders, request)
+          },
+          http.coded_errors,
+          add_routes,
+          store: database.upkeep(),
+        ),
+        arrivals.keep_pulse,
       )
-    })
+    }
   }
 }

@@ -110,7 +110,7 @@ def check_date(delay, is_promotion, reuses_connection):
             other.close()
         try:
             app = stored_app(server, sent, status)
-            assert app is not None or delay not in [with_a_late_body, after_a_quiet_time], "it was refused"
+            assert app is not None or delay is in_a_stalled_server, "it was refused"
         except AssertionError as failure:
             return f"{path} {delay.__name__.replace('_', ' ')}: {failure}"
 
