@@ -20,6 +20,13 @@ import ./vouching { counts, counts_after, is_held_after }
 // by its place in the list.
 data Stretch { leak: Size, machine: Text, rebuilt: Moment? }
 
+spec fn Stretch.is_under(self, leaks: [Findings]) -> Bool {
+  @leak < leaks.size
+    and if @rebuilt is some(time) {
+      leaks[@leak].rebuilds.get(@machine) is some(times) and times.has(time)
+    }
+}
+
 // It has passed the steps before event `next`, and is needed as far as the upload `until`.
 data Replay { next: Int, until: Int = -1 }
 
@@ -75,7 +82,7 @@ spec fn Search.is_sound(self, history: History, leaks: [Findings]) -> Bool {
       }
     })
     and every stretch, replay in @replays {
-      stretch.leak < leaks.size
+      stretch.is_under(leaks)
         and replay.next <= @end
         and stretch.is_clean(history, @all, @rounds, leaks[stretch.leak], replay.next)
     }
@@ -111,7 +118,7 @@ fn Search.ask(edit self, history: History, leaks: [Findings], leak: Size, file: 
 }
 
 fn Search.new_replay(self, history: History, leaks: [Findings], stretch: Stretch) -> Replay {
-  claim if @is_sound(history, leaks) and stretch.leak < leaks.size {
+  claim if @is_sound(history, leaks) and stretch.is_under(leaks) {
     result.next <= @end
       and stretch.is_clean(history, @all, @rounds, leaks[stretch.leak], result.next)
   }

@@ -1,9 +1,14 @@
 // The events that the search for reproductions has to look at, by machine. Those are a machine's
-// downloads of files that a leak may have reached, and its uploads since the first of them.
+// downloads of files that a leak may have reached, and its uploads since the first of them. Each
+// leak may have to go through them all, so a download that only repeats a recent one is left out.
 import ./history { History, is_in_order }
 import ./numbers { Numbers }
 import ./suspicion { Findings }
+import ./tracing { Fetch }
 import ./vouching { is_held_after }
+
+// This many take about 200 KB, which a full server can spare.
+const max_recent = 2048
 
 pub type Steps { by_machine: Map<Text, Numbers> = Map() }
 
@@ -19,7 +24,24 @@ pub spec fn Steps.has(self, machine: Str, number: Int) -> Bool {
   @by_machine.get(machine) is some(own) and own.has(number)
 }
 
-// Is each download of a file that's in doubt a step, among the first `count` events?
+// Is event `step` a download of the same file as `number`, by the same machine, with no rebuild
+// since then under any leak? If so, the later one adds nothing.
+pub spec fn stands_for(events: History, leaks: [Findings], step: Int, number: Int) -> Bool {
+  0 <= step <= number
+    and events.row(step) is some(first)
+    and first.action is :download(kept)
+    and events.row(number) is some(later)
+    and later.action is :download(download)
+    and kept.machine == download.machine
+    and kept.file == download.file
+    and every findings in leaks {
+      if findings.rebuilds.get(download.machine) is some(times) {
+        every time in times { not (first.at < time <= later.at) }
+      }
+    }
+}
+
+// Is there a step for each download of a file that's in doubt, among the first `count` events?
 pub spec fn Steps.cover(
   self,
   events: History,
@@ -30,7 +52,9 @@ pub spec fn Steps.cover(
   every number in 0..count {
     if events.row(number)?.action is some(:download(download))
         and is_in_doubt(events, all, leaks, download.file) {
-      @has(download.machine, number)
+      any step: Int {
+        @has(download.machine, step) and stands_for(events, leaks, step, number)
+      }
     }
   }
 }
@@ -44,12 +68,21 @@ pub fn find(
 ) -> Steps {
   claim result.cover(events, all, leaks, count) and is_in_order(events, count)
 
-  leaked = Set.of(leaks.map(findings => findings.token))
-  var steps = Steps {}, latest: Moment? = none
+  (leaked, wipes) = (Set.of(leaks.map(findings => findings.token)), wipes_under(leaks))
+  var steps = Steps {}, latest: Moment? = none, recent = Map<(Text, Int), Fetch>()
   for number in 0..count {
     invariant steps.cover(events, all, leaks, number) and is_in_order(events, number)
     invariant every earlier in 0..number {
       events.row(earlier) is some(event) and latest is some(time) and event.at <= time
+    }
+
+    invariant every key, kept in recent {
+      0 <= kept.number < number
+        and steps.has(key.0, kept.number)
+        and events.row(kept.number) is some(event)
+        and event.at == kept.at
+        and event.action is :download(download)
+        and (download.machine, download.file) == key
     }
 
     event = events.get(number) else panic("events are numbered with no gaps")
@@ -60,10 +93,20 @@ pub fn find(
         steps.add(upload.machine, number)
       }
       :download(download) => {
+        key = (download.machine, download.file)
+        if recent.get(key) is some(kept)
+            and not is_wiped(wipes, download.machine, kept.at, event.at) {
+          prove stands_for(events, leaks, kept.number, number)
+          continue
+        }
+
         if download.file >= number { panic("a file is uploaded before it's downloaded") }
         some(:upload(upload)) = events.get(download.file)?.action else panic("a file is an upload")
         if leaked.has(upload.token) or steps.has_before(upload.machine, download.file) {
           steps.add(download.machine, number)
+          if recent.size >= max_recent { recent.clear() }
+          recent[key] = Fetch { number, at: event.at }
+          prove stands_for(events, leaks, number, number)
         }
       }
       :inspection(_) | :ruling(_) => {}
@@ -71,6 +114,55 @@ pub fn find(
   }
 
   steps
+}
+
+spec fn has_wipes(wipes: Map<Text, List<Moment>>, findings: Findings) -> Bool {
+  every machine, times in findings.rebuilds {
+    wipes.get(machine) is some(listed) and every time in times { listed.has(time) }
+  }
+}
+
+// Returns each machine's rebuilds under any of the leaks, in order.
+fn wipes_under(leaks: [Findings]) -> Map<Text, List<Moment>> {
+  claim every findings in leaks { has_wipes(result, findings) }
+  claim every _, times in result { times.is_sorted() }
+
+  var wipes = Map<Text, List<Moment>>()
+  for done, findings in leaks {
+    invariant every earlier in leaks[..done] { has_wipes(wipes, earlier) }
+
+    for machine, times in findings.rebuilds {
+      invariant every earlier in leaks[..done] { has_wipes(wipes, earlier) }
+      invariant every other, its in findings.rebuilds {
+        _rest.has(other)
+          or (wipes.get(other) is some(listed) and every time in its { listed.has(time) })
+      }
+
+      wipes.get_or_insert(machine, []).extend(times)
+    }
+  }
+
+  var in_order = Map<Text, List<Moment>>()
+  for machine, times in wipes {
+    invariant every _, sorted in in_order { sorted.is_sorted() }
+    invariant every other, its in wipes {
+      _rest.has(other)
+        or (in_order.get(other) is some(sorted) and every time in its { sorted.has(time) })
+    }
+
+    in_order[machine] = times.sorted()
+  }
+
+  in_order
+}
+
+fn is_wiped(wipes: Map<Text, List<Moment>>, machine: Str, after: Moment, until: Moment) -> Bool {
+  claim if wipes.get(machine) is some(times) and times.is_sorted() {
+    result == any time in times { after < time <= until }
+  }
+
+  times = wipes.get(machine) else return false
+  times.get(times.partition_point(time => time <= after)) is some(next) and next <= until
 }
 
 fn Steps.add(edit self, machine: Str, number: Int) {

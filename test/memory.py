@@ -5,6 +5,7 @@ A request then gets under a fiftieth of the memory. So each history here makes o
 decision might keep a record of, and all of them come before the last reproduction's copy.
 """
 import itertools
+import multiprocessing
 import sys
 
 sys.dont_write_bytecode = True
@@ -14,8 +15,9 @@ MEMORY = "64M"
 
 
 def many_downloads(server, b, clean, planted):
-    """Whether the last copy is free rests on every one of them."""
-    downloads = itertools.cycle([request(clean, "GET", f"/files/{file}") for file in planted])
+    """Whether the last copy is free rests on every one of them, and none repeats a recent one."""
+    files = [server.expect(201, "POST", f"/files/{planted[0]}/promote?name=p", secret=b.secret)["id"] for _ in range(3000)]
+    downloads = itertools.cycle([request(clean, "GET", f"/files/{file}") for file in files])
     assert server.flood(itertools.islice(downloads, 200_000)) == 200_000
 
 
@@ -97,5 +99,5 @@ def check(add_history):
             assert server.is_held("z") == is_held, (method, path)
 
 
-for history in [many_downloads, many_files_and_leaks, many_pairs, many_machines]:
-    check(history)
+with multiprocessing.Pool(2) as pool:
+    pool.map(check, [many_downloads, many_files_and_leaks, many_pairs, many_machines], chunksize=1)
