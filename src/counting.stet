@@ -34,9 +34,9 @@ fn Replay.is_idle(self) -> Bool { @next > @until }
 
 type Task = replay(Stretch) | reproduction(leak: Size, file: Int)
 
-// It looks at the events before `end`. `tallies` and `timelines` are by leak, and
-// `waiting` has the tasks that need a leak to let go of a file. Each reproduction that's
-// counted takes at most one more of the `rounds` by which vouching.stet defines them.
+// It looks at the events before `end`. `tallies` and `timelines` are by leak, and `waiting` has the
+// tasks that need a leak to let go of a file. `all` has the findings of every leak. Each
+// reproduction that's counted takes at most one more of vouching.stet's `rounds`.
 type Search {
   all: ProofOnly<List<Findings>>,
   end: Int,
@@ -111,10 +111,15 @@ fn Search.ask(edit self, history: History, leaks: [Findings], leak: Size, file: 
   rebuilt = @timelines[leak].last_before(findings, upload.machine, upload.started)
   stretch = Stretch { leak, machine: upload.machine, rebuilt }
   replay = @replays.get(stretch) else @new_replay(history, leaks, stretch)
-  if replay.next < file and replay.is_idle() { @ready.push(:replay(stretch)) }
-  until = if replay.next < file { max(replay.until, file) } else { replay.until }
-  @replays[stretch] = Replay { ..replay, until }
-  replay.next >= file
+  is_free = replay.next >= file
+  if not is_free and replay.is_idle() { @ready.push(:replay(stretch)) }
+  @replays[stretch] = if is_free {
+    replay
+  } else {
+    Replay { ..replay, until: max(replay.until, file) }
+  }
+
+  is_free
 }
 
 fn Search.new_replay(self, history: History, leaks: [Findings], stretch: Stretch) -> Replay {
