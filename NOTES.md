@@ -31,7 +31,7 @@ None.
     from it, unless that has itself been cleared or reproduced. No rebuild separates the two.
 19. Promoting a suspect file makes the machine suspect, though it got no bytes.
 20. A report revokes its token and quarantines what it reached, even when a thief has filled the
-    memory and leaks have reproductions.
+    memory and leaks have reproductions, apart from the limit on a decision's size in README.md.
 21. A rebuild never separates a download from an upload that reached the server over a second before
     the wipe, apart from the limit that README.md gives.
 

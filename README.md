@@ -47,7 +47,7 @@ It listens on 127.0.0.1:8080 and keeps everything in data/, which `HOST`, `PORT`
 | `GET /events` | responders | Lists every upload, download and decision, oldest first |
 | `POST /leaks` `{token, since}` | responders | Reports a token, by its id or its secret |
 | `GET /leaks`, `GET /leaks/:id` | responders | Lists leaks, or shows one's totals and decisions |
-| `GET /leaks/:id/exposure` | responders | Lists the files and ranges that the token read |
+| `GET /leaks/:id/exposure` | responders | Lists the files and ranges that the token read, each under its original |
 | `GET /leaks/:id/quarantine` | responders | Lists the files that the leak holds, each with its cause |
 | `GET /leaks/:id/quarantine/:file` | responders | Shows a chain from that file back to the leak |
 | `GET /leaks/:id/machines` | responders | Lists the machines whose next upload would be quarantined, each with its `live_tokens` |
@@ -68,14 +68,20 @@ promised length. What was already in the network's buffers still arrives. That h
 so a smaller file may arrive whole. The download's record stays, so the machine is suspect either way.
 
 An upload's event has two times, wherever it's shown: `started`, when its request came in, and `at`,
-when it ended. A link of a chain holds unless the leak has a rebuild of that machine after the
-download's `at` and before the upload's `started`. A chain ends at an upload by the leaked token whose
-`at` is no earlier than the leak's `since`. `GET /leaks/:id` has the rebuilds and `since`.
+when it ended. `started` is right to within a second, even if the request had to wait its turn. An
+upload or a promotion that can't be dated so gets 503, and isn't stored. A link of a chain holds
+unless the leak has a rebuild of that machine after the download's `at` and before the upload's
+`started`. A chain ends at an upload by the leaked token whose `at` is no earlier than the leak's
+`since`. `GET /leaks/:id` has the rebuilds and `since`.
 
 The history is kept in memory as well as on disk, and is never trimmed. With two million downloads,
 the server used 270 MB, and took about a second to report a leak or to restart. With 18 million it
 used 1.3 GB, and 2.1 GB during a report. So keep it under half of the memory that the server may
-use. Past that, a report still takes effect, but its reply, totals and exposure may be errors.
+use. Past that, a report still takes effect, with or without reproductions, but its reply, totals
+and exposure may be errors. Machines get 507 once 73% is in use, which keeps room for decisions.
+
+A decision takes about as long as a report, however many rebuilds there are. With 1,000 rebuilds and a
+million downloads, each took about a second.
 
 ## Releasing and rolling back
 
@@ -101,6 +107,14 @@ then the upload. So if the source turns out to be suspect, the new file is held 
 is listed for a rebuild. **Its later promotions are then held as well, even a rollback,** so check
 `quarantined` in the reply. Roll back from another machine, record the rebuild first, or have a
 responder clear the new file.
+
+A promotion's upload event has `source`, the id of the file that was promoted, wherever it's shown. A
+chain may reach the leak by another of the machine's downloads, so check `source` before clearing.
+
+A download of a promoted file is exposed under its *original*: the file that was really sent, however
+many promotions back. The exposure has one entry for each original, with its ranges merged. Its
+`read_as` has the `file` and `name` of each promoted file through which the token read any byte. Files
+that were sent separately stay separate, even if their bytes are equal.
 
 ## Rebuilding a machine
 
@@ -133,6 +147,8 @@ While there are reproductions, all leaks' decisions take turns. Each reads the h
 those that count, and once more for each leak whose findings or counting reproductions change. With
 two million downloads, a clearance took 0.9 s before there were any, and recording 5,000 pairs took
 1.6 s. Recording a million took 8 s, and uploads and downloads wait while the pairs are being saved.
+If the machines behind a copy had downloaded files that a leak may have reached, each leak with
+reproductions also goes through those downloads, at about half a second a million.
 
 ## Limits
 
@@ -146,6 +162,19 @@ two million downloads, a clearance took 0.9 s before there were any, and recordi
 - **A machine's requests have no limit, and records never expire.** Until their token is revoked, a
   thief can fill the memory with downloads, or the disk with up to 1 TiB of files, and no route frees
   either. So revoke a suspect token first, and watch the server's memory and disk.
+- **A full server only has room to save so large a leak.** A request then gets under a fiftieth of
+  the memory. A thief's own uploads and downloads don't make a report any larger, but the machines that
+  it reached do, and so do the pairs of each leak that it changes. With 64 MiB full, a report took
+  effect when it reached 4,000 machines or stopped 15,000 pairs from counting, and not with 6,000 or
+  20,000. Making 10,000 pairs count again failed too. So if a report isn't in `GET /leaks` afterward,
+  revoke the token with `DELETE /tokens/:id`, restart with more memory, and report it again.
+- **`started` leaves out a delay that the store can't see.** That's time in a proxy or the network,
+  waiting to connect to a server that has no connections to spare, or pipelined behind another request
+  that's still being answered. Such an upload can be dated after a wipe that it was sent before, and
+  the rebuild would free it. So revoke a machine's tokens before you wipe it, which refuses whatever it
+  still has under way. If it was wiped with a token live, look in `GET /events` for that token's
+  uploads since the wipe. Unless you know that they were built afterward, report the token, starting
+  at the wipe, which holds them.
 - **The server's clock is trusted.** A file that's planted while the clock is behind can be dated
   before a leak's starting time, and missed, so choose an earlier time if you doubt the clock. One
   event while it's a year ahead dates every later one a year ahead, and no rebuild can then follow
@@ -210,20 +239,21 @@ Every trace stays up to date, apart from the gaps under "Where the proofs stop".
   has succeeded. That the step saves the right event, and that the right file is opened, is only
   tested. So keeping a quarantined file's bytes from a machine rests on tests as well as on proofs.
 - No other route uses the function that opens a stored file.
-- A file's exposed ranges have exactly the bytes of the token's downloads of it that were recorded at
-  or after the starting time. Its count has each byte once, given the check, below, that a range lies
-  inside its file.
-- **An exposure goes by a file's id.** If a thief promotes a file and downloads the new one, the
-  exposure lists only the new name, and not the source. Bytes that are read under both ids count
-  twice. So look in `GET /files` for other files with an exposed file's SHA-256.
+- An original's exposed ranges have exactly the bytes that the token downloaded, at or after the
+  starting time, from it or from any file that was promoted from it. Its count has each byte once,
+  given the check, below, that a range lies inside its file.
+- Its `read_as` has exactly the promoted files that any of those bytes were read from.
+- A file's original shares its stored bytes, and has no source itself. That a file that was sent has
+  no source rests on its random name on disk, and is only tested.
 
 **Promotions** (`State.promote`).
 
 - The new file's record points to its source's stored bytes, and has the same size and SHA-256. No
   earlier file's record changes, even if the promotion fails, and its route leaves the stored bytes
   alone.
-- It only refuses a source that isn't a file, or that's suspect. The caller and the quota are checked
-  separately.
+- The `source` that's worked out for the new file is the one that was promoted.
+- It only refuses a source that isn't a file, or that's suspect. The caller, the quota and the room in
+  memory are checked separately.
 - The promotion itself exposes no bytes.
 - Whenever the source is suspect under a leak, so is the new file, whatever rebuilds are recorded,
   unless it has itself been cleared or reproduced there.
@@ -258,7 +288,7 @@ A change that breaks one of these is refused, and saves nothing:
 - The routes: who may call each, that valid requests are accepted, that they pass the proved
   functions the right values, such as when an upload began, and the totals and JSON in their replies.
   src/model.tests compares the server with a plain model, in its history, quarantines, chains,
-  exposed ranges, reproductions and machines to rebuild. Its steps include every kind of decision,
+  exposures, sources, reproductions and machines to rebuild. Its steps include every kind of decision,
   promotions, and downloads and rebuilds during an upload. It also checks each chain by the times that
   are shown, and that a machine's `live_tokens` are just those that still sign in.
 - That each held file is paired with the token's newest free copy, and that the search for those that
@@ -272,13 +302,19 @@ A change that breaks one of these is refused, and saves nothing:
 - That a machine gets 423 for a quarantined file whatever range or condition it sends.
 - That no later reply shows a token's secret or its hash, that the log doesn't show a secret that's
   sent as a token's id, and that a machine can't tell what other tokens there are.
+- That `started` is within a second of the request's arrival, or else it gets 503. It's only proved
+  that the time that's chosen is near enough, given how long the server may have been stalled.
+- That every kind of decision takes effect when the memory is full, and stays quick among many
+  rebuilds.
 - That uploads leave room on the disk for records, and that a start removes only unfinished ones.
 - That uploads, records and reports survive crashes and disk faults, that a request's pairs are saved
   all together or not at all, and that requests that race don't undo each other.
 - That each rule on the saved data refuses a change that breaks it.
 
-test/incident.sh runs the built server. `slow/large.py tmp/main` runs the largest file and its
+test/incident.sh runs the built server, test/memory.py makes decisions once it's full, and
+test/waiting.py holds up its uploads. `slow/large.py tmp/main` runs the largest file and its
 promotions, a million downloads and a thousand leaks through it, and `slow/flood.py tmp/main` reports
 a leak after six million downloads. `slow/reproduce.py tmp/main` times 5,000 reproductions on a long
-history, among a thousand leaks, and beside a line of 1,000 that each rest on the last. Each takes a
-few minutes.
+history, among a thousand leaks, and beside a line of 1,000 that each rest on the last.
+`slow/memory.py tmp/main` reports thieves who have filled 128 MiB, and decides among 100 leaks with
+reproductions. `slow/rebuilds.py tmp/main` times a runner's 1,000 rebuilds. Each takes a few minutes.

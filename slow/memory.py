@@ -1,7 +1,7 @@
 #!/usr/bin/env python3
 """Reports and decisions have to take effect when leaks have reproductions, however little memory is left.
 
-Usage: slow/memory.py PROGRAM. It takes about five minutes.
+Usage: slow/memory.py PROGRAM. It takes about ten minutes.
 """
 import itertools
 import os

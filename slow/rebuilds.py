@@ -1,7 +1,7 @@
 #!/usr/bin/env python3
 """Decisions have to stay quick for a runner that's wiped after every job.
 
-Usage: slow/rebuilds.py PROGRAM. It takes a minute or two.
+Usage: slow/rebuilds.py PROGRAM. It takes a few minutes.
 """
 import itertools
 import os
