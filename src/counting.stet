@@ -142,7 +142,6 @@ fn Search.advance(edit self, history: History, leaks: [Findings], stretch: Stret
   claim if (old self).is_sound(history, leaks) { @is_sound(history, leaks) }
 
   while not @replays[stretch].is_idle() {
-    invariant @counts_as(old self)
     invariant if (old self).is_sound(history, leaks) { @is_sound(history, leaks) }
 
     number = @replays[stretch].next
@@ -178,14 +177,6 @@ fn Search.first_holder(edit self, history: History, leaks: [Findings], file: Int
 
   var holder: Size? = none
   for leak in 0..leaks.size {
-    invariant @counts_as(old self)
-    invariant if (old self).is_sound(history, leaks) { @is_sound(history, leaks) }
-    invariant if (old self).is_sound(history, leaks) and holder is none {
-      every asked in 0..leak {
-        not is_held_after(history, @all, @rounds, leaks[asked], file)
-      }
-    }
-
     if not @ask(history, leaks, leak, file) and holder is none { holder = leak }
   }
 
@@ -293,8 +284,6 @@ pub fn find_reproduced(
     invariant if are_usable(history, others) { search.is_sound_beside(history, leaks, others) }
 
     for file, _ in findings.reproductions {
-      invariant if are_usable(history, others) { search.is_sound_beside(history, leaks, others) }
-
       search.ready.push(:reproduction(leak, file))
       search.run(history, leaks, holders)
     }

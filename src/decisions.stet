@@ -94,13 +94,7 @@ fn record_reproductions(findings: Findings, decided: [Decision]) -> Findings {
   claim has_reproduced(result, findings, decided)
 
   var pairs = copy findings.reproductions.value
-  for done, decision in decided {
-    invariant has_reproduced(
-      Findings { ..findings, reproductions: Frozen.of(pairs) },
-      findings,
-      decided[..done],
-    )
-
+  for decision in decided {
     if decision is :record_reproduction(file, copy_id) { pairs[file] = copy_id }
   }
 

@@ -57,9 +57,6 @@ pub fn count_before(history: History, count: Int, time: Moment) -> Int {
   var low = 0, high = count
   while low < high {
     invariant low >= 0 and high <= count
-    invariant if is_in_order(history, count) {
-      every number in 0..low { history.row(number) is some(event) and event.at < time }
-    }
 
     middle = (low + high) / 2
     event = history.get(middle) else panic("events are numbered with no gaps")

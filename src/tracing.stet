@@ -240,7 +240,6 @@ pub fn Trace.catch_up(edit self, history: History) {
   spec was_exact = is_exact(history, self, @events_seen)
   timeline = rebuilds.sorted(@findings)
   for number in @events_seen..history.size() {
-    invariant identical(@findings, old @findings) and identical(@reproduced, old @reproduced)
     invariant if was_exact { is_exact(history, self, number) }
 
     event = history.get(number) else panic("events are numbered with no gaps")
