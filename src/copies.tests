@@ -1,7 +1,7 @@
 import server/scenarios { power_loss, start }
 import ./scenes {
   clear, listed_machines, moment, new_token, quarantined, report_leak, reproduce, reproductions,
-  responder, send_token, with_server, withdraw_reproduction,
+  responder, send_token, with_server, withdraw_clearance, withdraw_reproduction,
 }
 
 // Returns the events of one kind, each as its file, its copy, its leak and its responder.
@@ -58,7 +58,7 @@ test "the newest later copy is used, and a clearance is kept apart from it" with
     expect clear(leak, lib) == 204 and withdraw_reproduction(leak, lib) == 204
     expect quarantined(leak) == [] and withdraw_reproduction(leak, lib) == 404
     expect events_of("reproduction_withdrawn") == [(lib, second, laptop.id, "rita")]
-    expect responder().delete("{leak}/cleared/{lib}").status() == 204
+    expect withdraw_clearance(leak, lib) == 204
     expect quarantined(leak) == [lib]
   })
 }

@@ -1,8 +1,8 @@
-import json
 import tasks
 import server/scenarios { wait }
 import ./scenes {
-  clear, moment, new_token, quarantined, rebuild, report_leak, responder, with_server,
+  clear, moment, move_start, new_token, quarantined, rebuild, report_leak, responder, with_server,
+  withdraw_clearance, withdraw_rebuild,
 }
 
 test "clearing one chain doesn't free a file that another reaches" with scenarios {
@@ -59,10 +59,9 @@ test "a rebuild frees the machine's later uploads, and what was built from them"
     expect responder().get("{leak}/machines").int_at("machines.size") == 0
     expect responder().get(leak).text_at("rebuilds.0.at") == "{wiped}"
 
-    withdrawal = "{leak}/rebuilds?machine=linker&at={wiped}"
-    expect responder().delete(withdrawal).status() == 204
+    expect withdraw_rebuild(leak, "linker", wiped) == 204
     expect quarantined(leak).size == 5 and packer.fetch(packed) == 423
-    expect responder().delete(withdrawal).status() == 404
+    expect withdraw_rebuild(leak, "linker", wiped) == 404
   })
 }
 
@@ -91,7 +90,7 @@ test "a withdrawn clearance is followed to those who fetched the file meanwhile"
     expect clear(leak, planted) == 204 and builder.fetch(planted) == 200
     built = builder.upload("built")
 
-    expect responder().delete("{leak}/cleared/{planted}").status() == 204
+    expect withdraw_clearance(leak, planted) == 204
     expect quarantined(leak) == [planted, built]
   })
 }
@@ -102,11 +101,8 @@ test "a leak's starting time can be moved either way" with scenarios {
     (early, first) = (moment(), stolen.upload("first"))
     (late, second) = (moment(), stolen.upload("second"))
     leak = report_leak(stolen, late)
-    set_start = json.object().put("since", "{early}").finish()
-    expect responder().patch(leak, set_start).status() == 204
-      and quarantined(leak) == [first, second]
-    set_back = json.object().put("since", "{late}").finish()
-    expect responder().patch(leak, set_back).status() == 204 and quarantined(leak) == [second]
+    expect move_start(leak, early) == 204 and quarantined(leak) == [first, second]
+    expect move_start(leak, late) == 204 and quarantined(leak) == [second]
   })
 }
 
@@ -144,8 +140,8 @@ test "each decision is recorded once, with who made it" with scenarios {
       expect clear(leak, planted) == 204 and rebuild(leak, "laptop", since) == 204
     }
 
-    expect responder().delete("{leak}/cleared/{planted}").status() == 204
-    expect responder().delete("{leak}/rebuilds?machine=laptop&at={since}").status() == 204
+    expect withdraw_clearance(leak, planted) == 204
+    expect withdraw_rebuild(leak, "laptop", since) == 204
 
     recorded = responder().get("/events")
     kinds = ["start_set", "cleared", "rebuild_recorded", "clearance_withdrawn", "rebuild_withdrawn"]

@@ -1,13 +1,13 @@
 import codec
-import json
 import net
 import random
 import sha256
 import tasks
 import server/scenarios { Reply, TestClient, anonymous, power_loss, set_disk_fault, start }
 import ./scenes {
-  Holder, clear, listed_machines, moment, new_token, quarantined, rebuild, report_leak, reproduce,
-  reproductions, responder, responder_secret, with_server,
+  Holder, clear, event_count, listed_machines, moment, move_start, new_token, quarantined, rebuild,
+  report_leak, reproduce, reproductions, responder, responder_secret, with_server,
+  withdraw_clearance, withdraw_rebuild,
 }
 
 const contents = "0123456789"
@@ -16,8 +16,6 @@ fn last_event() -> Text {
   listed = responder().get("/events?limit=1000")
   listed.json_at("events.{listed.int_at("events.size") - 1}")
 }
-
-fn event_count() -> Int { responder().get("/events?limit=1000").int_at("events.size") }
 
 fn range_json(from: Int, to: Int) -> Text { "\"range\":\{\"start\":{from},\"end\":{to}}" }
 
@@ -216,7 +214,7 @@ test "a withdrawn clearance cuts off a range, which can be resumed once it's cle
     expect clear(leak, lib) == 204
 
     var download = begin_download(reader.secret, app, from: 10)
-    expect responder().delete("{leak}/cleared/{lib}").status() == 204
+    expect withdraw_clearance(leak, lib) == 204
     expect download.is_cut_off()
 
     expect clear(leak, lib) == 204
@@ -234,7 +232,7 @@ test "a withdrawn rebuild cuts off a download of what the machine built" with sc
     expect rebuild(leak, "b1", wiped) == 204
 
     var download = begin_download(new_token("b2").secret, upload_large(builder))
-    expect responder().delete("{leak}/rebuilds?machine=b1&at={wiped}").status() == 204
+    expect withdraw_rebuild(leak, "b1", wiped) == 204
     expect download.is_cut_off()
   })
 }
@@ -260,10 +258,6 @@ test "reporting a copy's token holds the file again, with all that it reached me
     expect reproduce(leak, w) == [(lib, by_w)] and reproductions(leak) == [(lib, by_w, true)]
     expect quarantined(leak) == [] and quarantined(second_leak) == [by_v]
   })
-}
-
-fn move_start(leak: Str, since: Moment) -> Int {
-  responder().patch(leak, json.object().put("since", "{since}").finish()).status()
 }
 
 test "an earlier starting time cuts off a download, even after a restart" with scenarios {
@@ -295,9 +289,9 @@ fn decide_at_random(
   match rng.below(3) {
     0 => move_start(leak, since)
     1 if summary.int_at("cleared.size") == 0 => clear(leak, file)
-    1 => responder().delete("{leak}/cleared/{file}").status()
+    1 => withdraw_clearance(leak, file)
     _ if summary.int_at("rebuilds.size") == 0 => rebuild(leak, "builder", wiped)
-    else => responder().delete("{leak}/rebuilds?machine=builder&at={wiped}").status()
+    else => withdraw_rebuild(leak, "builder", wiped)
   }
 }
 
@@ -313,9 +307,7 @@ test "whatever is decided, just the machines' downloads of held files are cut of
     (builder, machine) = (new_token("builder"), new_token("reader"))
     early = moment()
     planted = thieves.map(thief => upload_large(thief))
-    for file in planted {
-      expect builder.client.with_header("range", "bytes=0-0").get("/files/{file}").status() == 206
-    }
+    for file in planted { builder.fetch_range(file, "0-0") }
 
     late = moment()
     files = planted + [upload_large(builder), upload_large(new_token("honest"))]

@@ -1,9 +1,7 @@
 // What a leaked token read through promoted files.
 import server/scenarios { kill, start }
-import ./scenes { Holder, listed_machines, moment, new_token, report_leak, responder, with_server }
-
-fn Holder.read(self, file: Int, range: Str) {
-  expect @client.with_header("range", "bytes={range}").get("/files/{file}").status() == 206
+import ./scenes {
+  listed_machines, moment, move_start, new_token, report_leak, responder, with_server,
 }
 
 // Returns the exposed files and bytes.
@@ -29,9 +27,9 @@ test "what's read through promotions is reported under the original, and counted
     keys = b.upload("prod-keys.txt", "0123456789")
     second = release.promote(keys, "keys-v2")
     notes = laptop.promote(second, "notes.txt")
-    laptop.read(notes, "0-5")
-    laptop.read(keys, "3-7")
-    laptop.read(second, "9-9")
+    laptop.fetch_range(notes, "0-5")
+    laptop.fetch_range(keys, "3-7")
+    laptop.fetch_range(second, "9-9")
     leak = report_leak(laptop, since)
 
     for _ in 0..2 {
@@ -68,7 +66,7 @@ test "a file that's sent again is an original, and only what's read since the st
     expect exposed.int_at("files.0.exposed_bytes") == 10
     expect exposed.json_at("files.0.read_as") == "[]"
 
-    expect responder().patch(leak, "\{\"since\":\"{early}\"}").status() == 204
+    expect move_start(leak, early) == 204
     wider = responder().get("{leak}/exposure")
     expect [0, 1].map(i => wider.int_at("files.{i}.file")) == [a, c] and totals(leak) == (2, 20)
     expect wider.json_at("files.0.read_as") == "[\{\"file\":{p},\"name\":\"p\"}]"

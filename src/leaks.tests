@@ -1,7 +1,7 @@
 import json
 import tasks
 import server/scenarios { count_writes_containing, checkpoint, move_clock, power_loss, start, wait }
-import ./scenes { moment, new_token, report_leak, responder, with_server }
+import ./scenes { event_count, moment, new_token, report_leak, responder, with_server }
 
 fn report_status(token: Str, since: Str) -> Int {
   responder()
@@ -20,7 +20,7 @@ test "a leak is followed through the machines that fetched its files" with scena
     linked = linker.upload("linked")
     expect packer.fetch(early) == 200
     unrelated = packer.upload("unrelated")
-    expect packer.client.with_header("range", "bytes=0-0").get("/files/{linked}").status() == 206
+    packer.fetch_range(linked, "0-0")
     packed = packer.upload("packed")
 
     _ = report_leak(stolen, since)
@@ -89,7 +89,7 @@ test "of two reports that race with different times, one is refused" with scenar
     expect statuses.sorted() == [201, 409]
     expect responder().get("/leaks/{stolen.id}").text_at("since")
       == "{times[if statuses[0] == 201 { 0 } else { 1 }]}"
-    expect responder().get("/events").int_at("events.size") == 1
+    expect event_count() == 1
   })
 }
 

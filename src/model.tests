@@ -5,8 +5,9 @@ import random
 import tasks
 import server/scenarios { Reply, kill, start }
 import ./scenes {
-  Holder, clear, moment, new_token, quarantined, rebuild, report_leak, reproduce, reproductions,
-  responder, time_at, try_promote, with_server, withdraw_reproduction,
+  Holder, clear, moment, move_start, new_token, quarantined, rebuild, report_leak, reproduce,
+  reproductions, responder, time_at, try_promote, with_server, withdraw_clearance, withdraw_rebuild,
+  withdraw_reproduction,
 }
 
 const file_size = 10
@@ -248,19 +249,18 @@ fn Model.respond(edit self, edit rng: random.Rng) {
     }
     5 => {
       file = rng.choice(leak.cleared.keys()) else return
-      expect responder().delete("{leak.path}/cleared/{file}").status() == 204
+      expect withdraw_clearance(leak.path, file) == 204
       _ = leak.cleared.swap_remove(file)
       "clearance_withdrawn"
     }
     6 => {
       (machine, at) = rng.choice(leak.rebuilds.keys()) else return
-      path = "{leak.path}/rebuilds?machine=m{machine}&at={@times[at]}"
-      expect responder().delete(path).status() == 204
+      expect withdraw_rebuild(leak.path, "m{machine}", @times[at]) == 204
       _ = leak.rebuilds.swap_remove((machine, at))
       "rebuild_withdrawn"
     }
     else => {
-      expect responder().patch(leak.path, "\{\"since\":\"{@times[step / 2]}\"}").status() == 204
+      expect move_start(leak.path, @times[step / 2]) == 204
       leak.since = step / 2
       "start_set"
     }

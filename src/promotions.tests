@@ -5,8 +5,8 @@ import tasks
 import server/scenarios { set_disk_fault }
 import server/scenarios { anonymous, count_files_containing, power_loss, start }
 import ./scenes {
-  Holder, clear, listed_machines, moment, new_token, quarantined, rebuild, report_leak, reproduce,
-  reproductions, responder, time_at, try_promote, with_server,
+  Holder, clear, event_count, listed_machines, moment, new_token, quarantined, rebuild, report_leak,
+  reproduce, reproductions, responder, time_at, try_promote, with_server, withdraw_clearance,
 }
 
 fn Holder.bytes_of(self, file: Int) -> Text {
@@ -16,8 +16,6 @@ fn Holder.bytes_of(self, file: Int) -> Text {
 }
 
 fn file_count() -> Int { responder().get("/files?limit=1000").int_at("files.size") }
-
-fn event_count() -> Int { responder().get("/events?limit=1000").int_at("events.size") }
 
 test "a promoted file is the caller's upload, with its source's bytes even after a crash"
     with scenarios {
@@ -178,7 +176,7 @@ test "a leak is followed through promotions, and no rebuild frees them" with sce
 
     expect quarantined(leak) == [planted, app, stable] and b2.fetch(stable) == 423
     expect clear(leak, app) == 204 and quarantined(leak) == [planted]
-    expect responder().delete("{leak}/cleared/{app}").status() == 204
+    expect withdraw_clearance(leak, app) == 204
     expect clear(leak, planted) == 204 and quarantined(leak) == []
   })
 }
@@ -210,9 +208,9 @@ test "a file can't vouch for itself by being promoted to its own name" with scen
     // This one is promoted while its source is cleared. It only passes as a copy while it is too.
     expect clear(leak, lib) == 204
     late = w.promote(lib, "lib")
-    expect responder().delete("{leak}/cleared/{lib}").status() == 204
+    expect withdraw_clearance(leak, lib) == 204
     expect clear(leak, late) == 204 and reproduce(leak, w) == [(lib, late), (early, late)]
-    expect responder().delete("{leak}/cleared/{late}").status() == 204
+    expect withdraw_clearance(leak, late) == 204
     expect quarantined(leak) == [lib, early, late]
     expect reproductions(leak) == [(lib, late, false), (early, late, false)]
   })

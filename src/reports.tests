@@ -1,6 +1,6 @@
 import server/scenarios { kill, start, write }
 import ./scenes {
-  Holder, moment, new_token, quarantined, rebuild, report_leak, responder, time_at, with_server,
+  moment, new_token, quarantined, rebuild, report_leak, responder, time_at, with_server,
 }
 
 test "each quarantined file has a chain of recorded events that leads to the leak" with scenarios {
@@ -111,10 +111,6 @@ test "a long quarantine comes in pages" with scenarios {
   })
 }
 
-fn fetch_range(holder: Holder, file: Int, range: Str) {
-  expect holder.client.with_header("range", "bytes={range}").get("/files/{file}").status() == 206
-}
-
 test "the exposure is what the token read since the leak began, with each byte once"
     with scenarios {
   with_server(() => {
@@ -123,8 +119,8 @@ test "the exposure is what the token read since the leak began, with each byte o
       (builder.upload("keys"), builder.upload("config"), builder.upload("old"))
     expect stolen.fetch(unread) == 200
     since = moment()
-    for range in ["0-3", "2-5", "2-5", "-2"] { fetch_range(stolen, keys, range) }
-    fetch_range(stolen, config, "1-1")
+    for range in ["0-3", "2-5", "2-5", "-2"] { stolen.fetch_range(keys, range) }
+    stolen.fetch_range(config, "1-1")
     expect stolen.fetch(config) == 200
     expect stolen.fetch(builder.upload("empty", "")) == 200
     expect sibling.fetch(unread) == 200 and builder.fetch(keys) == 200

@@ -3,15 +3,10 @@ import tasks
 import server/scenarios
 import server/scenarios { power_loss, start }
 import ./scenes {
-  clear, send_token, listed_machines, moment, new_token, quarantined, rebuild, report_leak,
-  reproduce, reproductions, responder, with_server, withdraw_reproduction,
+  clear, event_count, listed_machines, moment, new_token, quarantined, rebuild, report_leak,
+  reproduce, reproductions, responder, send_token, with_server, withdraw_rebuild,
+  withdraw_reproduction,
 }
-
-fn withdraw_rebuild(leak: Str, machine: Str, at: Moment) -> Int {
-  responder().delete("{leak}/rebuilds?machine={machine}&at={at}").status()
-}
-
-fn event_count() -> Int { responder().get("/events?limit=1000").int_at("events.size") }
 
 test "reproducing one file doesn't free another that a different chain reaches" with scenarios {
   with_server(() => {

@@ -47,6 +47,13 @@ pub fn Holder.promote(self, source: Int, name: Str) -> Int {
 // Downloads a whole file, and returns the status.
 pub fn Holder.fetch(self, file: Int) -> Int { @client.get("/files/{file}").status() }
 
+// Downloads one range of a file, such as "0-3".
+pub fn Holder.fetch_range(self, file: Int, range: Str) {
+  expect @client.with_header("range", "bytes={range}").get("/files/{file}").status() == 206
+}
+
+pub fn event_count() -> Int { responder().get("/events?limit=1000").int_at("events.size") }
+
 // Returns a time that's after all that has happened so far, and before whatever happens next.
 pub fn moment() -> Moment {
   wait(1s)
@@ -72,11 +79,23 @@ pub fn quarantined(leak: Str) -> List<Int> {
   List.filled_by(reply.int_at("files.size"), i => reply.int_at("files.{i}.file"))
 }
 
+pub fn move_start(leak: Str, since: Moment) -> Int {
+  responder().patch(leak, json.object().put("since", "{since}").finish()).status()
+}
+
 pub fn clear(leak: Str, file: Int) -> Int { responder().put("{leak}/cleared/{file}", "").status() }
+
+pub fn withdraw_clearance(leak: Str, file: Int) -> Int {
+  responder().delete("{leak}/cleared/{file}").status()
+}
 
 pub fn rebuild(leak: Str, machine: Str, at: Moment) -> Int {
   body = json.object().put("machine", machine).put("at", "{at}").finish()
   responder().post("{leak}/rebuilds", body).status()
+}
+
+pub fn withdraw_rebuild(leak: Str, machine: Str, at: Moment) -> Int {
+  responder().delete("{leak}/rebuilds?machine={machine}&at={at}").status()
 }
 
 pub fn send_token(leak: Str, token: Str) -> Reply {
