@@ -1,8 +1,8 @@
 import tasks
 import server/scenarios { wait }
 import ./scenes {
-  clear, moment, move_start, new_token, quarantined, rebuild, report_leak, responder, with_server,
-  withdraw_clearance, withdraw_rebuild,
+  clear, event_count, moment, move_start, new_token, quarantined, rebuild, report_leak, responder,
+  with_server, withdraw_clearance, withdraw_rebuild,
 }
 
 test "clearing one chain doesn't free a file that another reaches" with scenarios {
@@ -92,6 +92,17 @@ test "a withdrawn clearance is followed to those who fetched the file meanwhile"
 
     expect withdraw_clearance(leak, planted) == 204
     expect quarantined(leak) == [planted, built]
+  })
+}
+
+test "withdrawing a clearance that was never made succeeds, and does nothing" with scenarios {
+  with_server(() => {
+    (laptop, b) = (new_token("laptop"), new_token("b"))
+    since = moment()
+    lib = laptop.upload("lib")
+    leak = report_leak(laptop, since)
+    expect withdraw_clearance(leak, lib) == 204 and withdraw_clearance(leak, 999) == 204
+    expect event_count() == 2 and b.fetch(lib) == 423
   })
 }
 

@@ -90,3 +90,24 @@ test "a promotion shows its source in a chain that doesn't go through that" with
     expect listed_machines(leak) == ["release"]
   })
 }
+
+test "an exposure comes in pages, in order of original" with scenarios {
+  with_server(() => {
+    (b, laptop) = (new_token("b"), new_token("laptop"))
+    since = moment()
+    expect ["a", "b", "c", "d"].map(name => b.upload(name)) == [0, 1, 2, 3]
+    expect b.promote(0, "p") == 5
+    for file in [3, 5, 2] { expect laptop.fetch(file) == 200 }
+    leak = report_leak(laptop, since)
+
+    first = responder().get("{leak}/exposure?limit=2")
+    expect first.int_at("files.size") == 2
+    expect [0, 1].map(i => first.int_at("files.{i}.file")) == [0, 2]
+    expect first.json_at("files.0.read_as") == `[{"file":5,"name":"p"}]`
+    expect first.json_at("files.1.read_as") == "[]"
+
+    last = responder().get("{leak}/exposure?limit=2&from={first.text_at("next")}")
+    expect last.int_at("files.size") == 1 and last.int_at("files.0.file") == 3
+    expect not last.contains(`"next"`)
+  })
+}

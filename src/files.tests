@@ -39,6 +39,23 @@ test "a name that's used again gets a new version, and the newest is listed firs
   })
 }
 
+// Returns the id and name of each file that's listed.
+fn files_named(query: Str) -> List<(Int, Text)> {
+  reply = responder().get("/files?name={query}")
+  List.filled_by(reply.int_at("files.size"), i => {
+    (reply.int_at("files.{i}.id"), reply.text_at("files.{i}.name"))
+  })
+}
+
+test "a plus sign in a name's query is a space, and an empty name lists every file" with scenarios {
+  with_server(() => {
+    b = new_token("b")
+    _ = (b.upload("libstdc%2B%2B.a"), b.upload("libstdc++.a"))
+    expect files_named("libstdc%2B%2B.a") == [(0, "libstdc++.a")]
+    expect files_named("") == [(1, "libstdc  .a"), (0, "libstdc++.a")]
+  })
+}
+
 test "an upload needs a name and a machine's token" with scenarios {
   with_server(() => {
     builder = new_token("builder")

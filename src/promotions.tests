@@ -120,6 +120,24 @@ test "a promotion that repeats an idempotency key is only made once" with scenar
   })
 }
 
+test "a repeated promotion gets its first reply, even if the file has since been held"
+    with scenarios {
+  with_server(() => {
+    (laptop, release) = (new_token("laptop"), new_token("release"))
+    since = moment()
+    planted = laptop.upload("app-9")
+    once = release.client.with_header("idempotency-key", "once")
+    first = try_promote(once, planted, "app")
+    expect first.int_at("id") == 2 and first.json_at("quarantined") == "false"
+    _ = report_leak(laptop, since)
+
+    again = try_promote(once, planted, "app")
+    expect again.status() == 201 and again.body == first.body and event_count() == 4
+    expect release.client.get("/files?name=app").json_at("files.0.quarantined") == "true"
+    expect release.fetch(2) == 423
+  })
+}
+
 test "a leaked token's promotion is held, but exposes nothing and spares its source"
     with scenarios {
   with_server(() => {

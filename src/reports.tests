@@ -1,6 +1,7 @@
 import server/scenarios { kill, start, write }
 import ./scenes {
   moment, new_token, quarantined, rebuild, report_leak, responder, time_at, with_server,
+  withdraw_rebuild,
 }
 
 test "each quarantined file has a chain of recorded events that leads to the leak" with scenarios {
@@ -108,6 +109,54 @@ test "a long quarantine comes in pages" with scenarios {
     rest = responder().get("{leak}/quarantine?limit=2&from={page.text_at("next")}")
     expect rest.int_at("files.size") == 1 and rest.int_at("files.0.file") == ids[4]
     expect not rest.contains(`"next"`)
+  })
+}
+
+test "leaks and events come in pages of 1 to 1,000" with scenarios {
+  with_server(() => {
+    stolen = ["a", "b", "c"].map(machine => new_token(machine))
+    for holder in stolen { _ = report_leak(holder, moment()) }
+    ids = stolen.map(holder => json.encode(holder.id)).sorted()
+
+    lists: List<(Text, Text, List<Text>)> = [
+      ("leaks", "id", ids),
+      ("events", "number", ["0", "1", "2"]),
+    ]
+    for (list, key, expected) in lists {
+      first = responder().get("/{list}?limit=2")
+      last = responder().get("/{list}?limit=2&from={first.text_at("next")}")
+      expect first.int_at("{list}.size") == 2 and last.int_at("{list}.size") == 1
+      expect [0, 1].map(i => first.json_at("{list}.{i}.{key}")) == expected[..2]
+      expect last.json_at("{list}.0.{key}") == expected[2] and not last.contains(`"next"`)
+
+      statuses = [0, 1000, 1001].map(limit => responder().get("/{list}?limit={limit}").status())
+      expect statuses == [400, 200, 400]
+    }
+  })
+}
+
+// Returns the rebuilds in a leak's summary.
+fn rebuilds_of(leak: Str) -> List<(Text, Moment)> {
+  reply = responder().get(leak)
+  List.filled_by(reply.int_at("rebuilds.size"), i => {
+    (reply.text_at("rebuilds.{i}.machine"), time_at(reply, "rebuilds.{i}.at"))
+  })
+}
+
+test "a leak's rebuilds are shown by machine, in the order that they were recorded" with scenarios {
+  with_server(() => {
+    (laptop, _, _) = (new_token("laptop"), new_token("b"), new_token("ci"))
+    (since, t1, t2, t3) = (moment(), moment(), moment(), moment())
+    leak = report_leak(laptop, since)
+    for (machine, at) in [("ci", t3), ("b", t2), ("ci", t1), ("ci", t2)] {
+      expect rebuild(leak, machine, at) == 204
+    }
+
+    expect rebuilds_of(leak) == [("ci", t3), ("ci", t1), ("ci", t2), ("b", t2)]
+    expect withdraw_rebuild(leak, "ci", t3) == 204
+    kill()
+    start([])
+    expect rebuilds_of(leak) == [("ci", t1), ("ci", t2), ("b", t2)]
   })
 }
 

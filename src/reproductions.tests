@@ -49,6 +49,26 @@ test "a file can't vouch for itself once its builder's rebuild is withdrawn" wit
   })
 }
 
+test "a download that's repeated after a rebuild stands between a file and its copy"
+    with scenarios {
+  with_server(() => {
+    (laptop, ci) = (new_token("laptop"), new_token("ci"))
+    since = moment()
+    expect laptop.upload("lib") == 0 and ci.fetch(0) == 200
+    first_wipe = moment()
+    expect ci.fetch(0) == 200
+    second_wipe = moment()
+    expect ci.upload("lib") == 3
+    leak = report_leak(laptop, since)
+    expect rebuild(leak, "ci", first_wipe) == 204 and rebuild(leak, "ci", second_wipe) == 204
+    expect reproduce(leak, ci) == [(0, 3)]
+
+    expect withdraw_rebuild(leak, "ci", second_wipe) == 204
+    expect reproductions(leak) == [(0, 3, false)] and quarantined(leak) == [0, 3]
+    expect responder().get("{leak}/quarantine/3").int_at("chain.0.after_download.number") == 2
+  })
+}
+
 test "a reproduction that rests on another stops and starts along with it" with scenarios {
   with_server(() => {
     (laptop, v, w) = (new_token("laptop"), new_token("v"), new_token("w"))
