@@ -1,24 +1,6 @@
 import random
 import server/store
-import ./history { Download, Upload }
-import ./spans { Span }
-
-fn at(seconds: Int) -> Moment { Moment.from_seconds(seconds) }
-
-// Each machine's token has the machine's name.
-fn upload(edit events: History, machine: Str, seconds: Int = 0, took: Int = 0) -> Int {
-  action = Upload { token: machine, machine, started: at(seconds - took) }
-  history.record(edit events, at(seconds), :upload(action))
-}
-
-fn download(edit events: History, machine: Str, file: Int, seconds: Int = 0) {
-  action = Download { token: machine, machine, file, span: Span { start: 0, end: 1 } }
-  _ = history.record(edit events, at(seconds), :download(action))
-}
-
-fn leak(token: Str, pairs: [(Int, Int)] = []) -> Findings {
-  Findings { token, since: at(0), reproductions: Frozen.of(Map.of_pairs(pairs)) }
-}
+import ./histories { at, download, leak, upload }
 
 fn counted(events: History, leaks: [Findings], others: [Findings] = []) -> List<List<Int>> {
   traces = others.map(findings => tracing.follow(events, findings))

@@ -1,28 +1,5 @@
 import server/store
-import ./history { Download, Event, Upload }
-import ./spans { Span }
-
-fn at(seconds: Int) -> Moment { Moment.from_seconds(seconds) }
-
-// Each machine's token has the machine's name, and it's "thief" that leaked.
-fn upload(edit events: History, machine: Str, seconds: Int, took: Int = 0) -> Int {
-  action = Upload { token: machine, machine, started: at(seconds - took) }
-  history.record(edit events, at(seconds), :upload(action))
-}
-
-fn download(edit events: History, machine: Str, seconds: Int, file: Int) {
-  action = Download { token: machine, machine, file, span: Span { start: 0, end: 1 } }
-  _ = history.record(edit events, at(seconds), :download(action))
-}
-
-fn leak(cleared: [Int] = [], rebuilds: [(Text, Int)] = []) -> Findings {
-  var findings = Findings { token: "thief", since: at(10), cleared: Set.of(cleared) }
-  for (machine, seconds) in rebuilds {
-    findings.rebuilds.get_or_insert(machine, []).push(at(seconds))
-  }
-
-  findings
-}
+import ./histories { at, download, leak, upload }
 
 fn suspects(events: History, findings: Findings, reproduced: [Int] = []) -> List<Int> {
   found = follow(events, findings, Frozen.of(Set.of(reproduced)))
@@ -38,16 +15,16 @@ test "the leak begins at its starting time, and suspicion only travels forward" 
 
   // These three are in the same millisecond, so only their order tells them apart.
   _ = upload(edit events, "a", 20)
-  download(edit events, "a", 20, planted)
+  download(edit events, "a", planted, 20)
   built = upload(edit events, "a", 20)
-  expect suspects(events, leak()) == [planted, built]
+  expect suspects(events, leak(since: 10)) == [planted, built]
 }
 
 test "a file that's reached by two chains is held until both are cleared" {
   var events: History = store.Table()
   (left, right) = (upload(edit events, "thief", 10), upload(edit events, "thief", 11))
-  download(edit events, "a", 20, left)
-  download(edit events, "a", 21, right)
+  download(edit events, "a", left, 20)
+  download(edit events, "a", right, 21)
   built = upload(edit events, "a", 30)
 
   expect suspects(events, leak(cleared: [left])) == [right, built]
@@ -60,8 +37,8 @@ test "a file that's reached by two chains is held until both are cleared" {
 test "a file that's reproduced is let off just as one that's cleared" {
   var events: History = store.Table()
   (left, right) = (upload(edit events, "thief", 10), upload(edit events, "thief", 11))
-  download(edit events, "a", 20, left)
-  download(edit events, "a", 21, right)
+  download(edit events, "a", left, 20)
+  download(edit events, "a", right, 21)
   built = upload(edit events, "a", 30)
 
   expect suspects(events, leak(), reproduced: [left]) == [right, built]
@@ -72,7 +49,7 @@ test "a file that's reproduced is let off just as one that's cleared" {
 test "a rebuild only counts if it's strictly between the download and the upload's start" {
   var events: History = store.Table()
   planted = upload(edit events, "thief", 10)
-  download(edit events, "a", 20, planted)
+  download(edit events, "a", planted, 20)
   built = upload(edit events, "a", 30, took: 5)
 
   seconds = each(19..=31)
@@ -83,9 +60,9 @@ test "a rebuild only counts if it's strictly between the download and the upload
 test "a rebuilt machine is suspect again once it downloads a suspect file again" {
   var events: History = store.Table()
   planted = upload(edit events, "thief", 10)
-  download(edit events, "a", 20, planted)
+  download(edit events, "a", planted, 20)
   _ = upload(edit events, "a", 30)
-  download(edit events, "a", 40, planted)
+  download(edit events, "a", planted, 40)
   built = upload(edit events, "a", 50)
   expect suspects(events, leak(rebuilds: [("a", 99), ("a", 25)])) == [planted, built]
 }
@@ -93,10 +70,10 @@ test "a rebuilt machine is suspect again once it downloads a suspect file again"
 test "a machine needs a rebuild until one comes strictly after its last suspect download" {
   var events: History = store.Table()
   (planted, honest) = (upload(edit events, "thief", 10), upload(edit events, "c", 11))
-  download(edit events, "b", 15, planted)
-  download(edit events, "c", 16, honest)
-  download(edit events, "a", 20, planted)
-  download(edit events, "a", 25, planted)
+  download(edit events, "b", planted, 15)
+  download(edit events, "c", honest, 16)
+  download(edit events, "a", planted, 20)
+  download(edit events, "a", planted, 25)
 
   seconds = each(19..=31)
   found = follow(events, leak(rebuilds: [("a", seconds)])).suspect_machines(events, at(30))
@@ -116,7 +93,7 @@ test "a machine that keeps using its own output has a short chain" {
   var events: History = store.Table()
   var latest = upload(edit events, "thief", 10)
   for seconds in 20..120 {
-    download(edit events, "a", seconds, latest)
+    download(edit events, "a", latest, seconds)
     latest = upload(edit events, "a", seconds)
   }
 
