@@ -1,8 +1,7 @@
 // Matches the files that a leak holds with the copies that a token has uploaded.
 import json { Json }
-import ./rebuilds
 import ./state { State, StoredFile }
-import ./tracing { Trace }
+import ./tracing { Holders, Lookup, Trace }
 
 pub data Pair { file: Int, copy_id: Int }
 pub Pair is Json { copy_id as "copy" }
@@ -22,14 +21,13 @@ fn is_uploaded_by(state: State, file: Int, token: Str) -> Bool {
 // Pairs each file that the leak holds with the token's newest copy that no leak holds, if it has
 // one. The pairs are in order of file.
 pub fn find_pairs(state: State, leak: Trace, token: Str) -> List<Pair> {
-  timeline = rebuilds.sorted(leak.findings)
-  held =
-    state.files.all().keys().filter(file => leak.link_of(state.history, file, timeline) is not none)
+  lookup = Lookup(leak)
+  held = state.files.all().keys().filter(file => lookup.holds(state.history, file))
   wanted = Set.of(held.map(file => likeness_of(state, file)))
 
   var newest = Map<Likeness, Int>()
   leaks = state.leaks.all().values()
-  holders = tracing.Holders(leaks)
+  holders = Holders(leaks)
   uploads = state.files.all_with_key(it => it.machine, state.machine_of(token)).keys()
   for upload in reverse uploads {
     likeness = likeness_of(state, upload)

@@ -108,7 +108,7 @@ fn Search.ask(edit self, history: History, leaks: [Findings], leak: Size, file: 
   if upload.token == findings.token and event.at >= findings.since { return false }
   if not @steps.has_before(upload.machine, file) { return true }
 
-  rebuilt = @timelines[leak].last_before(findings, upload.machine, upload.started)
+  rebuilt = @timelines[leak].last_before(upload.machine, upload.started)
   stretch = Stretch { leak, machine: upload.machine, rebuilt }
   replay = @replays.get(stretch) else @new_replay(history, leaks, stretch)
   is_free = replay.next >= file
@@ -277,7 +277,7 @@ pub fn find_reproduced(
   end = events_needed(history, leaks)
   tallies = leaks.map(findings => Tally(findings))
   found = steps.find(history, proof_only(all), leaks, end)
-  timelines = leaks.map(findings => rebuilds.sorted(findings))
+  timelines = leaks.map(findings => Timeline(findings.rebuilds))
   var search = Search { all: proof_only(all), end, steps: found, tallies, timelines }
   holders = Holders(others)
   for leak, findings in leaks {

@@ -69,7 +69,7 @@ fn counted_in_rounds(events: History, leaks: [Findings]) -> List<List<Int>> {
     traces =
       List.filled_by(leaks.size, i => tracing.follow(events, leaks[i], Frozen.of(Set.of(found[i]))))
     next = leaks.map(findings => findings.reproductions.keys().sorted().filter(file => {
-      traces.all(each_trace => each_trace.link_of(events, findings.reproductions[file]) is none)
+      traces.all(each_trace => not each_trace.holds(events, findings.reproductions[file]))
     }))
 
     if next == found { return found }

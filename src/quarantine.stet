@@ -132,13 +132,11 @@ pub fn holds(events: History, leaks: Leaks, file: Int) -> Bool {
     result == is_reached(events, leaks, file)
   }
 
-  claim result == any id: Text {
-    leaks.row(id) is some(leak) and leak.link_of(events, file) is not none
-  }
+  claim result == any id: Text { leaks.row(id) is some(leak) and leak.holds(events, file) }
 
   // This runs for every download, and a walk's `value()` would copy each trace.
   for id in leaks.all().keys() {
-    if leaks.read(id, leak => leak.link_of(events, file) is not none) == true { return true }
+    if leaks.read(id, leak => leak.holds(events, file)) == true { return true }
   }
 
   false

@@ -1,11 +1,31 @@
+import ./histories { at, leak }
+
+fn rebuilt_at(times: [Int]) -> Findings { leak(rebuilds: times.map(time => (Text("ci"), time))) }
+
 test "the last rebuild before a time is found in any order, sorted first or not" {
-  times = each([3, 1, 5], [1, 3, 5], [5, 3, 1]).map(Moment.from_seconds)
-  findings = Findings { token: "t", since: times[0], rebuilds: Map.of_pairs([("ci", times)]) }
-  timeline = each(sorted(findings), unsorted())
-  for (end, before, until) in [(0, 0, 0), (1, 0, 1), (2, 1, 1), (3, 1, 3), (5, 3, 5), (6, 5, 5)] {
-    at = Moment.from_seconds(end)
-    expect (timeline.last_before(findings, "ci", at)?.seconds() else 0) == before
-    expect (timeline.last_before(findings, "ci", at, included: true)?.seconds() else 0) == until
-    expect timeline.last_before(findings, "other", at) is none
+  findings = rebuilt_at(each([3, 1, 5], [1, 3, 5], [5, 3, 1]))
+  timeline = Timeline(findings.rebuilds)
+  lasts: List<Int?> = [none, none, 1, 1, 3, 3, 5]
+  for end, last in lasts {
+    expect timeline.last_before("ci", at(end))?.seconds() == last
+    expect scan_for_last_before(findings, "ci", at(end))?.seconds() == last
+    expect timeline.last_before("other", at(end)) is none
+    expect scan_for_last_before(findings, "other", at(end)) is none
+  }
+}
+
+test "a rebuild separates two downloads if it's after the first, and no later than the second" {
+  times = each([3, 1, 5], [1, 3, 5], [5, 3, 1])
+  timeline = each(
+    Timeline(rebuilt_at(times).rebuilds),
+    under_any([rebuilt_at(times[..1]), rebuilt_at(times[1..])]),
+  )
+
+  for earlier in 0..=6 {
+    for later in earlier..=6 {
+      is_between = times.any(time => earlier < time <= later)
+      expect timeline.separates("ci", at(earlier), at(later)) == is_between
+      expect not timeline.separates("other", at(earlier), at(later))
+    }
   }
 }

@@ -8,11 +8,10 @@ import ./events { EventView }
 import ./exposure
 import ./history
 import ./paging
-import ./rebuilds
 import ./spans { Span }
 import ./state { database, State }
 import ./suspicion { Link }
-import ./tracing { Trace }
+import ./tracing { Lookup, Trace }
 
 // For the routes that may read the whole history. A thief decides how long that is, so the usual
 // limits on one request would let them hide their exposure. The process's memory limit still
@@ -69,16 +68,14 @@ pub Summary is Json
 pub fn summary_of(state: State, id: Str) -> Summary {
   leak = leak_of(state, id)
   read = exposure.of(state, leak.findings).spans
-  timeline = rebuilds.sorted(leak.findings)
+  lookup = Lookup(leak)
   Summary {
     id,
     machine: state.machine_of(id),
     since: leak.findings.since,
     exposed_files: read.size,
     exposed_bytes: read.map((_, ranges) => spans.coverage_of(ranges).bytes).sum(),
-    quarantined_files: state.files.all()
-      .keys()
-      .count(file => leak.link_of(state.history, file, timeline) is not none),
+    quarantined_files: state.files.all().keys().count(file => lookup.holds(state.history, file)),
     cleared: leak.findings.cleared.keys().sorted(),
     rebuilds: leak.findings.rebuilds.entry_list().flat_map(entry => {
       entry.value.map(at => RebuildView { machine: entry.key, at })
@@ -158,9 +155,9 @@ fn list_quarantine(
 ) -> QuarantinePage {
   database.read(request, state => {
     leak = leak_of(state, id)
-    timeline = rebuilds.sorted(leak.findings)
+    lookup = Lookup(leak)
     page = state.files.all().page(wanted.from, wanted.limit, (file, _) => {
-      leak.link_of(state.history, file, timeline).map(link => link_view(state, link))
+      lookup.link_of(state.history, file).map(link => link_view(state, link))
     })
 
     QuarantinePage { files: page.items, next: page.next }

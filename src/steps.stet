@@ -3,6 +3,7 @@
 // leak may have to go through them all, so a download that only repeats a recent one is left out.
 import ./history { History, is_in_order }
 import ./numbers { Numbers }
+import ./rebuilds
 import ./suspicion { Findings }
 import ./tracing { Fetch }
 import ./vouching { is_held_after }
@@ -68,7 +69,7 @@ pub fn find(
 ) -> Steps {
   claim result.cover(events, all, leaks, count) and is_in_order(events, count)
 
-  (leaked, wipes) = (Set.of(leaks.map(findings => findings.token)), wipes_under(leaks))
+  (leaked, timeline) = (Set.of(leaks.map(findings => findings.token)), rebuilds.under_any(leaks))
   var steps = Steps {}, latest: Moment? = none, recent = Map<(Text, Int), Fetch>()
   for number in 0..count {
     invariant steps.cover(events, all, leaks, number) and is_in_order(events, number)
@@ -95,7 +96,7 @@ pub fn find(
       :download(download) => {
         key = (download.machine, download.file)
         if recent.get(key) is some(kept)
-            and not is_wiped(wipes, download.machine, kept.at, event.at) {
+            and not timeline.separates(download.machine, kept.at, event.at) {
           prove stands_for(events, leaks, kept.number, number)
           continue
         }
@@ -114,55 +115,6 @@ pub fn find(
   }
 
   steps
-}
-
-spec fn has_wipes(wipes: Map<Text, List<Moment>>, findings: Findings) -> Bool {
-  every machine, times in findings.rebuilds {
-    wipes.get(machine) is some(listed) and every time in times { listed.has(time) }
-  }
-}
-
-// Returns each machine's rebuilds under any of the leaks, in order.
-fn wipes_under(leaks: [Findings]) -> Map<Text, List<Moment>> {
-  claim every findings in leaks { has_wipes(result, findings) }
-  claim every _, times in result { times.is_sorted() }
-
-  var wipes = Map<Text, List<Moment>>()
-  for done, findings in leaks {
-    invariant every earlier in leaks[..done] { has_wipes(wipes, earlier) }
-
-    for machine, times in findings.rebuilds {
-      invariant every earlier in leaks[..done] { has_wipes(wipes, earlier) }
-      invariant every other, its in findings.rebuilds {
-        _rest.has(other)
-          or (wipes.get(other) is some(listed) and every time in its { listed.has(time) })
-      }
-
-      wipes.get_or_insert(machine, []).extend(times)
-    }
-  }
-
-  var in_order = Map<Text, List<Moment>>()
-  for machine, times in wipes {
-    invariant every _, sorted in in_order { sorted.is_sorted() }
-    invariant every other, its in wipes {
-      _rest.has(other)
-        or (in_order.get(other) is some(sorted) and every time in its { sorted.has(time) })
-    }
-
-    in_order[machine] = times.sorted()
-  }
-
-  in_order
-}
-
-fn is_wiped(wipes: Map<Text, List<Moment>>, machine: Str, after: Moment, until: Moment) -> Bool {
-  claim if wipes.get(machine) is some(times) and times.is_sorted() {
-    result == any time in times { after < time <= until }
-  }
-
-  times = wipes.get(machine) else return false
-  times.get(times.partition_point(time => time <= after)) is some(next) and next <= until
 }
 
 fn Steps.add(edit self, machine: Str, number: Int) {

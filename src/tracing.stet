@@ -1,10 +1,9 @@
 // Follows a leak through the history. A Trace doesn't list the suspect files. It keeps just the
 // downloads that made each machine suspect, from which one lookup decides about any file.
-import ./history { Event, History, begins_with }
+import ./history { Event, History, Upload, begins_with }
 import ./rebuilds { Timeline }
 import ./suspicion {
-  Findings, Link, file_fetched, is_chain, is_link, is_rebuilt_between, is_suspect, needs_rebuild,
-  taints,
+  Findings, Link, file_fetched, is_chain, is_link, is_suspect, needs_rebuild, taints,
 }
 
 // A download of a suspect file.
@@ -66,38 +65,23 @@ pub spec fn is_exact(history: History, trace: Trace, count: Int) -> Bool {
     }
 }
 
-// Returns the download that makes an upload suspect, if that machine starts it at `started` and it
-// becomes event `number`. That's the first since the machine's last rebuild.
-fn Trace.fetch_behind(
-  self,
-  timeline: Timeline,
-  machine: Str,
-  started: Moment,
-  number: Int,
-) -> Fetch? {
-  claim if timeline.is_of(@findings) and result is some(fetch) {
-    @fetches.get(machine) is some(fetches)
-      and fetches.has(fetch)
-      and @reaches(machine, fetch, started, number)
-  }
-
-  claim if timeline.is_of(@findings)
-      and @fetches.get(machine) is some(fetches)
-      and are_in_order(fetches) {
+// Returns the download that makes an upload suspect, if it becomes event `number`. That's the first
+// of its machine's fetches that isn't wiped by `rebuilt`, the last rebuild before the upload began.
+fn fetch_behind(fetches: [Fetch], rebuilt: Moment?, number: Int) -> Fetch? {
+  claim if result is some(fetch) { fetches.has(fetch) and reaches(fetch, rebuilt, number) }
+  claim if are_in_order(fetches) {
     every fetch in fetches {
-      if @reaches(machine, fetch, started, number) { result is not none }
+      if reaches(fetch, rebuilt, number) { result is not none }
     }
   }
 
-  fetches = try @fetches.get(machine)
-  rebuilt = timeline.last_before(@findings, machine, started)
   wiped = fetches.partition_point(fetch => rebuilt is some(time) and fetch.at < time)
   first = try fetches.get(wiped)
   if first.number < number { first } else { none }
 }
 
-spec fn Trace.reaches(self, machine: Str, fetch: Fetch, started: Moment, number: Int) -> Bool {
-  fetch.number < number and not is_rebuilt_between(@findings, machine, fetch.at, started)
+spec fn reaches(fetch: Fetch, rebuilt: Moment?, number: Int) -> Bool {
+  fetch.number < number and not (rebuilt is some(time) and fetch.at < time)
 }
 
 // A machine that needs a rebuild, and the number of a suspect download that it made.
@@ -150,41 +134,70 @@ fn Trace.tainting_download(self, history: History, machine: Str, now: Moment) ->
     }
   }
 
-  @fetch_behind(rebuilds.unsorted(), machine, now, history.size())?.number
+  fetches = try @fetches.get(machine)
+  rebuilt = rebuilds.scan_for_last_before(@findings, machine, now)
+  fetch_behind(fetches, rebuilt, history.size())?.number
 }
 
-// Returns why the file is suspect, or none if it isn't. To ask about many, pass a sorted timeline.
-pub fn Trace.link_of(
-  self,
-  history: History,
-  file: Int,
-  timeline: Timeline = rebuilds.unsorted(),
-) -> Link? {
-  claim if is_exact(history, self, file) and timeline.is_of(@findings) {
-    (result is not none) == is_suspect(history, @findings, @reproduced, file)
+// Does `found` say why the file is suspect, or is it none and the file isn't?
+pub spec fn Trace.explains(self, history: History, file: Int, found: Link?) -> Bool {
+  (found is not none) == is_suspect(history, @findings, @reproduced, file)
+    and if found is some(link) {
+      link.file == file
+        and is_link(history, @findings, @reproduced, link)
+        and if link.download is some(number) {
+          is_suspect(history, @findings, @reproduced, file_fetched(history, number))
+        }
+    }
+}
+
+// Sorts nothing, so it suits a single question. To ask about many files, make a Lookup.
+pub fn Trace.holds(self, history: History, file: Int) -> Bool {
+  claim if is_exact(history, self, file) {
+    result == is_suspect(history, @findings, @reproduced, file)
   }
 
-  claim if is_exact(history, self, file) and timeline.is_of(@findings) and result is some(link) {
-    link.file == file
-      and is_link(history, @findings, @reproduced, link)
-      and if link.download is some(number) {
-        is_suspect(history, @findings, @reproduced, file_fetched(history, number))
-      }
-  }
+  if @lets_off(file) { return false }
+  event = history.get(file) else return false
+  link = @link_behind(file, event, upload => {
+    rebuilds.scan_for_last_before(@findings, upload.machine, upload.started)
+  })
 
-  if @lets_off(file) { return none }
-  @link_behind(timeline, file, try history.get(file))
+  link is not none
+}
+
+// A leak with its rebuilds sorted, ready to be asked about many files.
+pub type Lookup { pub readonly leak: read Trace, timeline: Timeline }
+  claim @timeline.is_of(@leak.findings)
+
+pub fn Lookup.new(leak: Trace) -> Lookup {
+  claim identical(result.leak, leak)
+
+  Lookup { leak, timeline: Timeline(leak.findings.rebuilds) }
+}
+
+// Returns why the file is suspect, or none if it isn't.
+pub fn Lookup.link_of(self, history: History, file: Int) -> Link? {
+  claim if is_exact(history, @leak, file) { @leak.explains(history, file, result) }
+
+  @leak.link_of(@timeline, history, file)
+}
+
+pub fn Lookup.holds(self, history: History, file: Int) -> Bool {
+  @link_of(history, file) is not none
 }
 
 // Some leaks, ready to be asked about many files.
-pub type Holders { pub readonly leaks: [Trace], timelines: List<Timeline> }
-  claim @timelines.size == @leaks.size
-  claim every i, leak in @leaks { @timelines[i].is_of(leak.findings) }
+pub type Holders { pub readonly leaks: [Trace], lookups: List<Lookup> }
+  claim @lookups.size == @leaks.size
+  claim every i, leak in @leaks { identical(@lookups[i].leak, leak) }
 
 pub fn Holders.new(leaks: [Trace]) -> Holders {
   claim identical(result.leaks, leaks)
 
-  Holders { leaks, timelines: leaks.map(leak => rebuilds.sorted(leak.findings)) }
+  var lookups = List<Lookup>()
+  for leak in leaks { lookups.push(Lookup(leak)) }
+  Holders { leaks, lookups }
 }
 
 // Does any of them hold the file? It reads the file's event once for all of them.
@@ -194,10 +207,12 @@ pub fn Holders.hold(self, history: History, file: Int) -> Bool {
   }
 
   event = history.get(file) else return false
-  for i, leak in @leaks {
-    if leak.link_behind(@timelines[i], file, event) is not none and not leak.lets_off(file) {
-      return true
-    }
+  for lookup in @lookups {
+    link = lookup.leak.link_behind(file, event, upload => {
+      lookup.timeline.last_before(upload.machine, upload.started)
+    })
+
+    if link is not none and not lookup.leak.lets_off(file) { return true }
   }
 
   false
@@ -205,17 +220,31 @@ pub fn Holders.hold(self, history: History, file: Int) -> Bool {
 
 fn Trace.lets_off(self, file: Int) -> Bool { @findings.cleared.has(file) or @reproduced.has(file) }
 
-// Returns why the file would be suspect if it weren't let off. `event` is its upload.
-fn Trace.link_behind(self, timeline: Timeline, file: Int, event: Event) -> Link? {
+// Returns why the file would be suspect if it weren't let off. `event` is its upload, and
+// `last_rebuild` finds its machine's last rebuild before it began.
+fn Trace.link_behind(self, file: Int, event: Event, last_rebuild: fn(Upload) -> Moment?) -> Link? {
   :upload(upload) = event.action else return none
   if upload.token == @findings.token and event.at >= @findings.since {
     return Link { file, download: none }
   }
 
-  fetch = try @fetch_behind(timeline, upload.machine, upload.started, file)
+  fetches = try @fetches.get(upload.machine)
+  fetch = try fetch_behind(fetches, last_rebuild(upload), file)
   Link { file, download: fetch.number }
 }
 
+// This is apart from Lookup for `catch_up`, which edits the trace between questions.
+fn Trace.link_of(self, timeline: Timeline, history: History, file: Int) -> Link? {
+  claim if is_exact(history, self, file) and timeline.is_of(@findings) {
+    @explains(history, file, result)
+  }
+
+  if @lets_off(file) { return none }
+  event = try history.get(file)
+  @link_behind(file, event, upload => timeline.last_before(upload.machine, upload.started))
+}
+
+// Keeps a suspect download, unless the machine's last one reaches all that it does.
 fn Trace.add_fetch(edit self, timeline: Timeline, machine: Str, fetch: Fetch) {
   claim identical(@findings, old @findings)
     and identical(@reproduced, old @reproduced)
@@ -223,8 +252,7 @@ fn Trace.add_fetch(edit self, timeline: Timeline, machine: Str, fetch: Fetch) {
 
   if @fetches.get(machine)?.last() is some(last) {
     if last.number > fetch.number { panic("a trace follows the events in order") }
-    rebuilt = timeline.last_before(@findings, machine, fetch.at, included: true) else return
-    if rebuilt <= last.at { return }
+    if not timeline.separates(machine, last.at, fetch.at) { return }
   }
 
   @fetches.get_or_insert(machine, []).push(fetch)
@@ -238,14 +266,14 @@ pub fn Trace.catch_up(edit self, history: History) {
   claim if is_exact(history, old self, old @events_seen) { is_exact(history, self, history.size()) }
 
   spec was_exact = is_exact(history, self, @events_seen)
-  timeline = rebuilds.sorted(@findings)
+  timeline = Timeline(@findings.rebuilds)
   for number in @events_seen..history.size() {
     invariant if was_exact { is_exact(history, self, number) }
 
     event = history.get(number) else panic("events are numbered with no gaps")
     :download(download) = event.action else continue
     if not (0 <= download.file < number) { panic("a file is uploaded before it's downloaded") }
-    if @link_of(history, download.file, timeline) is not none {
+    if @link_of(timeline, history, download.file) is not none {
       @add_fetch(timeline, download.machine, Fetch { number, at: event.at })
     }
   }
@@ -276,8 +304,8 @@ pub fn Trace.chain_of(self, history: History, file: Int) -> List<Link>? {
     is_chain(history, @findings, @reproduced, links) and links[0].file == file
   }
 
-  timeline = rebuilds.sorted(@findings)
-  var link = try @link_of(history, file, timeline)
+  lookup = Lookup(self)
+  var link = try lookup.link_of(history, file)
   var links = List<Link>()
   while link.download is some(number) {
     invariant if is_exact(history, self, file) {
@@ -292,8 +320,8 @@ pub fn Trace.chain_of(self, history: History, file: Int) -> List<Link>? {
     }
 
     links.push(link)
-    link = @link_of(history, downloaded_file(history, number), timeline)
-      else panic("a chain has no gaps")
+    link =
+      lookup.link_of(history, downloaded_file(history, number)) else panic("a chain has no gaps")
   }
 
   links.push(link)

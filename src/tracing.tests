@@ -3,7 +3,9 @@ import ./histories { at, download, leak, upload }
 
 fn suspects(events: History, findings: Findings, reproduced: [Int] = []) -> List<Int> {
   found = follow(events, findings, Frozen.of(Set.of(reproduced)))
-  events.all().keys().filter(file => found.link_of(events, file) is not none)
+  held = events.all().keys().filter(file => found.holds(events, file))
+  expect events.all().keys().filter(file => Lookup(found).holds(events, file)) == held
+  held
 }
 
 expect suspects(store.Table(), leak()) == []
