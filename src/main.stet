@@ -14,13 +14,13 @@ import ./downloads
 import ./events
 import ./files
 import ./leaks
-import ./quarantine
 import ./reports
+import ./saving
 import ./state { database, responder_role, State }
 import ./tokens
 
 // The proofs about saved traces rest on there being one way to save them.
-claim never uses quarantine.save_traces except [State.decide]
+claim never uses saving.save_traces except [State.decide]
 
 // A stored file is only opened by the route that records its download.
 claim never uses contents.Contents.open except [downloads.download]

@@ -6,8 +6,10 @@ import server/saved_state { Tx }
 import server/store
 import ./contents { Contents }
 import ./decisions
+import ./drafting
 import ./history { Decision, Download, Event, History, Ruling, Upload }
 import ./quarantine { Leaks }
+import ./saving
 import ./spans { Span }
 import ./suspicion { Findings }
 import ./tracing { Trace }
@@ -224,7 +226,7 @@ pub fn State.promote(edit self, source: Int, take name: FileName, by: Upload, no
 // The leaks' new traces, worked out on a snapshot of the store whose history was `source`. Some are
 // the snapshot's saved traces, so it matters whether those were up to date.
 pub type Draft { traces: Map<Text, Trace>, source: ProofOnly<History>, was_traced: ProofOnly<Bool> }
-  claim if @was_traced { quarantine.are_right(@source, @traces) }
+  claim if @was_traced { drafting.are_right(@source, @traces) }
 
 // Was the draft made from an earlier state, whose traces were up to date?
 spec fn Draft.is_from_before(self, state: State) -> Bool {
@@ -238,9 +240,9 @@ pub fn State.draft(self, leak: Str, decided: [Decision]) -> Draft? {
   claim if @is_valid() and result is some(draft) { draft.is_from_before(self) }
 
   findings = try @findings_after(leak, decided)
-  at_stake = quarantine.findings_at_stake(@leaks, leak, findings)
+  at_stake = drafting.findings_at_stake(@leaks, leak, findings)
   Draft {
-    traces: quarantine.retrace(@history, @leaks, at_stake),
+    traces: drafting.retrace(@history, @leaks, at_stake),
     source: proof_only(@history),
     was_traced: proof_only(quarantine.are_traced(@history, @leaks)),
   }
@@ -266,7 +268,7 @@ pub fn State.decide(
   }
 
   findings = @findings_after(leak, decided) else return true
-  if not quarantine.save_traces(@history, edit @leaks, leak, findings, draft.traces, draft.source) {
+  if not saving.save_traces(@history, edit @leaks, leak, findings, draft.traces, draft.source) {
     return false
   }
 
