@@ -186,7 +186,7 @@ fn Search.first_holder(edit self, history: History, leaks: [Findings], file: Int
 spec fn Search.is_sound_beside(self, history: History, leaks: [Findings], others: [Trace]) -> Bool {
   @is_sound(history, leaks)
     and @rounds >= 0
-    and identical(@all, findings_of_all(leaks, others))
+    and identical(@all, searched_findings(leaks, others))
     and are_usable(history, others)
     and every findings in leaks { vouching.has_copies_in(history, findings) }
 }
@@ -264,7 +264,7 @@ pub fn find_reproduced(
   others: [Trace],
   before: [Frozen<Set<Int>>],
 ) -> List<Frozen<Set<Int>>> {
-  spec all = findings_of_all(leaks, others)
+  spec all = searched_findings(leaks, others)
 
   claim result.size == leaks.size
   claim every findings in leaks { vouching.has_copies_in(history, findings) }
@@ -305,7 +305,7 @@ fn events_needed(history: History, leaks: [Findings]) -> Int {
   count
 }
 
-pub spec fn findings_of_all(leaks: [Findings], others: [Trace]) -> [Findings] {
+pub spec fn searched_findings(leaks: [Findings], others: [Trace]) -> [Findings] {
   claim every findings in leaks {
     any listed in result { identical(listed, findings) }
   }
@@ -330,7 +330,7 @@ proof fn free_copy_counts(
   leak: Size,
   file: Int,
 ) {
-  spec all = findings_of_all(leaks, others)
+  spec all = searched_findings(leaks, others)
 
   require are_usable(history, others), leak < leaks.size, rounds >= 0
   require leaks[leak].reproductions.get(file) is some(copy_id)

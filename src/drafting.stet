@@ -4,7 +4,7 @@
 // one leak can change the others' traces too.
 import ./counting { is_settled }
 import ./history { History }
-import ./quarantine { Leaks, are_traced, has_none, has_reproductions }
+import ./quarantine { Leaks, are_traced, has_reproductions, have_no_reproductions }
 import ./suspicion { Findings }
 import ./tracing { Trace, is_exact }
 import ./vouching { counts }
@@ -31,24 +31,26 @@ pub fn findings_at_stake(leaks: Leaks, id: Str, take findings: Findings) -> Map<
 // Leaks can only be left out when there are no reproductions, either before or after.
 pub spec fn has_all_at_stake(leaks: Leaks, at_stake: Map<Text, Findings>) -> Bool {
   (every id: Text { leaks.row(id) is none or at_stake.has(id) })
-    or (has_none(leaks) and every _, findings in at_stake { findings.reproductions.is_empty() })
+    or (have_no_reproductions(leaks)
+      and every _, findings in at_stake { findings.reproductions.is_empty() })
 }
 
-pub spec fn are_for(traces: Map<Text, Trace>, at_stake: Map<Text, Findings>) -> Bool {
+// Is there a trace for each leak that's at stake, with those findings, and for no other?
+pub spec fn have_findings(traces: Map<Text, Trace>, at_stake: Map<Text, Findings>) -> Bool {
   (every id, leak in traces { at_stake.get(id) == leak.findings })
     and every id, _ in at_stake { traces.has(id) }
 }
 
 // Is each trace up to date, with just the reproductions that count among these leaks?
-pub spec fn are_right(events: History, traces: Map<Text, Trace>) -> Bool {
+pub spec fn are_exact_and_settled(events: History, traces: Map<Text, Trace>) -> Bool {
   every _, leak in traces {
     is_exact(events, leak, events.size())
       and leak.events_seen == events.size()
-      and is_settled(events, findings_of(traces), leak)
+      and is_settled(events, drafted_findings(traces), leak)
   }
 }
 
-pub spec fn findings_of(traces: Map<Text, Trace>) -> [Findings] {
+pub spec fn drafted_findings(traces: Map<Text, Trace>) -> [Findings] {
   claim every _, leak in traces {
     any findings in result { identical(findings, leak.findings) }
   }
@@ -62,17 +64,47 @@ pub spec fn findings_of(traces: Map<Text, Trace>) -> [Findings] {
 
 // Returns the traces that leaks would have with these findings.
 pub fn retrace(events: History, leaks: Leaks, at_stake: Map<Text, Findings>) -> Map<Text, Trace> {
-  claim are_for(result, at_stake)
-  claim if are_traced(events, leaks) { are_right(events, result) }
+  claim have_findings(result, at_stake)
+  claim if are_traced(events, leaks) { are_exact_and_settled(events, result) }
+
+  var traces = trace_fixed_leaks(events, leaks, at_stake)
+  trace_reproducing_leaks(events, leaks, at_stake, edit traces)
+  counting.check_none_missed(events, traces.values())
+  proof if are_traced(events, leaks) { checking_settles(events, traces) }
+  traces
+}
+
+// Are these the traces of just the leaks that have no reproductions?
+spec fn are_of_fixed_leaks(
+  events: History,
+  leaks: Leaks,
+  at_stake: Map<Text, Findings>,
+  traces: Map<Text, Trace>,
+) -> Bool {
+  (every id, leak in traces {
+    at_stake.get(id) is some(findings)
+      and findings.reproductions.is_empty()
+      and leak.reproduced.is_empty()
+      and is_trace_of(events, leaks, leak, findings)
+  }) and every id, findings in at_stake { traces.has(id) or not findings.reproductions.is_empty() }
+}
+
+// A leak with no reproductions is fixed: it holds the same files whichever of the others' count.
+fn trace_fixed_leaks(
+  events: History,
+  leaks: Leaks,
+  at_stake: Map<Text, Findings>,
+) -> Map<Text, Trace> {
+  claim are_of_fixed_leaks(events, leaks, at_stake, result)
 
   var traces = Map<Text, Trace>()
-  nothing = Frozen.of(Set<Int>())
-  ids = at_stake.keys().filter(id => not at_stake[id].reproductions.is_empty())
+  no_files = Frozen.of(Set<Int>())
   for id, findings in at_stake {
     invariant every done, leak in traces {
       at_stake.get(done) is some(its)
         and its.reproductions.is_empty()
-        and is_trace_of(events, leaks, leak, its, nothing)
+        and leak.reproduced.is_empty()
+        and is_trace_of(events, leaks, leak, its)
     }
 
     invariant every done, its in at_stake {
@@ -80,54 +112,75 @@ pub fn retrace(events: History, leaks: Leaks, at_stake: Map<Text, Findings>) -> 
     }
 
     if findings.reproductions.is_empty() {
-      traces[id] = trace_of(events, leaks, id, findings, nothing)
+      traces[id] = trace_of(events, leaks, id, findings, no_files)
     }
   }
 
-  spec first = traces
-  (vouched, others) = (ids.map(id => at_stake[id]), traces.values())
-  saved = ids.map(id => leaks.read(id, leak => leak.reproduced) else nothing)
-  reproduced = counting.find_reproduced(events, vouched, others, saved)
-  spec searched = counting.findings_of_all(vouched, others)
+  traces
+}
+
+// Adds the traces of the leaks that have reproductions, once it has found which of those count.
+fn trace_reproducing_leaks(
+  events: History,
+  leaks: Leaks,
+  at_stake: Map<Text, Findings>,
+  edit traces: Map<Text, Trace>,
+) {
+  proved require are_of_fixed_leaks(events, leaks, at_stake, traces)
+  claim have_findings(traces, at_stake)
+  claim if are_traced(events, leaks) { count_none_wrongly(events, traces) }
+
+  ids = at_stake.keys().filter(id => not at_stake[id].reproductions.is_empty())
+  (reproducing, fixed) = (ids.map(id => at_stake[id]), traces.values())
+  no_files = Frozen.of(Set<Int>())
+  counted_before = ids.map(id => leaks.read(id, leak => leak.reproduced) else no_files)
+  counted = counting.find_reproduced(events, reproducing, fixed, counted_before)
+
+  spec all = counting.searched_findings(reproducing, fixed)
   prove every _, leak in traces {
-    any other in others { identical(other, leak) }
+    any other in fixed { identical(other, leak) }
   }
 
   prove if are_traced(events, leaks) {
-    every other in others {
+    every other in fixed {
       is_exact(events, other, events.size()) and other.reproduced.is_empty()
     }
   }
 
   for i, id in ids {
-    invariant every done, leak in traces {
-      at_stake.get(done) == leak.findings
-        and leak.events_seen == events.size()
-        and vouching.has_copies_in(events, leak.findings)
-    }
-
+    invariant every done, leak in traces { at_stake.get(done) == leak.findings }
     invariant if are_traced(events, leaks) {
-      every _, leak in traces {
-        is_exact(events, leak, events.size()) and is_found(events, searched, leak)
-      }
+      every _, leak in traces { is_up_to_date(events, leak) and is_found(events, all, leak) }
     }
 
-    invariant every done, _ in first { traces.has(done) }
+    invariant every done, _ in old traces { traces.has(done) }
     invariant every j in 0..i { traces.has(ids[j]) }
 
-    found = trace_of(events, leaks, id, vouched[i], reproduced[i])
-    prove if are_traced(events, leaks) { is_found(events, searched, found) } by {
-      prove every file in found.reproduced { counts(events, searched, vouched[i], file) }
-      prove any findings in searched { identical(findings, vouched[i]) }
+    found = trace_of(events, leaks, id, reproducing[i], counted[i])
+    prove if are_traced(events, leaks) { is_found(events, all, found) } by {
+      prove every file in found.reproduced { counts(events, all, reproducing[i], file) }
+      prove any findings in all { identical(findings, reproducing[i]) }
     }
 
     traces[id] = found
   }
 
-  prove every id, _ in at_stake { traces.has(id) }
-  counting.check_none_missed(events, traces.values())
-  proof if are_traced(events, leaks) { search_is_right(events, searched, traces) }
-  traces
+  proof if are_traced(events, leaks) { what_was_found_counts(events, all, traces) }
+}
+
+spec fn is_up_to_date(events: History, leak: Trace) -> Bool {
+  is_exact(events, leak, events.size())
+    and leak.events_seen == events.size()
+    and vouching.has_copies_in(events, leak.findings)
+}
+
+// Is each trace up to date, with only reproductions that count among these leaks?
+spec fn count_none_wrongly(events: History, traces: Map<Text, Trace>) -> Bool {
+  every _, leak in traces {
+    is_up_to_date(events, leak) and every file in leak.reproduced {
+      counts(events, drafted_findings(traces), leak.findings, file)
+    }
+  }
 }
 
 // Is this the trace of a leak that was searched, and does it only have reproductions that count?
@@ -138,16 +191,15 @@ spec fn is_found(events: History, searched: [Findings], leak: Trace) -> Bool {
   }
 }
 
-proof fn search_is_right(events: History, searched: [Findings], traces: Map<Text, Trace>) {
-  require counting.misses_none(events, traces.values()),
-    every _, leak in traces { is_found(events, searched, leak) }
-  claim every _, leak in traces {
-    every file: Int {
-      leak.reproduced.has(file) == counts(events, findings_of(traces), leak.findings, file)
-    }
+// The search had the leaks in another order, which makes no difference to what counts.
+proof fn what_was_found_counts(events: History, searched: [Findings], traces: Map<Text, Trace>) {
+  require every _, leak in traces {
+    is_up_to_date(events, leak) and is_found(events, searched, leak)
   }
 
-  all = findings_of(traces)
+  claim count_none_wrongly(events, traces)
+
+  all = drafted_findings(traces)
   prove every _, leak in traces {
     any findings in searched { vouching.says_as_much(leak.findings, findings) }
   }
@@ -163,7 +215,15 @@ proof fn search_is_right(events: History, searched: [Findings], traces: Map<Text
   } by {
     vouching.keeps_counting(events, searched, findings, all, leak.findings, file)
   }
+}
 
+// Traces that count none wrongly, and pass the check for any that were missed, have just those that
+// count.
+proof fn checking_settles(events: History, traces: Map<Text, Trace>) {
+  require count_none_wrongly(events, traces), counting.misses_none(events, traces.values())
+  claim are_exact_and_settled(events, traces)
+
+  all = drafted_findings(traces)
   prove every rounds: Int {
     every leak in traces.values() {
       every file: Int {
@@ -177,19 +237,13 @@ proof fn search_is_right(events: History, searched: [Findings], traces: Map<Text
   }
 }
 
+// Does the leak's saved trace already have these findings and counting reproductions?
 pub fn is_saved(leaks: Leaks, id: Str, findings: Findings, reproduced: Frozen<Set<Int>>) -> Bool {
   leaks.read(id, leak => leak.findings == findings and leak.reproduced == reproduced) == true
 }
 
-spec fn is_trace_of(
-  events: History,
-  leaks: Leaks,
-  leak: Trace,
-  findings: Findings,
-  reproduced: Frozen<Set<Int>>,
-) -> Bool {
+spec fn is_trace_of(events: History, leaks: Leaks, leak: Trace, findings: Findings) -> Bool {
   leak.findings == findings
-    and leak.reproduced == reproduced
     and leak.events_seen == events.size()
     and if are_traced(events, leaks) { is_exact(events, leak, events.size()) }
 }
@@ -202,7 +256,7 @@ fn trace_of(
   findings: Findings,
   reproduced: Frozen<Set<Int>>,
 ) -> Trace {
-  claim is_trace_of(events, leaks, result, findings, reproduced)
+  claim is_trace_of(events, leaks, result, findings) and result.reproduced == reproduced
 
   if is_saved(leaks, id, findings, reproduced) and leaks.get(id) is some(saved) {
     return Trace { ..saved, events_seen: events.size() }

@@ -23,24 +23,25 @@ pub LeakIndexes is store.Indexes<Text, Trace> {
 }
 
 pub fn has_reproductions(leaks: Leaks) -> Bool {
-  claim result or has_none(leaks)
+  claim result or have_no_reproductions(leaks)
 
   leaks.count_by(it => it.has_reproductions, true) > 0
 }
 
-pub spec fn has_none(leaks: Leaks) -> Bool {
+pub spec fn have_no_reproductions(leaks: Leaks) -> Bool {
   every id: Text {
     if leaks.row(id) is some(leak) { leak.findings.reproductions.is_empty() }
   }
 }
 
+// Is every leak's trace up to date?
 pub spec fn are_traced(events: History, leaks: Leaks) -> Bool {
   every id: Text {
     if leaks.row(id) is some(leak) { is_exact(events, leak, events.size()) }
   }
 }
 
-pub spec fn findings_in(leaks: Leaks) -> [Findings] {
+pub spec fn saved_findings(leaks: Leaks) -> [Findings] {
   claim every id: Text {
     if leaks.row(id) is some(leak) {
       any findings in result { identical(findings, leak.findings) }
@@ -59,7 +60,7 @@ pub spec fn findings_in(leaks: Leaks) -> [Findings] {
 // Does each leak's trace have just the reproductions that count?
 pub spec fn are_settled(events: History, leaks: Leaks) -> Bool {
   every id: Text {
-    if leaks.row(id) is some(leak) { is_settled(events, findings_in(leaks), leak) }
+    if leaks.row(id) is some(leak) { is_settled(events, saved_findings(leaks), leak) }
   }
 }
 
@@ -82,7 +83,7 @@ pub proof fn only_free_copies_count(events: History, leaks: Leaks, id: Text, fil
       and not is_reached(events, leaks, copy_id)
   }
 
-  all = findings_in(leaks)
+  all = saved_findings(leaks)
   copy_id = leaks.row(id)?.findings.reproductions.get(file) else return
   prove every rounds: Int, other: Text {
     if leaks.row(other) is some(holder)
@@ -120,9 +121,9 @@ pub proof fn saying_more_only_frees(
   prove every kept in was.reproduced { now.reproduced.has(kept) } by {
     vouching.keeps_counting(
       events,
-      findings_in(before),
+      saved_findings(before),
       was.findings,
-      findings_in(after),
+      saved_findings(after),
       now.findings,
       kept,
     )
@@ -209,7 +210,7 @@ proof fn stays_settled(before: History, after: History, leaks: Leaks) {
   require are_settled(before, leaks), history.begins_with(after, before)
   claim are_settled(after, leaks)
 
-  all = findings_in(leaks)
+  all = saved_findings(leaks)
   prove every id: Text {
     if leaks.row(id) is some(leak) { is_settled(after, all, leak) }
   } by {

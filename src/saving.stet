@@ -1,9 +1,12 @@
 // Saves the traces that drafting.stet worked out on a snapshot. The store may have moved on since,
 // so they have to be for the leaks' present findings, and they catch up with the newer events.
 import ./counting { is_settled }
-import ./drafting { are_for, are_right, findings_at_stake, findings_of, has_all_at_stake, is_saved }
+import ./drafting {
+  are_exact_and_settled, drafted_findings, findings_at_stake, has_all_at_stake, have_findings,
+  is_saved,
+}
 import ./history { History }
-import ./quarantine { Leaks, are_settled, are_traced, findings_in }
+import ./quarantine { Leaks, are_settled, are_traced, saved_findings }
 import ./suspicion { Findings }
 import ./tracing { Trace, is_exact }
 import ./vouching
@@ -30,12 +33,12 @@ pub fn save_traces(
   drafts: Map<Text, Trace>,
   source: ProofOnly<History>,
 ) -> Bool {
-  spec is_usable = are_traced(events, old leaks)
+  spec starts_valid = are_traced(events, old leaks)
     and are_settled(events, old leaks)
     and history.begins_with(events, source)
-    and are_right(source, drafts)
+    and are_exact_and_settled(source, drafts)
 
-  claim if is_usable { are_traced(events, leaks) and are_settled(events, leaks) }
+  claim if starts_valid { are_traced(events, leaks) and are_settled(events, leaks) }
   claim if result { leaks.row(id)?.findings == findings } else { identical(leaks, old leaks) }
 
   // Other leaks' traces may change, but not their findings.
@@ -54,7 +57,7 @@ pub fn save_traces(
   if not is_current { return false }
 
   prove every _, draft in drafts {
-    if is_usable { is_exact(events, draft, draft.events_seen) }
+    if starts_valid { is_exact(events, draft, draft.events_seen) }
   } by {
     tracing.stays_exact(source, events, draft)
   }
@@ -66,27 +69,29 @@ pub fn save_traces(
     }
   } by {
     if leaks.row(drafted) is some(saved) and at_stake.get(drafted) is some(wanted) {
-      both_equal(saved.findings, wanted, draft.findings)
+      equal_to_the_same(saved.findings, wanted, draft.findings)
     }
   }
 
-  proof if is_usable {
+  proof if starts_valid {
     saving_settles(source, events, old leaks, leaks, at_stake, drafts)
   }
 
   true
 }
 
-proof fn both_equal(a: Findings, b: Findings, common: Findings) {
+// `==` ignores the order of the findings' sets and maps, so equal findings needn't be identical.
+// The prover can't just put one for the other, and needs this as a step of its own.
+proof fn equal_to_the_same(a: Findings, b: Findings, common: Findings) {
   require a == common, b == common
   claim a == b and b == a
 }
 
 fn save_changed(events: History, edit leaks: Leaks, drafts: Map<Text, Trace>) {
-  spec are_usable = are_traced(events, old leaks)
+  spec starts_exact = are_traced(events, old leaks)
     and every _, draft in drafts { is_exact(events, draft, draft.events_seen) }
 
-  claim if are_usable { are_traced(events, leaks) }
+  claim if starts_exact { are_traced(events, leaks) }
   claim has_saved(leaks, old leaks, drafts)
 
   for id, draft in drafts {
@@ -131,7 +136,9 @@ proof fn saving_settles(
   at_stake: Map<Text, Findings>,
   drafts: Map<Text, Trace>,
 ) {
-  require history.begins_with(events, source), are_right(source, drafts), are_for(drafts, at_stake)
+  require history.begins_with(events, source),
+    are_exact_and_settled(source, drafts),
+    have_findings(drafts, at_stake)
   require are_settled(events, before),
     has_all_at_stake(before, at_stake),
     has_saved(after, before, drafts)
@@ -147,7 +154,7 @@ proof fn saving_settles(
     return
   }
 
-  (drafted, all) = (findings_of(drafts), findings_in(after))
+  (drafted, all) = (drafted_findings(drafts), saved_findings(after))
   prove every id, draft in drafts {
     after.row(id) is some(leak)
       and vouching.says_as_much(leak.findings, draft.findings)

@@ -226,7 +226,7 @@ pub fn State.promote(edit self, source: Int, take name: FileName, by: Upload, no
 // The leaks' new traces, worked out on a snapshot of the store whose history was `source`. Some are
 // the snapshot's saved traces, so it matters whether those were up to date.
 pub type Draft { traces: Map<Text, Trace>, source: ProofOnly<History>, was_traced: ProofOnly<Bool> }
-  claim if @was_traced { drafting.are_right(@source, @traces) }
+  claim if @was_traced { drafting.are_exact_and_settled(@source, @traces) }
 
 // Was the draft made from an earlier state, whose traces were up to date?
 spec fn Draft.is_from_before(self, state: State) -> Bool {
