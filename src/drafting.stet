@@ -2,9 +2,10 @@
 //
 // A reproduction counts only while no leak holds its copy. So once there are any, a decision about
 // one leak can change the others' traces too.
-import ./counting { is_settled }
+import ./counting
 import ./history { History }
 import ./quarantine { Leaks, are_traced, has_reproductions, have_no_reproductions }
+import ./settling { is_settled }
 import ./suspicion { Findings }
 import ./tracing { Trace, is_exact }
 import ./vouching { counts }
@@ -69,7 +70,7 @@ pub fn retrace(events: History, leaks: Leaks, at_stake: Map<Text, Findings>) -> 
 
   var traces = trace_fixed_leaks(events, leaks, at_stake)
   trace_reproducing_leaks(events, leaks, at_stake, edit traces)
-  counting.check_none_missed(events, traces.values())
+  settling.check_none_missed(events, traces.values())
   proof if are_traced(events, leaks) { checking_settles(events, traces) }
   traces
 }
@@ -220,7 +221,7 @@ proof fn what_was_found_counts(events: History, searched: [Findings], traces: Ma
 // Traces that count none wrongly, and pass the check for any that were missed, have just those that
 // count.
 proof fn checking_settles(events: History, traces: Map<Text, Trace>) {
-  require count_none_wrongly(events, traces), counting.misses_none(events, traces.values())
+  require count_none_wrongly(events, traces), settling.misses_none(events, traces.values())
   claim are_exact_and_settled(events, traces)
 
   all = drafted_findings(traces)
@@ -233,7 +234,7 @@ proof fn checking_settles(events: History, traces: Map<Text, Trace>) {
       }
     }
   } by {
-    counting.has_all_that_count(events, all, traces.values(), rounds)
+    settling.has_all_that_count(events, all, traces.values(), rounds)
   }
 }
 

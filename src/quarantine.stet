@@ -5,8 +5,8 @@
 // This has what every upload and download runs. A decision's traces are worked out in
 // drafting.stet, and saved in saving.stet.
 import server/store
-import ./counting { is_settled }
 import ./history { Action, History }
+import ./settling { is_settled }
 import ./suspicion { Findings, is_suspect }
 import ./tracing { Trace, is_exact }
 import ./vouching
@@ -214,6 +214,6 @@ proof fn stays_settled(before: History, after: History, leaks: Leaks) {
   prove every id: Text {
     if leaks.row(id) is some(leak) { is_settled(after, all, leak) }
   } by {
-    if leaks.row(id) is some(leak) { counting.stays_settled(before, all, leak, after, all, leak) }
+    if leaks.row(id) is some(leak) { settling.stays_settled(before, all, leak, after, all, leak) }
   }
 }

@@ -1,12 +1,12 @@
 // Saves the traces that drafting.stet worked out on a snapshot. The store may have moved on since,
 // so they have to be for the leaks' present findings, and they catch up with the newer events.
-import ./counting { is_settled }
 import ./drafting {
   are_exact_and_settled, drafted_findings, findings_at_stake, has_all_at_stake, have_findings,
   is_saved,
 }
 import ./history { History }
 import ./quarantine { Leaks, are_settled, are_traced, saved_findings }
+import ./settling { is_settled }
 import ./suspicion { Findings }
 import ./tracing { Trace, is_exact }
 import ./vouching
@@ -167,7 +167,7 @@ proof fn saving_settles(
     if after.row(id) is some(leak) { is_settled(events, all, leak) }
   } by {
     if after.row(id) is some(leak) {
-      counting.stays_settled(source, drafted, draft, events, all, leak)
+      settling.stays_settled(source, drafted, draft, events, all, leak)
     }
   }
 }
