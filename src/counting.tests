@@ -2,8 +2,8 @@ import random
 import server/store
 import ./histories { at, download, leak, upload }
 
-fn counted(events: History, leaks: [Findings], others: [Findings] = []) -> List<List<Int>> {
-  traces = others.map(findings => tracing.follow(events, findings))
+fn counted(events: History, leaks: [Findings], fixed: [Findings] = []) -> List<List<Int>> {
+  traces = fixed.map(findings => tracing.follow(events, findings))
   found = find_reproduced(events, leaks, traces, leaks.map(_ => Frozen.of(Set<Int>())))
 
   // What counted before makes no difference, even if it was as many files.
@@ -21,8 +21,8 @@ test "a reproduction counts only while no leak holds its copy" {
   var events: History = store.Table()
   (lib, again) = (upload(edit events, "thief"), upload(edit events, "v"))
   leaks = [leak("thief", [(lib, again)])]
-  expect counted(events, leaks, others: [leak("w")]) == [[lib]]
-  expect counted(events, leaks, others: [leak("w"), leak("v")]) == [[]]
+  expect counted(events, leaks, fixed: [leak("w")]) == [[lib]]
+  expect counted(events, leaks, fixed: [leak("w"), leak("v")]) == [[]]
 }
 
 test "a file can't vouch for itself" {
@@ -110,6 +110,6 @@ test "the same ones count as when every round is traced" {
       findings
     })
 
-    expect counted(events, leaks[..2], others: leaks[2..]) == counted_in_rounds(events, leaks)[..2]
+    expect counted(events, leaks[..2], fixed: leaks[2..]) == counted_in_rounds(events, leaks)[..2]
   }
 }

@@ -1,11 +1,13 @@
 // The events that the search for reproductions has to look at, by machine. Those are a machine's
 // downloads of files that a leak may have reached, and its uploads since the first of them. Each
 // leak may have to go through them all, so a download that only repeats a recent one is left out.
+//
+// `reproducing` is always the findings of the leaks that have reproductions, and `all` is those of
+// every leak.
 import ./history { History, is_in_order }
 import ./numbers { Numbers }
 import ./rebuilds
 import ./suspicion { Findings }
-import ./tracing { Fetch }
 import ./vouching { is_held_after }
 
 // This many take about 200 KB, which a full server can spare.
@@ -13,10 +15,12 @@ const max_recent = 2048
 
 pub type Steps { by_machine: Map<Text, Numbers> = Map() }
 
-// Could one of `leaks` hold this file, depending on which reproductions count? `all` has the
-// findings of every leak.
-spec fn is_in_doubt(events: History, all: [Findings], leaks: [Findings], file: Int) -> Bool {
-  any findings in leaks {
+// A machine's latest step for some file.
+data RecentDownload { number: Int, at: Moment }
+
+// Could one of these leaks hold the file, depending on which reproductions count?
+spec fn is_in_doubt(events: History, all: [Findings], reproducing: [Findings], file: Int) -> Bool {
+  any findings in reproducing {
     any rounds: Int { is_held_after(events, all, rounds, findings, file) }
   }
 }
@@ -27,7 +31,7 @@ pub spec fn Steps.has(self, machine: Str, number: Int) -> Bool {
 
 // Is event `step` a download of the same file as `number`, by the same machine, with no rebuild
 // since then under any leak? If so, the later one adds nothing.
-pub spec fn stands_for(events: History, leaks: [Findings], step: Int, number: Int) -> Bool {
+pub spec fn stands_for(events: History, reproducing: [Findings], step: Int, number: Int) -> Bool {
   0 <= step <= number
     and events.row(step) is some(first)
     and first.action is :download(kept)
@@ -35,7 +39,7 @@ pub spec fn stands_for(events: History, leaks: [Findings], step: Int, number: In
     and later.action is :download(download)
     and kept.machine == download.machine
     and kept.file == download.file
-    and every findings in leaks {
+    and every findings in reproducing {
       if findings.rebuilds.get(download.machine) is some(times) {
         every time in times { not (first.at < time <= later.at) }
       }
@@ -47,14 +51,14 @@ pub spec fn Steps.cover(
   self,
   events: History,
   all: [Findings],
-  leaks: [Findings],
+  reproducing: [Findings],
   count: Int,
 ) -> Bool {
   every number in 0..count {
     if events.row(number)?.action is some(:download(download))
-        and is_in_doubt(events, all, leaks, download.file) {
+        and is_in_doubt(events, all, reproducing, download.file) {
       any step: Int {
-        @has(download.machine, step) and stands_for(events, leaks, step, number)
+        @has(download.machine, step) and stands_for(events, reproducing, step, number)
       }
     }
   }
@@ -64,15 +68,16 @@ pub spec fn Steps.cover(
 pub fn find(
   events: History,
   all: ProofOnly<List<Findings>>,
-  leaks: [Findings],
+  reproducing: [Findings],
   count: Int,
 ) -> Steps {
-  claim result.cover(events, all, leaks, count) and is_in_order(events, count)
+  claim result.cover(events, all, reproducing, count) and is_in_order(events, count)
 
-  (leaked, timeline) = (Set.of(leaks.map(findings => findings.token)), rebuilds.under_any(leaks))
-  var steps = Steps {}, latest: Moment? = none, recent = Map<(Text, Int), Fetch>()
+  leaked = Set.of(reproducing.map(findings => findings.token))
+  timeline = rebuilds.under_any(reproducing)
+  var steps = Steps {}, latest: Moment? = none, recent = Map<(Text, Int), RecentDownload>()
   for number in 0..count {
-    invariant steps.cover(events, all, leaks, number) and is_in_order(events, number)
+    invariant steps.cover(events, all, reproducing, number) and is_in_order(events, number)
     invariant every earlier in 0..number {
       events.row(earlier) is some(event) and latest is some(time) and event.at <= time
     }
@@ -97,7 +102,7 @@ pub fn find(
         key = (download.machine, download.file)
         if recent.get(key) is some(kept)
             and not timeline.separates(download.machine, kept.at, event.at) {
-          prove stands_for(events, leaks, kept.number, number)
+          prove stands_for(events, reproducing, kept.number, number)
           continue
         }
 
@@ -106,8 +111,8 @@ pub fn find(
         if leaked.has(upload.token) or steps.has_before(upload.machine, download.file) {
           steps.add(download.machine, number)
           if recent.size >= max_recent { recent.clear() }
-          recent[key] = Fetch { number, at: event.at }
-          prove stands_for(events, leaks, number, number)
+          recent[key] = RecentDownload { number, at: event.at }
+          prove stands_for(events, reproducing, number, number)
         }
       }
       :inspection(_) | :ruling(_) => {}
