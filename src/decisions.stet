@@ -8,103 +8,149 @@ spec fn has_rebuild(findings: Findings, machine: Str, time: Moment) -> Bool {
   findings.rebuilds.get(machine) is some(times) and times.has(time)
 }
 
-pub fn apply(take findings: Findings, decision: Decision) -> Findings {
+// These four say what some decisions leave. The last one that's about a thing settles it.
+spec fn start_after(findings: Findings, decided: [Decision]) -> Moment {
+  last = decided.last() else return findings.since
+  if last is :set_start(time) { time } else { start_after(findings, decided[..decided.size - 1]) }
+}
+
+spec fn is_cleared_after(findings: Findings, decided: [Decision], file: Int) -> Bool {
+  last = decided.last() else return findings.cleared.has(file)
+  if last == :clear(file) { return true }
+  last != :withdraw_clearance(file)
+    and is_cleared_after(findings, decided[..decided.size - 1], file)
+}
+
+spec fn is_rebuilt_after(
+  findings: Findings,
+  decided: [Decision],
+  machine: Text,
+  time: Moment,
+) -> Bool {
+  last = decided.last() else return has_rebuild(findings, machine, time)
+  if last == :record_rebuild(machine, time) { return true }
+  last != :withdraw_rebuild(machine, time)
+    and is_rebuilt_after(findings, decided[..decided.size - 1], machine, time)
+}
+
+spec fn copy_after(findings: Findings, decided: [Decision], file: Int) -> Int? {
+  last = decided.last() else return findings.reproductions.get(file)
+  earlier = copy_after(findings, decided[..decided.size - 1], file)
+  match last {
+    :record_reproduction(named, copy_id) if named == file => copy_id
+    :withdraw_reproduction(named, copy_id) if named == file and earlier == copy_id => none
+    else => earlier
+  }
+}
+
+fn apply(findings: Findings, decided: [Decision]) -> Findings {
   claim result.token == findings.token
-  claim result.since == if decision is :set_start(time) { time } else { findings.since }
+  claim result.since == start_after(findings, decided)
   claim every file: Int {
-    result.cleared.has(file)
-      == (decision == :clear(file)
-        or (findings.cleared.has(file) and decision != :withdraw_clearance(file)))
+    result.cleared.has(file) == is_cleared_after(findings, decided, file)
   }
 
   claim every machine: Text, time: Moment {
-    has_rebuild(result, machine, time)
-      == (decision == :record_rebuild(machine, time)
-        or (has_rebuild(findings, machine, time) and decision != :withdraw_rebuild(machine, time)))
+    has_rebuild(result, machine, time) == is_rebuilt_after(findings, decided, machine, time)
   }
 
-  claim every file: Int, copy_id: Int {
-    (result.reproductions.get(file) == copy_id) == match decision {
-      :record_reproduction(recorded, new) if recorded == file => new == copy_id
-      else => findings.reproductions.get(file) == copy_id
-        and decision != :withdraw_reproduction(file, copy_id)
-    }
+  claim every file: Int {
+    result.reproductions.get(file) == copy_after(findings, decided, file)
   }
 
-  var revised = findings
-  match decision {
-    :set_start(time) => revised.since = time
-    :clear(file) => revised.cleared.add(file)
-    :withdraw_clearance(file) => { _ = revised.cleared.swap_remove(file) }
-    :record_rebuild(machine, time) => revised.rebuilds.get_or_insert(machine, []).push_unique(time)
-    :withdraw_rebuild(machine, time) => {
-      if edit revised.rebuilds.get(machine) is some(times) { times.retain(other => other != time) }
-    }
-    :record_reproduction(file, copy_id) =>
-      revised.reproductions.edit_value(pairs => { pairs[file] = copy_id })
-    :withdraw_reproduction(file, copy_id) => {
-      if revised.reproductions.get(file) == copy_id {
-        _ = revised.reproductions.edit_value(pairs => pairs.swap_remove(file))
-      }
-    }
-  }
+  claim every machine, _ in findings.rebuilds { result.rebuilds.has(machine) }
 
-  revised
-}
-
-// Does each file that these decisions name have a copy that they give it, with nothing else
-// changed?
-spec fn has_reproduced(after: Findings, before: Findings, decided: [Decision]) -> Bool {
-  identical(after, Findings { ..before, reproductions: after.reproductions }) and every file: Int {
-    if any decision in decided { decision is :record_reproduction(named, _) and named == file } {
-      after.reproductions.get(file) is some(copy_id)
-        and decided.has(:record_reproduction(file, copy_id))
-    } else {
-      after.reproductions.get(file) == before.reproductions.get(file)
-    }
-  }
-}
-
-fn apply_all(findings: Findings, decided: [Decision]) -> Findings {
-  claim result.token == findings.token
+  // In these two cases the rest even keeps its order.
   claim if decided.is_empty() { identical(result, findings) }
-  claim if decided is [only] { identical(result, apply(findings, only)) }
-  claim if every decision in decided { decision is :record_reproduction(_, _) } {
-    has_reproduced(result, findings, decided)
-  }
-
-  if decided.size > 1 and decided.all(decision => decision is :record_reproduction(_, _)) {
-    return record_reproductions(findings, decided)
+  claim if every decision in decided { is_about_a_pair(decision) } {
+    identical(result, Findings { ..findings, reproductions: result.reproductions })
   }
 
   var revised = copy findings
   for done, decision in decided {
-    invariant revised.token == findings.token
-    invariant if done == 0 { identical(revised, findings) }
-    invariant if done == 1 { identical(revised, apply(findings, decided[0])) }
+    invariant revised.since == start_after(findings, decided[..done])
+    invariant every file: Int {
+      revised.cleared.has(file) == is_cleared_after(findings, decided[..done], file)
+    }
 
-    revised = apply(revised, decision)
+    invariant every machine: Text, time: Moment {
+      has_rebuild(revised, machine, time)
+        == is_rebuilt_after(findings, decided[..done], machine, time)
+    }
+
+    invariant if every earlier in decided[..done] { is_about_a_pair(earlier) } {
+      identical(revised, findings)
+    }
+
+    apply_apart_from_pairs(edit revised, decision)
   }
 
+  revised.reproductions = pairs_after(findings, decided)
   revised
 }
 
-// A request can have a million of these, and `apply` would copy the leak's pairs for each.
-fn record_reproductions(findings: Findings, decided: [Decision]) -> Findings {
-  claim has_reproduced(result, findings, decided)
+fn apply_apart_from_pairs(edit findings: Findings, decision: Decision) {
+  match decision {
+    :set_start(time) => findings.since = time
+    :clear(file) => findings.cleared.add(file)
+    :withdraw_clearance(file) => { _ = findings.cleared.swap_remove(file) }
+    :record_rebuild(machine, time) => findings.rebuilds.get_or_insert(machine, []).push_unique(time)
+    :withdraw_rebuild(machine, time) => {
+      if edit findings.rebuilds.get(machine) is some(times) { times.retain(other => other != time) }
+    }
+    :record_reproduction(_, _) | :withdraw_reproduction(_, _) => {}
+  }
+}
 
-  var pairs = copy findings.reproductions.value
-  for decision in decided {
-    if decision is :record_reproduction(file, copy_id) { pairs[file] = copy_id }
+fn is_about_a_pair(decision: Decision) -> Bool {
+  decision is :record_reproduction(_, _) | :withdraw_reproduction(_, _)
+}
+
+// Each edit of a Frozen map may copy it, and a request can have a million decisions. So this copies
+// the pairs once, and only if it has to, since a full server may have no room for them.
+fn pairs_after(findings: Findings, decided: [Decision]) -> Frozen<Map<Int, Int>> {
+  claim every file: Int { result.get(file) == copy_after(findings, decided, file) }
+  claim if decided.is_empty() { identical(result, findings.reproductions) }
+
+  if not decided.any(is_about_a_pair) {
+    prove every file: Int {
+      copy_after(findings, decided, file) == findings.reproductions.get(file)
+    } by {
+      others_keep_the_pairs(findings, decided, file)
+    }
+
+    return findings.reproductions
   }
 
-  Findings { ..findings, reproductions: Frozen.of(pairs) }
+  var pairs = copy findings.reproductions.value
+  for done, decision in decided {
+    invariant every file: Int {
+      pairs.get(file) == copy_after(findings, decided[..done], file)
+    }
+
+    if decision is :record_reproduction(file, copy_id) { pairs[file] = copy_id }
+    if decision is :withdraw_reproduction(file, copy_id) and pairs.get(file) == copy_id {
+      _ = pairs.swap_remove(file)
+    }
+  }
+
+  Frozen.of(pairs)
+}
+
+proof fn others_keep_the_pairs(findings: Findings, decided: [Decision], file: Int) {
+  require every decision in decided { not is_about_a_pair(decision) }
+  claim copy_after(findings, decided, file) == findings.reproductions.get(file)
+  decreases decided.size
+
+  if decided.size > 0 {
+    others_keep_the_pairs(findings, decided[..decided.size - 1], file)
+  }
 }
 
 // Returns a leak's findings after some decisions. `current` is none until the leak is reported,
 // which only a starting time can do.
 pub fn revise(current: Findings?, leak: Str, decided: [Decision]) -> Findings? {
-  claim if current is some(findings) { result == some(apply_all(findings, decided)) }
+  claim if current is some(findings) { result == some(apply(findings, decided)) }
   claim if current is none { (result is not none) == (decided is [:set_start(_)]) }
   claim if current is none and result is some(new) {
     new.token == leak
@@ -114,7 +160,7 @@ pub fn revise(current: Findings?, leak: Str, decided: [Decision]) -> Findings? {
       and new.reproductions.is_empty()
   }
 
-  if current is some(findings) { return apply_all(findings, decided) }
+  if current is some(findings) { return apply(findings, decided) }
   [:set_start(since)] = decided else return none
   Findings { token: leak, since }
 }
@@ -128,8 +174,8 @@ pub proof fn only_shrinks(
   file: Int,
 ) {
   require decision is :clear(_) | :record_rebuild(_, _)
-  claim vouching.says_as_much(apply(findings, decision), findings)
-  claim if is_suspect(events, apply(findings, decision), reproduced, file) {
+  claim vouching.says_as_much(apply(findings, [decision]), findings)
+  claim if is_suspect(events, apply(findings, [decision]), reproduced, file) {
     is_suspect(events, findings, reproduced, file)
   }
 
@@ -137,7 +183,7 @@ pub proof fn only_shrinks(
     events,
     findings,
     reproduced,
-    apply(findings, decision),
+    apply(findings, [decision]),
     reproduced,
     file,
   )
