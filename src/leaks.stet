@@ -5,14 +5,13 @@ import json { Json }
 import sha256
 import server/http { Created, Request, Staff }
 import server/rules
-import server/slots
 import server/verbs { Verbs }
 import ./copies { Pair }
 import ./history { Decision }
-import ./quarantine
 import ./reports { Summary, long_reads }
-import ./state { database, Machine, State }
+import ./state { database, Draft, Machine, State }
 import ./suspicion { Findings }
+import ./turns
 
 pub fn add_routes(edit router: http.Router<Text>) {
   router.with(long_reads, group => {
@@ -28,65 +27,46 @@ pub fn add_routes(edit router: http.Router<Text>) {
   })
 }
 
-// The size of a turn that leaves no room for another.
-const whole_turn = 1 << 40
-
-// Runs `work` in its turn, or returns none if the request's time runs out first. A leak's decisions
-// take turns, since each is traced from the findings that the last one left. Those about different
-// leaks can overlap, except when there are reproductions, which make each bear on the others.
-fn in_turn<R>(id: Str, may_reproduce: Bool, work: fn() -> R fails error.Error) -> R? {
-  try slots.run_when_free("leak {id}", () => 1, forever, () => {
-    if not may_reproduce {
-      // The first reproduction can't be recorded until this part of a turn is given back.
-      shared = try slots.run_when_free_by_size("all leaks", 1, whole_turn, forever, () => {
-        if quarantine.has_reproductions(database.state().leaks) { none } else { some(work()) }
-      })
-
-      if shared is not none { return shared }
-    }
-
-    slots.run_when_free_by_size("all leaks", whole_turn, whole_turn, forever, work)
-  })
-}
-
-// Records the decisions that `choose` returns, saves the new traces in the same change, and returns
-// those decisions. `check` is given the leak's findings, or none if it hasn't been reported, and
-// fails if the request doesn't apply to them.
+// Makes the decision that `choose` returns. `check` is given the leak's findings, or none if it
+// hasn't been reported, and fails if the request doesn't apply to them.
 //
-// Tracing a long history would hold up every upload and download, so it's done on a snapshot, and
-// the change only catches up with the events since then.
-fn save_decisions(
+// Tracing a long history would hold up every upload and download, so it's drafted on a snapshot,
+// and the change only catches up with the events since then.
+fn choose_and_decide(
   responder: Staff<Text>,
   request: Request,
   id: Str,
   check: pure fn(Findings?) fails error.Error,
-  may_reproduce: Bool = false,
-  choose: pure fn(State) -> List<Decision> fails error.Error,
-) -> List<Decision> {
+  choose: pure fn(State) -> Decision fails error.Error,
+) {
   // However many decisions come at once, each one is only drafted once.
   claim State.draft.calls.size <= 1
 
-  in_turn(id, may_reproduce, () => {
-    (decided, drafted) = database.read(request, state => {
+  turns.run(id, () => {
+    (decision, drafted) = database.read(request, state => {
       check(state.findings_of(id))
       chosen = choose(state)
-      (chosen, state.draft(id, chosen))
+      (chosen, state.draft(id, [chosen]))
     })
 
-    draft = drafted else return decided  // They change nothing.
-
-    database.change(rules.staff(responder), (state, tx) => {
-      check(state.findings_of(id))
-      if not state.decide(tx.user_id, id, decided, draft, tx.now) { fail busy() }
-      tx.log_after_commit("{tx.user_id} made a decision about leak {id}")
-    })
-
-    decided
-  }) else fail busy()
+    if drafted is some(draft) { save(responder, id, check, [decision], draft) }
+  })
 }
 
-// Either a request's time ran out, or an earlier decision was saved after its request had given up.
-fn busy() -> error.Error { error.unavailable("this leak is busy with other decisions") }
+// Records some decisions, and saves their traces in the same change.
+fn save(
+  responder: Staff<Text>,
+  id: Str,
+  check: pure fn(Findings?) fails error.Error,
+  decided: [Decision],
+  draft: Draft,
+) {
+  database.change(rules.staff(responder), (state, tx) => {
+    check(state.findings_of(id))
+    if not state.decide(tx.user_id, id, decided, draft, tx.now) { fail turns.busy() }
+    tx.log_after_commit("{tx.user_id} made a decision about leak {id}")
+  })
+}
 
 // A time in the future would hide a leak, or vouch for a machine in advance.
 fn past_time(field: Str, time: Moment) -> Moment {
@@ -117,19 +97,19 @@ fn check_same_start(current: Findings?, since: Moment) {
 fn report(responder: Staff<Text>, request: Request, new: NewLeak) -> Created<Summary> {
   since = past_time("since", new.since)
   id = find_token(database.state(), new.token)
-  _ = save_decisions(
+  choose_and_decide(
     responder,
     request,
     id,
     current => check_same_start(current, since),
-    _ => [:set_start(since)],
+    _ => :set_start(since),
   )
 
   Created(database.read(request, state => reports.summary_of(state, id)))
 }
 
 fn decide(responder: Staff<Text>, request: Request, id: Str, decision: Decision) {
-  _ = save_decisions(responder, request, id, check_reported, _ => [decision])
+  choose_and_decide(responder, request, id, check_reported, _ => decision)
 }
 
 fn check_reported(current: Findings?) { _ = error.found(current) }
@@ -183,24 +163,32 @@ fn record_reproductions(
   id: Str,
   new: NewBuilds,
 ) -> Reproduced {
+  claim State.draft.calls.size <= 1
+
   if not database.state().tokens.has(new.token) { fail error.not_found("there's no such token") }
-  decided = save_decisions(responder, request, id, check_reported, may_reproduce: true, state => {
-    pairs = copies.find_pairs(state, error.found(state.leaks.get(id)), new.token)
-    pairs.map(pair => Decision.record_reproduction(pair.file, pair.copy_id))
-  })
+  turns.run_alone(id, () => {
+    (pairs, drafted) = database.read(request, state => {
+      found = copies.find_pairs(state, error.found(state.leaks.get(id)), new.token)
+      draft = state.draft(id, decisions_for(found))
+      (found, draft)
+    })
 
-  reproduced = decided.map(decision => {
-    :record_reproduction(file, copy_id) = decision else panic("only those were chosen")
-    Pair { file, copy_id }
-  })
+    if drafted is some(draft) {
+      save(responder, id, check_reported, decisions_for(pairs), draft)
+    }
 
-  Reproduced { reproduced }
+    Reproduced { reproduced: pairs }
+  })
+}
+
+fn decisions_for(pairs: [Pair]) -> List<Decision> {
+  pairs.map(pair => Decision.record_reproduction(pair.file, pair.copy_id))
 }
 
 fn withdraw_reproduction(responder: Staff<Text>, request: Request, id: Str, file: Int) {
-  _ = save_decisions(responder, request, id, check_reported, state => {
+  choose_and_decide(responder, request, id, check_reported, state => {
     copy_id = error.found(state.findings_of(id)).reproductions.get(file)
       else fail error.not_found("there's no such reproduction")
-    [:withdraw_reproduction(file, copy_id)]
+    :withdraw_reproduction(file, copy_id)
   })
 }
