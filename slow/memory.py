@@ -9,7 +9,7 @@ import sys
 
 sys.dont_write_bytecode = True
 sys.path.append(os.path.join(os.path.dirname(__file__), "../test"))
-from harness import Server, request, seconds
+from harness import Server, request, timed
 
 
 def download(server, token, file, count):
@@ -21,14 +21,14 @@ def thief_fills_the_memory(thief_made_the_copy):
         old, b, clean, laptop = (server.new_token(machine) for machine in ["old", "b", "clean", "laptop"])
         x, source = server.upload(old, "x"), server.upload(b, "source")
         download(server, b, source, 300_000)
-        assert server.report(old) == 201
+        server.report(old)
         copy = server.upload(clean, "x")
         assert server.reproduce(old, clean) == [(x, copy)]
 
         thief = clean if thief_made_the_copy else laptop
         lib = server.upload(thief, "lib")
         server.flood(itertools.repeat(request(thief, "GET", f"/files/{source}")))
-        seconds("report the thief", lambda: server.report(thief))
+        timed("report the thief", lambda: server.try_report(thief))
         for _ in range(2):
             assert server.fetch(thief, source) == 401 and server.fetch(b, lib) == 423
             assert server.is_held("x") == [thief_made_the_copy] * 2
@@ -44,19 +44,20 @@ def many_leaks():
         assert server.flood(request(b, "POST", f"/files?name=f{i}", b"x") for i in range(99_999)) == 99_999
         leaked = [server.new_token("ci") for _ in range(100)]
         files = [server.upload(token, f"job{i}") for i, token in enumerate(leaked)]
-        assert all(server.report(token) == 201 for token in leaked)
+        for token in leaked:
+            server.report(token)
         copies = [server.upload(clean, f"job{i}") for i in range(100)]
 
         def record_reproductions():
             for token, pair in zip(leaked, zip(files, copies)):
                 assert server.reproduce(token, clean) == [pair]
 
-        seconds("record a reproduction under each of 100 leaks", record_reproductions)
+        timed("record a reproduction under each of 100 leaks", record_reproductions)
         download(server, b, source, 2_000_000)
         server.restart()
 
         lib = server.upload(laptop, "lib")
-        assert server.report(laptop) == 201
+        server.report(laptop)
         assert server.fetch(laptop, source) == 401 and server.fetch(b, lib) == 423
         server.expect(204, "DELETE", f"/leaks/{leaked[0].id}/reproductions/{files[0]}")
         assert [server.fetch(b, file) for file in files] == [423] + [200] * 99

@@ -10,7 +10,7 @@ import time
 
 sys.dont_write_bytecode = True
 sys.path.append(os.path.join(os.path.dirname(__file__), "../test"))
-from harness import Server, now, request, seconds
+from harness import Server, now, request, timed
 
 JOBS = 1000
 DOWNLOADS = 1_000_000
@@ -37,12 +37,12 @@ with Server() as server:
             server.rebuild(laptop, "ci", wiped)
             assert time.monotonic() < deadline, f"only {done} rebuilds were recorded in a minute"
 
-    assert server.report(laptop) == 201
-    seconds(f"record {JOBS} rebuilds", record_rebuilds)
+    server.report(laptop)
+    timed(f"record {JOBS} rebuilds", record_rebuilds)
     assert server.held_count(laptop) == 501
 
     assert server.flood(downloads(tester, built[1::2], DOWNLOADS)) == DOWNLOADS
-    report = seconds("report another token", lambda: server.report(server.new_token("other")))
-    clearance = seconds("clear a file", lambda: server.expect(204, "PUT", f"/leaks/{laptop.id}/cleared/{built[0]}"))
-    assert clearance < 3 * report
+    report = timed("report another token", lambda: server.report(server.new_token("other")))
+    clearance = timed("clear a file", lambda: server.expect(204, "PUT", f"/leaks/{laptop.id}/cleared/{built[0]}"))
+    assert clearance.seconds < 3 * report.seconds
     assert server.held_count(laptop) == 500

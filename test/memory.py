@@ -30,7 +30,7 @@ def many_files_and_leaks(server, b, clean, planted):
     assert server.flood(itertools.repeat(request(b, "POST", f"/files/{planted[0]}/promote?name=p"), 30_000)) == 30_000
     assert server.fetch(clean, server.upload(b, "built")) == 200
     for token in leaked:
-        assert server.report(token) == 201
+        server.report(token)
     for token in leaked:
         assert len(server.reproduce(token, clean)) == 1
 
@@ -42,7 +42,7 @@ def many_pairs(server, b, clean, planted):
         promotion = request(stolen, "POST", f"/files/{source}/promote?name=tool")
         assert server.flood(itertools.repeat(promotion, count)) == count
         server.upload(builder, "tool")
-        assert server.report(stolen) == 201
+        server.report(stolen)
         assert len(server.reproduce(stolen, builder)) == count
 
 
@@ -59,7 +59,8 @@ def check(add_history):
         x, y, z = (server.upload(old, name) for name in "xyz")
         for name in "xy":
             server.upload(clean, name)
-        assert server.report(old) == 201 and len(server.reproduce(old, clean)) == 2
+        server.report(old)
+        assert len(server.reproduce(old, clean)) == 2
         add_history(server, b, clean, [x, y])
         copy = server.upload(clean, "z")
         assert server.reproduce(old, clean) == [(z, copy)]
@@ -75,12 +76,12 @@ def check(add_history):
 
         # A report's reply has its totals, which may not fit.
         top_up()
-        server.report(laptop)
+        server.try_report(laptop)
         assert server.fetch(laptop, lib) == 401 and server.fetch(b, lib) == 423
         assert server.is_held("z") == [False, False]
 
         top_up()
-        server.report(clean)
+        server.try_report(clean)
         assert server.fetch(clean, lib) == 401 and server.is_held("z") == [True, True]
 
         leak, wiped = f"/leaks/{clean.id}", now().strftime("%FT%T.%fZ")

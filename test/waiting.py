@@ -52,7 +52,7 @@ def rebuild_after_a_wait():
         connection.sendall(request(ci, "POST", "/files?name=app", b"x"))
         app = stored_app(server, sent, status_on(connection))
         time.sleep(2)
-        assert server.report(laptop) == 201
+        server.report(laptop)
         server.rebuild(laptop, "ci", sent + 2 * SECOND)
         assert app is None or server.fetch(b, app) == 423
         for other in others:
@@ -92,7 +92,7 @@ def after_a_quiet_time(server, ci, large, send):
 def check_date(delay, is_promotion, reuses_connection):
     with Server("128M") as server:
         ci = server.new_token("ci")
-        large = server.expect(201, "POST", "/files?name=large", bytes(20 << 20), ci.secret)["id"]
+        large = server.upload(ci, "large", bytes(20 << 20))
         path = f"/files/{large}/promote?name=app" if is_promotion else "/files?name=app"
         earlier, sent = server.connect(), None
         earlier.sendall(request(ci, "GET", "/healthz"))
@@ -125,7 +125,7 @@ def every_delay():
 def ordinary_burst():
     with Server("512M") as server, multiprocessing.pool.ThreadPool(200) as pool:
         ci, body = server.new_token("ci"), bytes(1 << 20)
-        pool.map(lambda i: server.expect(201, "POST", f"/files?name=f{i}", body, ci.secret), range(200))
+        pool.map(lambda i: server.upload(ci, f"f{i}", body), range(200))
 
 
 _, most_files = resource.getrlimit(resource.RLIMIT_NOFILE)
