@@ -74,22 +74,34 @@ def decide_at_once(server, leaked):
     assert len(server.expect(200, "GET", f"/leaks/{leaked.id}")["rebuilds"]) == 2 * MACHINES
 
 
-def download_among_leaks(server):
-    """A large download mustn't get slower with each leak that could hold its file."""
+def large_download(server):
+    """Stores 256 MiB, and returns a function that downloads it and says how long that took."""
     honest = server.new_token("honest")
     machine, file = server.client(honest.secret), server.upload(honest, "honest", bytes(256 << 20))
 
     def download():
         reply = machine.open("GET", f"/files/{file}")
+        assert reply.status == 200
         while reply.read(1 << 20):
             pass
 
-    before = min(timed(None, download).seconds for _ in range(5))
+    return lambda: timed(None, download).seconds
+
+
+def download_among_leaks(server):
+    """A large download mustn't get slower with each leak that could hold its file.
+
+    A machine's own speed can drift by half within seconds. So each download is compared with one
+    that's made just before it, from a server that has no leaks.
+    """
     for number in range(LEAKS):
         server.report(server.new_token(f"leaked{number}"))
-    after = min(timed(None, download).seconds for _ in range(5))
-    print(f"{after:7.2f} s  download 256 MiB among {LEAKS} more leaks, and {before:.2f} s before", flush=True)
-    assert after < 1.5 * before
+    with Server() as other:
+        without_leaks, among_leaks = large_download(other), large_download(server)
+        times = [(without_leaks(), among_leaks()) for _ in range(25)]
+    ratio = statistics.median(among / without for without, among in times)
+    print(f"{ratio:7.2f} x  as long to download 256 MiB among {LEAKS} leaks as with none", flush=True)
+    assert ratio < 1.5
 
 
 def long_history(server):
