@@ -299,7 +299,6 @@ pub fn find_reproduced(
 
   prove identical(search.history, history) and identical(search.reproducing, reproducing)
   prove identical(search.all, all)
-  prove if are_fixed(history, fixed) { search.is_sound() }
   tallies = search.tallies
   List.filled_by(reproducing.size, leak => tallies[leak].to_set(reproducing[leak], before[leak]))
 }

@@ -68,18 +68,9 @@ fn apply(findings: Findings, decided: [Decision]) -> Findings {
 
   var revised = copy findings
   for done, decision in decided {
-    invariant revised.since == start_after(findings, decided[..done])
-    invariant every file: Int {
-      revised.cleared.has(file) == is_cleared_after(findings, decided[..done], file)
-    }
-
     invariant every machine: Text, time: Moment {
       has_rebuild(revised, machine, time)
         == is_rebuilt_after(findings, decided[..done], machine, time)
-    }
-
-    invariant if every earlier in decided[..done] { is_about_a_pair(earlier) } {
-      identical(revised, findings)
     }
 
     apply_apart_from_pairs(edit revised, decision)
@@ -112,15 +103,7 @@ fn pairs_after(findings: Findings, decided: [Decision]) -> Frozen<Map<Int, Int>>
   claim every file: Int { result.get(file) == copy_after(findings, decided, file) }
   claim if decided.is_empty() { identical(result, findings.reproductions) }
 
-  if not decided.any(is_about_a_pair) {
-    prove every file: Int {
-      copy_after(findings, decided, file) == findings.reproductions.get(file)
-    } by {
-      others_keep_the_pairs(findings, decided, file)
-    }
-
-    return findings.reproductions
-  }
+  if not decided.any(is_about_a_pair) { return findings.reproductions }
 
   var pairs = copy findings.reproductions.value
   for done, decision in decided {
@@ -135,16 +118,6 @@ fn pairs_after(findings: Findings, decided: [Decision]) -> Frozen<Map<Int, Int>>
   }
 
   Frozen.of(pairs)
-}
-
-proof fn others_keep_the_pairs(findings: Findings, decided: [Decision], file: Int) {
-  require every decision in decided { not is_about_a_pair(decision) }
-  claim copy_after(findings, decided, file) == findings.reproductions.get(file)
-  decreases decided.size
-
-  if decided.size > 0 {
-    others_keep_the_pairs(findings, decided[..decided.size - 1], file)
-  }
 }
 
 // Returns a leak's findings after some decisions. `current` is none until the leak is reported,

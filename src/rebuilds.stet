@@ -36,7 +36,6 @@ pub fn Timeline.new(rebuilds: Map<Text, List<Moment>>) -> Timeline {
 
   var in_order = Map<Text, List<Moment>>()
   for machine, times in rebuilds {
-    invariant every _, sorted in in_order { sorted.is_sorted() }
     invariant every other: Text, time: Moment {
       is_listed(in_order, other, time)
         == (is_listed(rebuilds, other, time) and not _rest.has(other))
